@@ -1,0 +1,21 @@
+# Notes
+
+## Open questions about the spec
+- **What are "those that remain badly hidden"?** They're taken to be symbols, and the spec gives no
+  threshold. So the caller chooses one, and by default it's less than a quarter of the edge showing.
+  In case edge pieces were meant, each symbol's hidden pieces are returned too.
+- **Is an edge hidden where it lies exactly on another's?** Here it's hidden only if the two symbols
+  overlap there. So a symbol hides its twin, and squares that stand side by side hide nothing.
+- **Can a square be turned?** Here its sides are always parallel to the axes.
+
+## Rules that must always hold
+1. Every symbol appears once in the order, at its original size and position.
+2. Every required ordering is obeyed.
+3. A circular requirement is returned as an error, and requirements that can be met never are.
+4. Within rounding, no permitted order gives the worst-off symbol a larger visible share.
+5. The edge that's reported as visible is just what a reader sees when the order is drawn.
+6. The badly hidden symbols are all listed, and no others are.
+
+## Other rules
+- A requirement is obeyed even if its two symbols don't overlap, and giving it twice changes nothing.
+- A symbol that's required to be below itself is a circular requirement.
