@@ -1,0 +1,35 @@
+// With so few places to start and end, spans often touch and overlap.
+type Eighth = Int where 0 <= it <= 8
+
+const eighth = ticks_per_edge / 8
+
+fn eighths(start: Eighth, end: Eighth) -> Span { Span { start: start * eighth, end: end * eighth } }
+
+fn runs_of(wanted: Bool, flags: [Bool]) -> List<Span> {
+  var runs = List<Span>(), start = 0
+  for run in flags.chunks_by(flag => flag) {
+    if run[0] == wanted { runs.push(eighths(start, start + run.size)) }
+    start += run.size
+  }
+
+  runs
+}
+
+test "hiding the middle of a span leaves both ends" {
+  var showing = Showing.whole()
+  expect showing.hide(eighths(2, 5))
+  expect showing.spans == [eighths(0, 2), eighths(5, 8)]
+  expect showing.gaps() == [eighths(2, 5)]
+  expect not showing.hide(eighths(2, 5))
+}
+
+test "it agrees with a flag for each eighth of the edge" (hidden: List<(Eighth, Eighth)>) {
+  var showing = Showing.whole(), flags = List.filled(8, true)
+  for (start, end) in hidden {
+    before = flags
+    for at in start..end { flags[at] = false }
+    expect showing.hide(eighths(start, end)) == (flags != before)
+    expect showing.spans == runs_of(true, flags) and showing.gaps() == runs_of(false, flags)
+    expect showing.tick_count() == flags.count(flag => flag) * eighth
+  }
+}
