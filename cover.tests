@@ -1,0 +1,98 @@
+import random
+
+import ./model { GridSymbol, is_inside, point_on, sample_fractions }
+import ./symbols { Shape }
+
+fn hidden_share(lower: Symbol, upper: Symbol) -> F64 {
+  F64(hidden_spans(lower, upper).sum(span => max(span.end - span.start, 0))) / F64(ticks_per_edge)
+}
+
+// Tries points all around the edge, and on both sides of each end of a span.
+fn agrees_with_points(lower: Symbol, upper: Symbol) -> Bool {
+  hidden = hidden_spans(lower, upper)
+  var fractions = sample_fractions(100)
+  for span in hidden {
+    for tick in [span.start, span.end] {
+      // Where edges are tangent, the model's own hair of an offset would decide.
+      if tick % (ticks_per_edge / 4) == 0 { continue }
+      fractions.extend([F64(tick - 9) / F64(ticks_per_edge), F64(tick + 9) / F64(ticks_per_edge)])
+    }
+  }
+
+  fractions.all(fraction => {
+    tick = fraction * F64(ticks_per_edge)
+    is_hidden = hidden.any(span => F64(span.start) <= tick < F64(span.end))
+    is_hidden == is_inside(point_on(lower, fraction), upper)
+  })
+}
+
+test "shares that can be worked out by hand" {
+  disc = Symbol.circle(0.0, 0.0, 2.0)
+  box = Symbol.square(0.0, 0.0, 2.0)
+  expect hidden_share(disc, Symbol.circle(1.0, 0.0, 2.0)).is_near(1.0 / 3.0, 1e-9)
+  expect hidden_share(disc, Symbol.square(1.0, 1.0, 2.0)) == 0.25
+  expect hidden_share(box, Symbol.circle(1.0, 1.0, 2.0)) == 0.25
+  expect hidden_share(box, Symbol.square(1.0, 0.0, 2.0)) == 0.5
+  expect hidden_share(disc, box) == 1.0 and hidden_share(box, disc) == 0.0
+}
+
+test "every pair on a grid agrees with the model" {
+  lower = Symbol { shape: each(Shape.all), x: 0.0, y: 0.0, size: each(2.0, 4.0, 10.0) }
+  shape = each(Shape.all)
+  for x in -6..=6 {
+    for y in -6..=6 {
+      for size in [1.0, 2.0, 4.0, 6.0, 10.0] {
+        expect agrees_with_points(lower, Symbol { shape, x: F64(x), y: F64(y), size })
+      }
+    }
+  }
+}
+
+test "pairs off the grid agree with the model" (seed: u32, lower: Shape, upper: Shape) {
+  var rng = random.new(seed)
+  for _ in 0..20 {
+    expect agrees_with_points(
+      Symbol { shape: lower, x: rng.float(), y: rng.float(), size: 0.1 + 2.0 * rng.float() },
+      Symbol { shape: upper, x: rng.float(), y: rng.float(), size: 0.1 + 2.0 * rng.float() },
+    )
+  }
+}
+
+test "a symbol hides its twin, even one that differs by rounding" {
+  symbol = Symbol { shape: each(Shape.all), x: 0.3, y: 0.7, size: 0.1 }
+  twin = Symbol { ..symbol, x: each(0.3, 0.1 + 0.2), size: each(0.1, 0.3 - 0.2) }
+  expect hidden_share(symbol, twin) == 1.0 and hidden_share(twin, symbol) == 1.0
+}
+
+test "symbols that only touch hide nothing, even at positions that were rounded" {
+  (left_shape, right_shape) = (each(Shape.all), each(Shape.all))
+  for column in 0..200 {
+    left = Symbol { shape: left_shape, x: F64(column) / 10.0, y: 0.0, size: 0.1 }
+    right = Symbol { shape: right_shape, x: F64(column + 1) / 10.0, y: 0.0, size: 0.1 }
+    expect hidden_share(left, right) == 0.0 and hidden_share(right, left) == 0.0
+  }
+}
+
+test "a circle that's moved by a hair hides half of the original" {
+  share = hidden_share(Symbol.circle(0.0, 0.0, 2.0), Symbol.circle(1e-13, 0.0, 2.0))
+  expect share.is_near(0.5, 1e-9)
+}
+
+test "a speck on a huge circle's edge is half hidden" {
+  speck = Symbol { shape: each(Shape.all), x: 1e9, y: 0.0, size: 1.0 }
+  expect hidden_share(speck, Symbol.circle(0.0, 0.0, 2e9)).is_near(0.5, 1e-6)
+}
+
+fn scaled(symbol: Symbol, by: F64) -> Symbol {
+  Symbol { ..symbol, x: symbol.x * by, y: symbol.y * by, size: symbol.size * by }
+}
+
+test "neither the unit nor the origin matters" (lower: GridSymbol, upper: GridSymbol) {
+  (a, b) = (lower.symbol(), upper.symbol())
+  share = hidden_share(a, b)
+  for scale in [1e-300, 0.1, 1.7e307] {
+    expect hidden_share(scaled(a, scale), scaled(b, scale)).is_near(share, 1e-8)
+  }
+
+  expect hidden_share(Symbol { ..a, x: a.x + 1e15 }, Symbol { ..b, x: b.x + 1e15 }) == share
+}

@@ -1,0 +1,46 @@
+// A plain model of what a reader sees, which tests single points and shares no geometry with the
+// package.
+import math { tau }
+
+import ./symbols { Shape, Symbol }
+
+// On so coarse a grid, symbols are often twins, tangent, concentric or flush.
+pub type Coordinate = Int where -3 <= it <= 3
+pub type Width = Int where 1 <= it <= 10
+pub data GridSymbol { shape: Shape, x: Coordinate, y: Coordinate, size: Width }
+
+pub fn GridSymbol.symbol(self) -> Symbol {
+  Symbol { shape: @shape, x: F64(@x), y: F64(@y), size: F64(@size) }
+}
+
+// The point that's a fraction of the way around the edge, and a hair inside it.
+pub fn point_on(symbol: Symbol, fraction: F64) -> (F64, F64) {
+  along = (4.0 * fraction).floor_mod(1.0) * 2.0 - 1.0
+  (x, y) = if symbol.shape is :circle {
+    ((tau * fraction).cos(), (tau * fraction).sin())
+  } else if fraction < 0.25 {
+    (1.0, along)
+  } else if fraction < 0.5 {
+    (-along, 1.0)
+  } else if fraction < 0.75 {
+    (-1.0, -along)
+  } else {
+    (along, -1.0)
+  }
+
+  radius = symbol.size / 2.0 * (1.0 - 1e-11)
+  (symbol.x + radius * x, symbol.y + radius * y)
+}
+
+pub fn is_inside(point: (F64, F64), symbol: Symbol) -> Bool {
+  (x, y) = (point.0 - symbol.x, point.1 - symbol.y)
+  match symbol.shape {
+    :circle => 4.0 * (x * x + y * y) < symbol.size * symbol.size
+    :square => 2.0 * x.abs() < symbol.size and 2.0 * y.abs() < symbol.size
+  }
+}
+
+// Evenly spaced fractions of an edge, which miss the round numbers where grid symbols cross.
+pub fn sample_fractions(count: Size) -> List<F64> {
+  List.filled_by(count, i => (F64(i) + 0.381966) / F64(count))
+}

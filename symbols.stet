@@ -1,0 +1,15 @@
+// The shapes that are stacked.
+
+// A square's sides are parallel to the axes.
+pub type Shape = circle | square
+
+// x and y are the center. The size is the full width: a circle's diameter or a square's side.
+pub data Symbol { shape: Shape, x: F64, y: F64, size: F64 }
+
+pub fn Symbol.circle(x: F64, y: F64, diameter: F64) -> Symbol {
+  Symbol { shape: :circle, x, y, size: diameter }
+}
+
+pub fn Symbol.square(x: F64, y: F64, side: F64) -> Symbol {
+  Symbol { shape: :square, x, y, size: side }
+}
