@@ -1,6 +1,7 @@
 // A plain model of what a reader sees, which tests single points and shares no geometry with the
 // package.
 import math { tau }
+import random
 
 import ./symbols { Shape, Symbol }
 
@@ -43,4 +44,36 @@ pub fn is_inside(point: (F64, F64), symbol: Symbol) -> Bool {
 // Evenly spaced fractions of an edge, which miss the round numbers where grid symbols cross.
 pub fn sample_fractions(count: Size) -> List<F64> {
   List.filled_by(count, i => (F64(i) + 0.381966) / F64(count))
+}
+
+// It's within one sample's spacing of the truth for each place where the edge is crossed.
+pub fn sampled_share(symbol: Symbol, above: [Symbol], count: Size) -> F64 {
+  visible = sample_fractions(count).count(fraction => {
+    point = point_on(symbol, fraction)
+    not above.any(other => is_inside(point, other))
+  })
+
+  F64(visible) / F64(count)
+}
+
+// Every order of the numbers below count.
+pub fn all_orders(count: Size) -> List<List<Int>> {
+  var orders: List<List<Int>> = [[]]
+  for next in 0..count {
+    orders =
+      orders.flat_map(order => List.filled_by(next + 1, at => order[..at] + [next] + order[at..]))
+  }
+
+  orders
+}
+
+// Symbols of mixed shapes and sizes, with their centers in a square of the given width.
+pub fn scattered(seed: u32, count: Size, width: F64) -> List<Symbol> {
+  var rng = random.new(seed)
+  List.filled_by(count, _ => Symbol {
+    shape: if rng.chance(0.5) { :circle } else { :square },
+    x: width * rng.float(),
+    y: width * rng.float(),
+    size: 1.0 + 3.0 * rng.float() * rng.float(),
+  })
 }

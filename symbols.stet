@@ -13,3 +13,8 @@ pub fn Symbol.circle(x: F64, y: F64, diameter: F64) -> Symbol {
 pub fn Symbol.square(x: F64, y: F64, side: F64) -> Symbol {
   Symbol { shape: :square, x, y, size: side }
 }
+
+// A size of 0 is allowed, since a chart's data may well have one.
+pub fn Symbol.is_valid(self) -> Bool {
+  @size >= 0.0 and (@x.abs() + @size / 2.0).is_finite() and (@y.abs() + @size / 2.0).is_finite()
+}

@@ -1,0 +1,96 @@
+import ./cover { hidden_spans }
+import ./model { GridSymbol, all_orders, sampled_share, scattered }
+import ./spans { Showing }
+
+type FewSymbols = List<GridSymbol> where it.size <= 6
+
+// The model's points are too coarse to tell close orders apart, so this measures spans. The tests
+// of those compare them with points.
+fn worst_share_of(symbols: [Symbol], order: [Int]) -> F64 {
+  var worst = ticks_per_edge
+  for level, index in order {
+    var showing = Showing.whole()
+    for above in order[level + 1..] {
+      for span in hidden_spans(symbols[index], symbols[above]) { _ = showing.hide(span) }
+    }
+
+    worst = min(worst, showing.tick_count())
+  }
+
+  F64(worst) / F64(ticks_per_edge)
+}
+
+fn expect_best_of_all_orders(symbols: [Symbol]) {
+  stack = arrange(symbols)
+  orders = all_orders(symbols.size)
+  expect orders.has(stack.order())
+  expect stack.layers.all(layer => layer.symbol == symbols[layer.index])
+  expect stack.worst_share() == worst_share_of(symbols, stack.order())
+  expect orders.map(order => worst_share_of(symbols, order)).max() == stack.worst_share()
+}
+
+test "no order is better, on a grid" (grid: FewSymbols) {
+  expect_best_of_all_orders(grid.map(each => each.symbol()))
+}
+
+test "no order is better, in a random heap" (seed: u32) {
+  expect_best_of_all_orders(scattered(seed, 5, 2.0))
+}
+
+test "each share is what a reader sees" (seed: u32) {
+  stack = arrange(scattered(seed, 10, 4.0))
+  for level, layer in stack.layers {
+    above = stack.layers[level + 1..].map(other => other.symbol)
+    expect layer.visible_share.is_near(sampled_share(layer.symbol, above, 1000), 0.01)
+  }
+}
+
+test "a small symbol goes on top of one that contains it" {
+  stack = arrange([Symbol.circle(0.0, 0.0, 1.0), Symbol.square(0.0, 0.0, 3.0)])
+  expect stack.order() == [1, 0] and stack.worst_share() == 1.0
+}
+
+test "the largest symbol doesn't go at the bottom if small ones would bury it" {
+  var symbols: List<Symbol> = [Symbol.square(0.0, 0.0, 2.2)]
+  for (x, y) in [(1.5, 0.0), (0.0, 1.5), (-1.5, 0.0), (0.0, -1.5)] {
+    symbols.push(Symbol.circle(x, y, 2.0))
+  }
+
+  stack = arrange(symbols)
+  expect worst_share_of(symbols, [0, 1, 2, 3, 4]) < 0.2
+  expect stack.order()[0] != 0 and stack.worst_share() > 0.6
+}
+
+test "in a tie the larger symbol goes lower, and then the earlier one" {
+  apart = [Symbol.circle(0.0, 0.0, 1.0), Symbol.circle(5.0, 0.0, 2.0), Symbol.square(9.0, 0.0, 1.0)]
+  expect arrange(apart).order() == [1, 0, 2]
+}
+
+test "no symbols make an empty stack" {
+  stack = arrange([])
+  expect stack.layers.is_empty() and stack.worst_share() == 1.0
+}
+
+test "a symbol of size 0 neither hides nor is hidden" {
+  dot = Symbol { shape: each(Shape.all), x: each(0.0, 1.0), y: 0.0, size: 0.0 }
+  expect arrange([dot, dot, Symbol.circle(0.0, 0.0, 2.0)]).worst_share() == 1.0
+}
+
+test "a symbol that can't be drawn is refused" {
+  bad = each(
+    Symbol.circle(0.0, 0.0, -1.0),
+    Symbol.circle(0.0, 0.0, F64.nan()),
+    Symbol.circle(0.0, 0.0, F64.infinity()),
+    Symbol.square(F64.nan(), 0.0, 1.0),
+    Symbol.square(0.0, -F64.infinity(), 1.0),
+    Symbol.square(0.0, F64.max_value(), F64.max_value()),
+  )
+
+  expect arrange([Symbol.circle(0.0, 0.0, 1.0), bad]) fails :invalid_symbol(1)
+}
+
+test "any floats are either refused or stacked" (symbols: List<Symbol>) {
+  valid = symbols.filter(symbol => symbol.is_valid())
+  if valid.size < symbols.size { expect arrange(symbols) fails :invalid_symbol(_) }
+  expect arrange(valid).layers.count(layer => 0.0 <= layer.visible_share <= 1.0) == valid.size
+}
