@@ -6,11 +6,13 @@
 pub module
 
 import ./ordering { layers_from_bottom }
+import ./requirements { find_cycle }
 import ./spans { ticks_per_edge }
 import ./symbols as shapes
 
 pub type Shape = shapes.Shape
 pub type Symbol = shapes.Symbol
+pub type Requirement = requirements.Requirement
 
 // One symbol in its place in the stack.
 pub data Layer {
@@ -31,24 +33,44 @@ pub fn Stack.order(self) -> List<Int> { @layers.map(layer => layer.index) }
 // The visible share of the worst-off symbol, or 1 if there are no symbols.
 pub fn Stack.worst_share(self) -> F64 { @layers.map(layer => layer.visible_share).min() else 1.0 }
 
-pub type Problem = invalid_symbol(Int)
+pub type Problem =
+  // The symbol with this index has a negative size, or reaches a coordinate that isn't finite.
+  | invalid_symbol(Int)
+  // The requirement with this index names a symbol that isn't in the list.
+  | invalid_requirement(Int)
+  // Each of these symbols is required to be below the next, and the last below the first.
+  | circular(List<Int>)
 
 Problem is Shown {
   fn text(self) -> Text {
     match self {
       :invalid_symbol(index) =>
         "symbol {index} has a negative size, or doesn't lie at finite coordinates"
+      :invalid_requirement(index) => "requirement {index} names a symbol that isn't in the list"
+      :circular(cycle) => {
+        chain = (cycle + cycle.first_items(1)).map(index => "{index}").join(" below ")
+        "the required order is circular: {chain}"
+      }
     }
   }
 }
 
-// Finds an order that gives the worst-off symbol the largest visible share.
-pub fn arrange(symbols: [Symbol]) -> Stack fails Problem {
+// Of the orders that obey the requirements, finds one that gives the worst-off symbol the largest
+// visible share.
+pub fn arrange(symbols: [Symbol], required: [Requirement] = []) -> Stack fails Problem {
   if symbols.find_where(symbol => not symbol.is_valid()) is some(index) {
     fail :invalid_symbol(index)
   }
 
-  layers = layers_from_bottom(symbols).map(layer => Layer {
+  if required.find_where(pair => not pair.fits(symbols.size)) is some(index) {
+    fail :invalid_requirement(index)
+  }
+
+  stacked = layers_from_bottom(symbols, required) else fail :circular(
+    find_cycle(symbols.size, required) else panic("only a cycle rules out every order")
+  )
+
+  layers = stacked.map(layer => Layer {
     index: layer.symbol,
     symbol: symbols[layer.symbol],
     visible_share: F64(layer.showing.tick_count()) / F64(ticks_per_edge),

@@ -1,3 +1,5 @@
+import random
+
 import ./cover { hidden_spans }
 import ./model { GridSymbol, all_orders, sampled_share, scattered }
 import ./spans { Showing }
@@ -20,13 +22,27 @@ fn worst_share_of(symbols: [Symbol], order: [Int]) -> F64 {
   F64(worst) / F64(ticks_per_edge)
 }
 
-fn expect_best_of_all_orders(symbols: [Symbol]) {
-  stack = arrange(symbols)
-  orders = all_orders(symbols.size)
-  expect orders.has(stack.order())
+fn obeys(order: [Int], pair: Requirement) -> Bool {
+  order.find(pair.below) is some(level) and order[level + 1..].has(pair.above)
+}
+
+fn is_cycle(cycle: [Int], required: [Requirement]) -> Bool {
+  cycle.size > 0 and Set.of(cycle).size == cycle.size and every at, below in cycle {
+    required.has(Requirement { below, above: cycle[(at + 1) % cycle.size] })
+  }
+}
+
+fn expect_best_of_all_orders(symbols: [Symbol], required: [Requirement] = []) {
+  permitted = all_orders(symbols.size).filter(order => required.all(pair => obeys(order, pair)))
+  stack = arrange(symbols, required) catch problem {
+    expect permitted.is_empty() and problem is :circular(cycle) and is_cycle(cycle, required)
+    return
+  }
+
+  expect permitted.has(stack.order())
   expect stack.layers.all(layer => layer.symbol == symbols[layer.index])
   expect stack.worst_share() == worst_share_of(symbols, stack.order())
-  expect orders.map(order => worst_share_of(symbols, order)).max() == stack.worst_share()
+  expect permitted.map(order => worst_share_of(symbols, order)).max() == stack.worst_share()
 }
 
 test "no order is better, on a grid" (grid: FewSymbols) {
@@ -35,6 +51,40 @@ test "no order is better, on a grid" (grid: FewSymbols) {
 
 test "no order is better, in a random heap" (seed: u32) {
   expect_best_of_all_orders(scattered(seed, 5, 2.0))
+}
+
+test "no permitted order is better, and only a cycle is refused" (seed: u32) {
+  var rng = random.new(seed), required = List<Requirement>()
+  for _ in 0..6 {
+    below = rng.below(5)
+    required.push(Requirement { below, above: (below + rng.between(1, 4)) % 5 })
+    expect_best_of_all_orders(scattered(seed, 5, 2.0), required)
+  }
+}
+
+test "a requirement is obeyed even if it buries a symbol, or is given twice" {
+  pair = Requirement { below: 0, above: 1 }
+  stack = arrange([Symbol.circle(0.0, 0.0, 1.0), Symbol.square(0.0, 0.0, 3.0)], [pair, pair])
+  expect stack.order() == [0, 1] and stack.worst_share() == 0.0
+}
+
+test "a cycle is reported without the symbols that only lead to it or from it" {
+  required =
+    [(0, 1), (1, 2), (2, 3), (3, 1), (3, 4)].map(((below, above)) => Requirement { below, above })
+  expect arrange(scattered(1, 5, 99.0), required) fails :circular([1, 2, 3])
+  expect "{Problem.circular([1, 2, 3])}"
+    == "the required order is circular: 1 below 2 below 3 below 1"
+}
+
+test "a symbol can't be below itself" {
+  expect arrange(scattered(1, 2, 2.0), [Requirement { below: 1, above: 1 }]) fails :circular([1])
+}
+
+test "a requirement for a symbol that doesn't exist is refused" {
+  missing = each(-1, 2, Int.max_value())
+  bad = each(Requirement { below: missing, above: 0 }, Requirement { below: 0, above: missing })
+  required = [Requirement { below: 0, above: 1 }, bad]
+  expect arrange(scattered(1, 2, 2.0), required) fails :invalid_requirement(1)
 }
 
 test "each share is what a reader sees" (seed: u32) {
