@@ -6,6 +6,7 @@
 pub module
 
 import ./ordering { layers_from_bottom }
+import ./pieces { pieces_of }
 import ./requirements { find_cycle }
 import ./spans { ticks_per_edge }
 import ./symbols as shapes
@@ -13,6 +14,10 @@ import ./symbols as shapes
 pub type Shape = shapes.Shape
 pub type Symbol = shapes.Symbol
 pub type Requirement = requirements.Requirement
+pub type Piece = pieces.Piece
+pub type Arc = pieces.Arc
+pub type Line = pieces.Line
+pub type Point = pieces.Point
 
 // One symbol in its place in the stack.
 pub data Layer {
@@ -20,6 +25,9 @@ pub data Layer {
   symbol: Symbol,
   // The part of the edge's length that shows, from 0 to 1.
   visible_share: F64,
+  // Together, these make up the whole edge.
+  visible: List<Piece>,
+  hidden: List<Piece>,
 }
 
 pub data Stack {
@@ -74,6 +82,8 @@ pub fn arrange(symbols: [Symbol], required: [Requirement] = []) -> Stack fails P
     index: layer.symbol,
     symbol: symbols[layer.symbol],
     visible_share: F64(layer.showing.tick_count()) / F64(ticks_per_edge),
+    visible: pieces_of(symbols[layer.symbol], layer.showing.spans),
+    hidden: pieces_of(symbols[layer.symbol], layer.showing.gaps()),
   })
 
   Stack { layers }

@@ -1,7 +1,8 @@
+import math { pi }
 import random
 
 import ./cover { hidden_spans }
-import ./model { GridSymbol, all_orders, sampled_share, scattered }
+import ./model { GridSymbol, all_orders, is_inside, sampled_share, scattered }
 import ./spans { Showing }
 
 type FewSymbols = List<GridSymbol> where it.size <= 6
@@ -93,6 +94,51 @@ test "each share is what a reader sees" (seed: u32) {
     above = stack.layers[level + 1..].map(other => other.symbol)
     expect layer.visible_share.is_near(sampled_share(layer.symbol, above, 1000), 0.01)
   }
+}
+
+// A point that's part of the way along a piece, and a hair toward the symbol's center.
+fn point_along(piece: Piece, fraction: F64, symbol: Symbol) -> (F64, F64) {
+  point = match piece {
+    :arc(arc) => arc.point_at(arc.start_angle + fraction * (arc.end_angle - arc.start_angle))
+    :line(line) => Point {
+      x: line.from.x + fraction * (line.to.x - line.from.x),
+      y: line.from.y + fraction * (line.to.y - line.from.y),
+    }
+  }
+
+  (point.x + 1e-11 * (symbol.x - point.x), point.y + 1e-11 * (symbol.y - point.y))
+}
+
+fn total_length(pieces: [Piece]) -> F64 {
+  var total = 0.0
+  for piece in pieces { total += piece.length() }
+  total
+}
+
+fn expect_true_pieces(symbols: [Symbol]) {
+  stack = arrange(symbols)
+  for level, layer in stack.layers {
+    above = stack.layers[level + 1..].map(other => other.symbol)
+    perimeter = layer.symbol.size * if layer.symbol.shape is :circle { pi } else { 4.0 }
+    expect total_length(layer.visible).is_near(layer.visible_share * perimeter, 1e-9)
+    expect total_length(layer.visible + layer.hidden).is_near(perimeter, 1e-9)
+    for at, piece in layer.visible + layer.hidden {
+      for fraction in [0.0123, 0.381966, 0.9876] {
+        point = point_along(piece, fraction, layer.symbol)
+        expect is_inside(point, layer.symbol)
+        expect not is_inside(point, Symbol { ..layer.symbol, size: layer.symbol.size - 1e-9 })
+        expect above.any(other => is_inside(point, other)) == (at >= layer.visible.size)
+      }
+    }
+  }
+}
+
+test "the pieces are what a reader sees, on a grid" (grid: FewSymbols) {
+  expect_true_pieces(grid.map(each => each.symbol()))
+}
+
+test "the pieces are what a reader sees, in a random heap" (seed: u32) {
+  expect_true_pieces(scattered(seed, 10, 4.0))
 }
 
 test "a small symbol goes on top of one that contains it" {
