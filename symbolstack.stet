@@ -41,6 +41,13 @@ pub fn Stack.order(self) -> List<Int> { @layers.map(layer => layer.index) }
 // The visible share of the worst-off symbol, or 1 if there are no symbols.
 pub fn Stack.worst_share(self) -> F64 { @layers.map(layer => layer.visible_share).min() else 1.0 }
 
+// The layers whose visible share is less than the threshold, worst first.
+pub fn Stack.badly_hidden(self, threshold: F64 = 0.25) -> List<Layer> {
+  require 0.0 <= threshold <= 1.0
+
+  @layers.filter(layer => layer.visible_share < threshold).sorted_by(layer => layer.visible_share)
+}
+
 pub type Problem =
   // The symbol with this index has a negative size, or reaches a coordinate that isn't finite.
   | invalid_symbol(Int)

@@ -162,6 +162,23 @@ test "in a tie the larger symbol goes lower, and then the earlier one" {
   expect arrange(apart).order() == [1, 0, 2]
 }
 
+test "the badly hidden symbols are those under the threshold, worst first" {
+  // The last square is required on top, and leaves about 27%, 14%, 50% and 0% of the others.
+  symbols = [
+    Symbol.square(9.0625, 0.0, 2.0),
+    Symbol.circle(0.0, 9.1, 2.0),
+    Symbol.square(0.0, -10.0, 2.0),
+    Symbol.circle(0.0, 0.0, 2.0),
+    Symbol.square(0.0, 0.0, 20.0),
+  ]
+
+  stack = arrange(symbols, List.filled_by(4, below => Requirement { below, above: 4 }))
+  expect stack.badly_hidden().map(layer => layer.index) == [3, 1]
+  expect stack.badly_hidden(0.5).map(layer => layer.index) == [3, 1, 0]
+  expect stack.badly_hidden(1.0).map(layer => layer.index) == [3, 1, 0, 2]
+  expect stack.badly_hidden(0.0).is_empty()
+}
+
 test "no symbols make an empty stack" {
   stack = arrange([])
   expect stack.layers.is_empty() and stack.worst_share() == 1.0
