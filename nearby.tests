@@ -1,0 +1,31 @@
+import random
+
+import ./model { scattered }
+
+fn Tree.all_near(self, symbol: Size) -> List<Int> {
+  var search = @search_near(symbol), found = List<Int>()
+  while @next(edit search) is some(other) { found.push(other) }
+  found
+}
+
+fn boxes_meet(a: Symbol, b: Symbol) -> Bool {
+  2.0 * max((a.x - b.x).abs(), (a.y - b.y).abs()) <= a.size + b.size
+}
+
+test "it finds each remaining symbol whose box meets the given one's, once" (seed: u32, count: u8) {
+  symbols = scattered(seed, count % 70, 12.0)
+  var tree = Tree.of(symbols), remaining = List.filled_by(symbols.size, i => i)
+  var rng = random.new(seed)
+  while rng.choice(remaining) is some(symbol) {
+    remaining.retain(other => other != symbol)
+    expect tree.all_near(symbol).sorted()
+      == remaining.filter(other => boxes_meet(symbols[symbol], symbols[other]))
+
+    tree.remove(symbol)
+  }
+}
+
+test "among concentric symbols, the nearest in size come first" {
+  symbols = [5.0, 1.0, 9.0, 2.0].map(size => Symbol.circle(0.0, 0.0, size))
+  expect Tree.of(symbols).all_near(1) == [3, 0, 2]
+}
