@@ -4,6 +4,8 @@
 // to a tick once, and all the rest is exact, so shares can be compared with no tolerance, and
 // taking a symbol away can never seem to hide more of another.
 
+part proofs/spans
+
 pub const ticks_per_edge = 1 << 32
 
 pub type Tick = Int where 0 <= it <= ticks_per_edge
@@ -14,15 +16,47 @@ pub data Span { start: Tick, end: Tick }
 pub const empty_span = Span { start: 0, end: 0 }
 pub const whole_span = Span { start: 0, end: ticks_per_edge }
 
+pub spec fn Span.has(self, tick: Int) -> Bool { @start <= tick < @end }
+
+pub spec fn any_has(spans: [Span], tick: Int) -> Bool {
+  any span in spans { span.has(tick) }
+}
+
 // The spans are in order, and none is empty or touches the next.
+spec fn are_separate(spans: [Span]) -> Bool {
+  (every span in spans { span.start < span.end }) and every j in 0..spans.size {
+    every i in 0..j { spans[i].end < spans[j].start }
+  }
+}
+
 pub type Showing { pub readonly spans: List<Span> }
+  claim are_separate(@spans)
 
-pub fn Showing.whole() -> Showing { Showing { spans: [whole_span] } }
+pub spec fn Showing.has(self, tick: Int) -> Bool { any_has(@spans, tick) }
 
-pub fn Showing.tick_count(self) -> Int { @spans.sum(span => span.end - span.start) }
+pub fn Showing.whole() -> Showing {
+  claim every tick in 0..ticks_per_edge { result.has(tick) }
+
+  Showing { spans: [whole_span] }
+}
+
+pub spec fn Showing.ticks(self) -> Int { range_list(0, ticks_per_edge).count(tick => @has(tick)) }
+
+pub fn Showing.tick_count(self) -> Int {
+  claim result == @ticks()
+
+  proof lengths_count_ticks(@spans, ticks_per_edge)
+  @spans.sum(span => span.end - span.start)
+}
 
 // Returns whether any of the span was showing.
 pub fn Showing.hide(edit self, hidden: Span) -> Bool {
+  claim every tick in 0..ticks_per_edge {
+    @has(tick) == ((old self).has(tick) and not hidden.has(tick))
+  }
+
+  claim result or self == old self
+
   if hidden.start >= hidden.end { return false }
   first = @spans.partition_point(span => span.end <= hidden.start)
   past = @spans.partition_point(span => span.start < hidden.end)
@@ -30,16 +64,52 @@ pub fn Showing.hide(edit self, hidden: Span) -> Bool {
 
   head = Span { start: @spans[first].start, end: hidden.start }
   tail = Span { start: hidden.end, end: @spans[past - 1].end }
+  spec (earlier, met, later) = (@spans[..first], @spans[first..past], @spans[past..])
+  prove @spans == earlier + met + later
+  prove every tick in 0..ticks_per_edge {
+    (old self).has(tick) == (any_has(earlier, tick) or any_has(met, tick) or any_has(later, tick))
+  } by {
+    joined_has(earlier, met, later, tick)
+  }
+
+  prove every tick in 0..ticks_per_edge {
+    if hidden.has(tick) { not any_has(earlier, tick) and not any_has(later, tick) }
+  }
+
+  prove every tick in 0..ticks_per_edge {
+    (head.has(tick) or tail.has(tick)) == (any_has(met, tick) and not hidden.has(tick))
+  }
+
   @spans.remove_range(first, past)
   if tail.start < tail.end { @spans.insert(first, tail) }
   if head.start < head.end { @spans.insert(first, head) }
+  spec kept = (if head.start < head.end { [head] } else { [] })
+    + (if tail.start < tail.end { [tail] } else { [] })
+  prove @spans == earlier + kept + later
+  prove every tick in 0..ticks_per_edge {
+    any_has(kept, tick) == (head.has(tick) or tail.has(tick))
+  }
+
+  prove every tick in 0..ticks_per_edge {
+    any_has(@spans, tick) == (any_has(earlier, tick) or any_has(kept, tick) or any_has(later, tick))
+  } by {
+    joined_has(earlier, kept, later, tick)
+  }
+
   true
 }
 
 // The spans that aren't showing, in order.
 pub fn Showing.gaps(self) -> List<Span> {
+  claim every tick in 0..ticks_per_edge { any_has(result, tick) == not @has(tick) }
+
   var gaps = List<Span>(), start: Tick = 0
-  for span in @spans {
+  for at, span in @spans {
+    invariant start == if at == 0 { 0 } else { @spans[at - 1].end }
+    invariant every tick in 0..ticks_per_edge {
+      any_has(gaps, tick) == (tick < start and not @has(tick))
+    }
+
     if start < span.start { gaps.push(Span { start, end: span.start }) }
     start = span.end
   }

@@ -1,0 +1,24 @@
+part of spans
+
+proof fn lengths_count_ticks(spans: [Span], end: Int) {
+  require are_separate(spans), end >= 0, every span in spans { span.end <= end }
+  claim spans.sum(span => span.end - span.start)
+    == range_list(0, end).count(tick => any_has(spans, tick))
+
+  if spans.last() is some(last) {
+    rest = spans[..spans.size - 1]
+    lengths_count_ticks(rest, last.start)
+    prove every tick in 0..last.start { any_has(spans, tick) == any_has(rest, tick) }
+    count_same(range_list(0, last.start), tick => any_has(spans, tick), tick => any_has(rest, tick))
+    prove every tick in last.start..last.end { any_has(spans, tick) }
+    prove range_list(last.start, last.end).count(tick => any_has(spans, tick))
+      == last.end - last.start
+    prove range_list(last.end, end).count(tick => any_has(spans, tick)) == 0
+    prove range_list(0, end)
+      == range_list(0, last.start) + range_list(last.start, last.end) + range_list(last.end, end)
+  }
+}
+
+proof fn joined_has(a: [Span], b: [Span], c: [Span], tick: Int) {
+  claim any_has(a + b + c, tick) == (any_has(a, tick) or any_has(b, tick) or any_has(c, tick))
+}
