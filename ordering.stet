@@ -8,58 +8,182 @@
 // watches one of those that are required below it. After that, it watches a few that between them
 // hide all that's hidden of it. So a crowd needs no record of each pair that overlaps.
 
+part proofs/ordering
+
 import ./candidates { Candidates, Layer }
 import ./pile { Pile }
 import ./requirements { Requirement, required_below }
+import ./rules { hides, is_permitted, is_visible, obeys, shows_at_most, visible_ticks }
+import ./spans { Showing, ticks_per_edge }
 import ./symbols { Symbol }
 
 // Both lists have an item for each symbol.
 type Builder {
+  required: ProofOnly<List<Requirement>>,
   unplaced: Pile,
   waits_for: List<List<Size>>,
   watchers: List<Set<Size>>,
   candidates: Candidates,
 }
 
+pub spec fn order_of(layers: [Layer]) -> [Int] { layers.map(layer => Int(layer.symbol)) }
+
 // Returns none if no order obeys the requirements.
 pub fn layers_from_bottom(symbols: [Symbol], required: [Requirement]) -> List<Layer>? {
+  require required.all(pair => pair.fits(symbols.size))
+  claim if result is some(layers) { is_permitted(order_of(layers), symbols.size, required) }
+  claim if result is none {
+    every rival: List<Int> { not is_permitted(rival, symbols.size, required) }
+  }
+
+  claim if result is some(layers) {
+    every layer in layers { is_unbeaten(symbols, required, layer.showing.ticks()) }
+  }
+
+  var builder = Builder.new(symbols, required), layers = List<Layer>()
+  for level in 0..symbols.size {
+    invariant builder.is_sound() and builder.tracks_all()
+    invariant identical(builder.unplaced.symbols, symbols) and builder.required == required
+    invariant layers.size == level
+    invariant builder.unplaced.is_present.count(flag => flag) == symbols.size - level
+    invariant every symbol in 0..symbols.size {
+      order_of(layers).has(symbol) == not builder.unplaced.has(symbol)
+    }
+
+    invariant every symbol in order_of(layers) { 0 <= symbol < symbols.size }
+    invariant every high in 0..level {
+      every low in 0..high { order_of(layers)[low] != order_of(layers)[high] }
+    }
+
+    invariant obeys(order_of(layers), required)
+    invariant every layer in layers { is_unbeaten(symbols, required, layer.showing.ticks()) }
+
+    layers.push(try builder.place_next())
+  }
+
+  layers
+}
+
+// Whether every permitted order leaves some symbol with no more than this many ticks showing.
+pub spec fn is_unbeaten(symbols: [Symbol], required: [Requirement], ticks: Int) -> Bool {
+  every rival: List<Int> {
+    if is_permitted(rival, symbols.size, required) { shows_at_most(symbols, rival, ticks) }
+  }
+}
+
+fn Builder.new(symbols: [Symbol], required: [Requirement]) -> Builder {
+  require required.all(pair => pair.fits(symbols.size))
+  claim result.is_sound() and result.tracks_all()
+  claim identical(result.unplaced.symbols, symbols) and result.required == required
+  claim every flag in result.unplaced.is_present { flag }
+
   var builder = Builder {
+    required: proof_only(required),
     unplaced: Pile.of(symbols),
     waits_for: required_below(symbols.size, required),
     watchers: List.filled(symbols.size, Set<Size>()),
     candidates: Candidates.new(symbols.size),
   }
 
-  for symbol in 0..symbols.size { builder.consider(symbol) }
+  for symbol in 0..symbols.size {
+    invariant builder.is_sound() and every done in 0..symbol { builder.tracks(done) }
+    invariant identical(builder.unplaced.symbols, symbols) and builder.required == required
+    invariant every flag in builder.unplaced.is_present { flag }
 
-  var layers = List<Layer>()
-  for _ in 0..symbols.size {
-    layer = try builder.candidates.take_best()
-    builder.place(layer.symbol)
-    layers.push(layer)
+    builder.consider(symbol)
   }
 
-  layers
+  builder
+}
+
+// Returns none if all the unplaced symbols are waiting.
+fn Builder.place_next(edit self) -> Layer? {
+  proved require @is_sound() and @tracks_all() and @unplaced.is_present.has(true)
+  spec symbols = old @unplaced.symbols
+  spec required = old @required
+  claim identical(@unplaced.symbols, symbols) and @required == required
+  claim if result is some(layer) {
+    @is_sound()
+      and @tracks_all()
+      and (old self).is_ready(layer.symbol)
+      and @unplaced.is_present == (old @unplaced.is_present).with_item_at(layer.symbol, false)
+      and is_unbeaten(symbols, required, layer.showing.ticks())
+  } else {
+    every rival: List<Int> { not is_permitted(rival, symbols.size, required) }
+  }
+
+  prove every rival: List<Int> {
+    if is_permitted(rival, symbols.size, required) {
+      any item in @candidates.showing {
+        item is some(showing) and shows_at_most(symbols, rival, showing.ticks())
+      }
+    }
+  } by {
+    some_candidate_matches(self, rival)
+  }
+
+  spec before = self
+  layer = try @candidates.take_best()
+  prove is_unbeaten(symbols, required, layer.showing.ticks())
+  @unplaced.remove(layer.symbol)
+  watchers = replace(edit @watchers[layer.symbol], Set<Size>())
+  prove every symbol in 0..symbols.size {
+    if @unplaced.has(symbol) and not watchers.has(symbol) { @tracks(symbol) }
+  }
+
+  spec placed = @unplaced
+  for watcher in watchers {
+    invariant @is_sound() and identical(@unplaced, placed) and @required == required
+    invariant every symbol in 0..symbols.size {
+      if @unplaced.has(symbol) and not _rest.has(symbol) { @tracks(symbol) }
+    }
+
+    if @unplaced.has(watcher) { @consider(watcher) }
+  }
+
+  layer
 }
 
 fn Builder.consider(edit self, symbol: Size) {
-  while @waits_for[symbol].last() is some(below) {
-    if @unplaced.has(below) {
-      @watchers[below].add(symbol)
-      return
-    }
+  proved require @is_sound() and @unplaced.has(symbol)
+  claim identical(@unplaced, old @unplaced) and @required == old @required
+  claim @is_sound() and @tracks(symbol)
+  claim every other in 0..@watchers.size {
+    if (old self).tracks(other) { @tracks(other) }
+  }
 
-    _ = @waits_for[symbol].pop()
+  if first_unplaced(edit @waits_for[symbol], @unplaced) is some(below) {
+    add_watcher(edit @watchers, symbol, [below])
+    return
   }
 
   (showing, blockers) = @unplaced.measure_at_bottom(symbol)
-  for blocker in blockers { @watchers[blocker].add(symbol) }
+  add_watcher(edit @watchers, symbol, blockers)
   @candidates.offer(symbol, @unplaced.symbols[symbol].size, showing)
 }
 
-fn Builder.place(edit self, symbol: Size) {
-  @unplaced.remove(symbol)
-  for watcher in replace(edit @watchers[symbol], Set<Size>()) {
-    if @unplaced.has(watcher) { @consider(watcher) }
+// Drops the placed symbols that it passes, so that none is looked at twice.
+fn first_unplaced(edit symbols: List<Size>, unplaced: Pile) -> Size? {
+  claim every symbol in symbols { (old symbols).has(symbol) }
+  claim every symbol in old symbols {
+    if unplaced.has(symbol) { symbols.has(symbol) }
   }
+
+  claim if result is some(found) {
+    symbols.has(found) and unplaced.has(found)
+  } else {
+    symbols.is_empty()
+  }
+
+  while symbols.last() is some(last) and not unplaced.has(last) { _ = symbols.pop() }
+  symbols.last()
+}
+
+fn add_watcher(edit watchers: [Set<Size>], watcher: Size, watched: [Size]) {
+  claim every symbol in watched { symbol < watchers.size and watchers[symbol].has(watcher) }
+  claim every symbol, before in old watchers {
+    every other in before { watchers[symbol].has(other) }
+  }
+
+  for symbol in watched { watchers[symbol].add(watcher) }
 }

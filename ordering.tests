@@ -2,7 +2,6 @@ import random
 
 import ./cover { hidden_spans }
 import ./model { GridSymbol, scattered }
-import ./spans { Showing }
 
 // The plain version measures every symbol again at each step.
 fn plain_layers(symbols: [Symbol], required: [Requirement]) -> List<Layer>? {

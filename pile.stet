@@ -2,18 +2,30 @@
 
 import ./cover { hidden_spans }
 import ./nearby { Tree }
-import ./spans { Showing }
+import ./rules { hides }
+import ./spans { Showing, any_has, ticks_per_edge }
 import ./symbols { Symbol }
 
-pub type Pile { pub readonly symbols: List<Symbol>, is_present: List<Bool>, tree: Tree }
+pub type Pile {
+  pub readonly symbols: List<Symbol>,
+  pub readonly is_present: List<Bool>,
+  tree: Tree,
+}
+  claim @is_present.size == @symbols.size
 
 pub fn Pile.of(symbols: [Symbol]) -> Pile {
+  claim identical(result.symbols, symbols) and every flag in result.is_present { flag }
+
   Pile { symbols, is_present: List.filled(symbols.size, true), tree: Tree.of(symbols) }
 }
 
-pub fn Pile.has(self, symbol: Size) -> Bool { @is_present[symbol] }
+pub fn Pile.has(self, symbol: Size) -> Bool { symbol < @is_present.size and @is_present[symbol] }
 
 pub fn Pile.remove(edit self, symbol: Size) {
+  require symbol < @symbols.size
+  claim identical(@symbols, old @symbols)
+    and @is_present == (old @is_present).with_item_at(symbol, false)
+
   @is_present[symbol] = false
   @tree.remove(symbol)
 }
@@ -21,19 +33,50 @@ pub fn Pile.remove(edit self, symbol: Size) {
 // Returns what would show of a symbol under all the others, and its blockers: some of those others,
 // which are enough to hide the rest of it.
 pub fn Pile.measure_at_bottom(self, symbol: Size) -> (Showing, List<Size>) {
+  claim every blocker in result.1 { blocker != symbol and @has(blocker) }
+  claim every tick in 0..ticks_per_edge {
+    result.0.has(tick) or any blocker in result.1 { hides(@symbols, symbol, blocker, tick) }
+  }
+
   var showing = Showing.whole(), blockers = List<Size>()
 
   // Near symbols hide the most, so trying them first keeps the blockers few, and soon finishes with
   // a symbol that's buried.
   var search = @tree.search_near(symbol)
   while not showing.spans.is_empty() and @tree.next(edit search) is some(other) {
-    var hides_more = false
-    for span in hidden_spans(@symbols[symbol], @symbols[other]) {
-      if showing.hide(span) { hides_more = true }
+    invariant every blocker in blockers { blocker != symbol and @has(blocker) }
+    invariant every tick in 0..ticks_per_edge {
+      showing.has(tick) or any blocker in blockers { hides(@symbols, symbol, blocker, tick) }
     }
 
-    if hides_more { blockers.push(other) }
+    if other == symbol or not @has(other) {
+      panic("a search only finds the other remaining symbols")
+    }
+
+    if hide_under(@symbols, symbol, other, edit showing) { blockers.push(other) }
   }
 
   (showing, blockers)
+}
+
+// Returns whether the upper symbol hid anything that was showing.
+fn hide_under(symbols: [Symbol], lower: Size, upper: Size, edit showing: Showing) -> Bool {
+  claim every tick in 0..ticks_per_edge {
+    showing.has(tick) == ((old showing).has(tick) and not hides(symbols, lower, upper, tick))
+  }
+
+  claim result or showing == old showing
+
+  spans = hidden_spans(symbols[lower], symbols[upper])
+  var hides_more = false
+  for at, span in spans {
+    invariant hides_more or showing == old showing
+    invariant every tick in 0..ticks_per_edge {
+      showing.has(tick) == ((old showing).has(tick) and not any_has(spans[..at], tick))
+    }
+
+    if showing.hide(span) { hides_more = true }
+  }
+
+  hides_more
 }

@@ -12,6 +12,11 @@ pub fn Requirement.fits(self, symbol_count: Size) -> Bool {
 // For each symbol, those that are required to be below it.
 pub fn required_below(symbol_count: Size, required: [Requirement]) -> List<List<Size>> {
   require required.all(pair => pair.fits(symbol_count))
+  claim result.size == symbol_count
+  claim every pair in required { result[pair.above].has(pair.below) }
+  claim every above, symbols in result {
+    every below in symbols { required.has(Requirement { below, above }) }
+  }
 
   var below = List.filled(symbol_count, List<Size>())
   for pair in required { below[pair.above].push(pair.below) }

@@ -1,0 +1,83 @@
+part of ordering
+
+// A symbol is ready when all those that are required below it have been placed.
+spec fn Builder.is_ready(self, symbol: Size) -> Bool {
+  @unplaced.has(symbol) and every pair in @required {
+    if pair.above == symbol { not @is_unplaced(pair.below) }
+  }
+}
+
+spec fn Builder.is_unplaced(self, symbol: Int) -> Bool {
+  0 <= symbol < @unplaced.is_present.size and @unplaced.is_present[symbol]
+}
+
+spec fn Builder.is_sound(self) -> Bool {
+  count = @unplaced.symbols.size
+  @waits_for.size == count
+    and @watchers.size == count
+    and @candidates.showing.size == count
+    and (every pair in @required {
+      pair.fits(count) and (not @is_unplaced(pair.below) or @waits_for[pair.above].has(pair.below))
+    })
+    and (every above, symbols in @waits_for {
+      every below in symbols { @required.has(Requirement { below, above }) }
+    })
+    and every symbol, item in @candidates.showing { item is none or @is_ready(symbol) }
+}
+
+spec fn Builder.watches(self, symbol: Size, other: Int) -> Bool {
+  @is_unplaced(other) and other < @watchers.size and @watchers[other].has(symbol)
+}
+
+// A symbol is watching one that it waits for, or else the ones that hide what it doesn't show.
+spec fn Builder.tracks(self, symbol: Size) -> Bool {
+  if @candidates.showing.get(symbol) is some(some(showing)) {
+    every tick in 0..ticks_per_edge {
+      showing.has(tick) or any other in 0..@watchers.size {
+        other != symbol
+          and @watches(symbol, other)
+          and hides(@unplaced.symbols, symbol, other, tick)
+      }
+    }
+  } else {
+    any pair in @required { pair.above == symbol and @watches(symbol, pair.below) }
+  }
+}
+
+spec fn Builder.tracks_all(self) -> Bool {
+  every symbol in 0..@unplaced.symbols.size {
+    if @unplaced.has(symbol) { @tracks(symbol) }
+  }
+}
+
+// Of the unplaced symbols, take the one that's lowest in a rival order. It's a candidate, and all
+// of its blockers are above it there too, so it shows no more in that order than it would here.
+proof fn some_candidate_matches(builder: Builder, rival: [Int]) {
+  require builder.is_sound(), builder.tracks_all(), builder.unplaced.is_present.has(true)
+  require is_permitted(rival, builder.unplaced.symbols.size, builder.required)
+  claim any item in builder.candidates.showing {
+    item is some(showing) and shows_at_most(builder.unplaced.symbols, rival, showing.ticks())
+  }
+
+  symbols = builder.unplaced.symbols
+  if builder.unplaced.is_present.find(true) is some(unplaced) { prove rival.has(unplaced) }
+  prove any symbol in rival { builder.is_unplaced(symbol) }
+  if rival.find_where(symbol => builder.is_unplaced(symbol)) is some(level) {
+    (lowest, above) = (rival[level], rival[level + 1..])
+    prove builder.tracks(lowest)
+    prove builder.is_ready(lowest)
+    prove every other in 0..symbols.size {
+      if builder.is_unplaced(other) and other != lowest { above.has(other) }
+    }
+
+    prove builder.candidates.showing[lowest] is not none
+    if builder.candidates.showing[lowest] is some(showing) {
+      prove every tick in 0..ticks_per_edge {
+        if is_visible(symbols, lowest, above, tick) { showing.has(tick) }
+      }
+
+      prove visible_ticks(symbols, lowest, above) <= showing.ticks()
+      prove shows_at_most(symbols, rival, showing.ticks())
+    }
+  }
+}

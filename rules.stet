@@ -1,0 +1,53 @@
+// What it means for an order to be permitted, and how much it shows. Only claims use these.
+//
+// An order lists the symbols' indexes, bottom first.
+
+import ./cover { hidden_spans }
+import ./requirements { Requirement }
+import ./spans { any_has, ticks_per_edge }
+import ./symbols { Symbol }
+
+pub spec fn has_each_once(order: [Int], symbol_count: Int) -> Bool {
+  order.size == symbol_count
+    and (every symbol in order { 0 <= symbol < symbol_count })
+    and (every symbol in 0..symbol_count { order.has(symbol) })
+    and every high in 0..order.size {
+      every low in 0..high { order[low] != order[high] }
+    }
+}
+
+pub spec fn obeys(order: [Int], required: [Requirement]) -> Bool {
+  every pair in required {
+    every level, symbol in order {
+      if symbol == pair.above { order[..level].has(pair.below) }
+    }
+  }
+}
+
+pub spec fn is_permitted(order: [Int], symbol_count: Int, required: [Requirement]) -> Bool {
+  has_each_once(order, symbol_count) and obeys(order, required)
+}
+
+pub spec fn hides(symbols: [Symbol], lower: Int, upper: Int, tick: Int) -> Bool {
+  opaque
+
+  0 <= lower < symbols.size
+    and 0 <= upper < symbols.size
+    and hidden_spans(symbols[lower], symbols[upper]) returns _
+    and any_has(hidden_spans(symbols[lower], symbols[upper]), tick)
+}
+
+pub spec fn is_visible(symbols: [Symbol], symbol: Int, above: [Int], tick: Int) -> Bool {
+  every upper in above { not hides(symbols, symbol, upper, tick) }
+}
+
+pub spec fn visible_ticks(symbols: [Symbol], symbol: Int, above: [Int]) -> Int {
+  range_list(0, ticks_per_edge).count(tick => is_visible(symbols, symbol, above, tick))
+}
+
+// Whether the order leaves some symbol with no more than this many ticks showing.
+pub spec fn shows_at_most(symbols: [Symbol], order: [Int], ticks: Int) -> Bool {
+  any level in 0..order.size {
+    visible_ticks(symbols, order[level], order[level + 1..]) <= ticks
+  }
+}
