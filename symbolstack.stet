@@ -5,10 +5,11 @@
 
 pub module
 
-import ./ordering { layers_from_bottom }
+import ./ordering { is_unbeaten, layers_from_bottom, order_of }
 import ./pieces { pieces_of }
 import ./requirements { find_cycle }
-import ./spans { ticks_per_edge }
+import ./rules { is_permitted }
+import ./spans { Showing, ticks_per_edge }
 import ./symbols as shapes
 
 pub type Shape = shapes.Shape
@@ -44,6 +45,7 @@ pub fn Stack.worst_share(self) -> F64 { @layers.map(layer => layer.visible_share
 // The layers whose visible share is less than the threshold, worst first.
 pub fn Stack.badly_hidden(self, threshold: F64 = 0.25) -> List<Layer> {
   require 0.0 <= threshold <= 1.0
+  claim is_permutation(result, @layers.filter(layer => layer.visible_share < threshold))
 
   @layers.filter(layer => layer.visible_share < threshold).sorted_by(layer => layer.visible_share)
 }
@@ -73,6 +75,33 @@ Problem is Shown {
 // Of the orders that obey the requirements, finds one that gives the worst-off symbol the largest
 // visible share.
 pub fn arrange(symbols: [Symbol], required: [Requirement] = []) -> Stack fails Problem {
+  spec is_valid =
+    symbols.all(symbol => symbol.is_valid()) and required.all(pair => pair.fits(symbols.size))
+
+  // Every symbol appears once, unchanged, and the requirements are obeyed.
+  claim if succeeds {
+    is_valid and is_permitted(result.order(), symbols.size, required)
+  }
+
+  claim if succeeds {
+    every layer in result.layers { identical(layer.symbol, symbols[layer.index]) }
+  }
+
+  // Valid input is only refused if no order is permitted.
+  claim if fails and is_valid {
+    fails :circular(_)
+      and every order: List<Int> { not is_permitted(order, symbols.size, required) }
+  }
+
+  // Every permitted order leaves some symbol with no more than the least of these shares.
+  claim if succeeds {
+    every layer in result.layers {
+      any ticks in 0..=ticks_per_edge {
+        identical(layer.visible_share, share_of(ticks)) and is_unbeaten(symbols, required, ticks)
+      }
+    }
+  }
+
   if symbols.find_where(symbol => not symbol.is_valid()) is some(index) {
     fail :invalid_symbol(index)
   }
@@ -85,13 +114,25 @@ pub fn arrange(symbols: [Symbol], required: [Requirement] = []) -> Stack fails P
     find_cycle(symbols.size, required) else panic("only a cycle rules out every order")
   )
 
-  layers = stacked.map(layer => Layer {
-    index: layer.symbol,
-    symbol: symbols[layer.symbol],
-    visible_share: F64(layer.showing.tick_count()) / F64(ticks_per_edge),
-    visible: pieces_of(symbols[layer.symbol], layer.showing.spans),
-    hidden: pieces_of(symbols[layer.symbol], layer.showing.gaps()),
-  })
+  stack = Stack {
+    layers: stacked.map(layer => layer_of(layer.symbol, symbols[layer.symbol], layer.showing)),
+  }
 
-  Stack { layers }
+  prove stack.order() == order_of(stacked)
+  stack
 }
+
+fn layer_of(index: Size, symbol: Symbol, showing: Showing) -> Layer {
+  claim result.index == index and identical(result.symbol, symbol)
+  claim identical(result.visible_share, share_of(showing.ticks()))
+
+  Layer {
+    index,
+    symbol,
+    visible_share: share_of(showing.tick_count()),
+    visible: pieces_of(symbol, showing.spans),
+    hidden: pieces_of(symbol, showing.gaps()),
+  }
+}
+
+fn share_of(ticks: Int) -> F64 { F64(ticks) / F64(ticks_per_edge) }
