@@ -26,7 +26,7 @@ type Builder {
   candidates: Candidates,
 }
 
-pub spec fn order_of(layers: [Layer]) -> [Int] { layers.map(layer => Int(layer.symbol)) }
+spec fn order_of(layers: [Layer]) -> [Int] { layers.map(layer => Int(layer.symbol)) }
 
 // Returns none if no order obeys the requirements.
 pub fn layers_from_bottom(symbols: [Symbol], required: [Requirement]) -> List<Layer>? {
@@ -42,8 +42,8 @@ pub fn layers_from_bottom(symbols: [Symbol], required: [Requirement]) -> List<La
 
   var builder = Builder.new(symbols, required), layers = List<Layer>()
   for level in 0..symbols.size {
+    // Each unplaced symbol is watching all that it has to, so what it would show is up to date.
     invariant builder.is_sound() and builder.tracks_all()
-    invariant identical(builder.unplaced.symbols, symbols) and builder.required == required
     invariant layers.size == level
     invariant builder.unplaced.is_present.count(flag => flag) == symbols.size - level
     invariant every symbol in 0..symbols.size {
@@ -56,7 +56,6 @@ pub fn layers_from_bottom(symbols: [Symbol], required: [Requirement]) -> List<La
     }
 
     invariant obeys(order_of(layers), required)
-    invariant every layer in layers { is_unbeaten(symbols, required, layer.showing.ticks()) }
 
     layers.push(try builder.place_next())
   }
@@ -87,8 +86,6 @@ fn Builder.new(symbols: [Symbol], required: [Requirement]) -> Builder {
 
   for symbol in 0..symbols.size {
     invariant builder.is_sound() and every done in 0..symbol { builder.tracks(done) }
-    invariant identical(builder.unplaced.symbols, symbols) and builder.required == required
-    invariant every flag in builder.unplaced.is_present { flag }
 
     builder.consider(symbol)
   }
@@ -112,6 +109,7 @@ fn Builder.place_next(edit self) -> Layer? {
     every rival: List<Int> { not is_permitted(rival, symbols.size, required) }
   }
 
+  // Whatever a rival order does, one of the candidates would show at least as much as its worst.
   prove every rival: List<Int> {
     if is_permitted(rival, symbols.size, required) {
       any item in @candidates.showing {
@@ -127,9 +125,6 @@ fn Builder.place_next(edit self) -> Layer? {
   prove is_unbeaten(symbols, required, layer.showing.ticks())
   @unplaced.remove(layer.symbol)
   watchers = replace(edit @watchers[layer.symbol], Set<Size>())
-  prove every symbol in 0..symbols.size {
-    if @unplaced.has(symbol) and not watchers.has(symbol) { @tracks(symbol) }
-  }
 
   spec placed = @unplaced
   for watcher in watchers {

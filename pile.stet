@@ -3,7 +3,7 @@
 import ./cover { hidden_spans }
 import ./nearby { Tree }
 import ./rules { hides }
-import ./spans { Showing, any_has, ticks_per_edge }
+import ./spans { Showing, ticks_per_edge }
 import ./symbols { Symbol }
 
 pub type Pile {
@@ -44,11 +44,6 @@ pub fn Pile.measure_at_bottom(self, symbol: Size) -> (Showing, List<Size>) {
   // a symbol that's buried.
   var search = @tree.search_near(symbol)
   while not showing.spans.is_empty() and @tree.next(edit search) is some(other) {
-    invariant every blocker in blockers { blocker != symbol and @has(blocker) }
-    invariant every tick in 0..ticks_per_edge {
-      showing.has(tick) or any blocker in blockers { hides(@symbols, symbol, blocker, tick) }
-    }
-
     if other == symbol or not @has(other) {
       panic("a search only finds the other remaining symbols")
     }
@@ -69,11 +64,8 @@ fn hide_under(symbols: [Symbol], lower: Size, upper: Size, edit showing: Showing
 
   spans = hidden_spans(symbols[lower], symbols[upper])
   var hides_more = false
-  for at, span in spans {
+  for span in spans {
     invariant hides_more or showing == old showing
-    invariant every tick in 0..ticks_per_edge {
-      showing.has(tick) == ((old showing).has(tick) and not any_has(spans[..at], tick))
-    }
 
     if showing.hide(span) { hides_more = true }
   }

@@ -5,7 +5,7 @@
 
 pub module
 
-import ./ordering { is_unbeaten, layers_from_bottom, order_of }
+import ./ordering { is_unbeaten, layers_from_bottom }
 import ./pieces { pieces_of }
 import ./requirements { find_cycle }
 import ./rules { is_permitted }
@@ -114,12 +114,9 @@ pub fn arrange(symbols: [Symbol], required: [Requirement] = []) -> Stack fails P
     find_cycle(symbols.size, required) else panic("only a cycle rules out every order")
   )
 
-  stack = Stack {
+  Stack {
     layers: stacked.map(layer => layer_of(layer.symbol, symbols[layer.symbol], layer.showing)),
   }
-
-  prove stack.order() == order_of(stacked)
-  stack
 }
 
 fn layer_of(index: Size, symbol: Symbol, showing: Showing) -> Layer {

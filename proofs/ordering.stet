@@ -11,6 +11,7 @@ spec fn Builder.is_unplaced(self, symbol: Int) -> Bool {
   0 <= symbol < @unplaced.is_present.size and @unplaced.is_present[symbol]
 }
 
+// The waiting lists match the requirements, and only a symbol that's ready is a candidate.
 spec fn Builder.is_sound(self) -> Bool {
   count = @unplaced.symbols.size
   @waits_for.size == count
@@ -61,23 +62,20 @@ proof fn some_candidate_matches(builder: Builder, rival: [Int]) {
 
   symbols = builder.unplaced.symbols
   if builder.unplaced.is_present.find(true) is some(unplaced) { prove rival.has(unplaced) }
-  prove any symbol in rival { builder.is_unplaced(symbol) }
   if rival.find_where(symbol => builder.is_unplaced(symbol)) is some(level) {
     (lowest, above) = (rival[level], rival[level + 1..])
     prove builder.tracks(lowest)
-    prove builder.is_ready(lowest)
-    prove every other in 0..symbols.size {
-      if builder.is_unplaced(other) and other != lowest { above.has(other) }
-    }
 
-    prove builder.candidates.showing[lowest] is not none
+    // The rival obeys the requirements, so nothing that's unplaced is required below this symbol.
+    prove builder.is_ready(lowest)
+
     if builder.candidates.showing[lowest] is some(showing) {
       prove every tick in 0..ticks_per_edge {
         if is_visible(symbols, lowest, above, tick) { showing.has(tick) }
       }
 
+      // So this is the symbol that keeps the rival from doing better.
       prove visible_ticks(symbols, lowest, above) <= showing.ticks()
-      prove shows_at_most(symbols, rival, showing.ticks())
     }
   }
 }

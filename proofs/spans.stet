@@ -9,13 +9,9 @@ proof fn lengths_count_ticks(spans: [Span], end: Int) {
     rest = spans[..spans.size - 1]
     lengths_count_ticks(rest, last.start)
     prove every tick in 0..last.start { any_has(spans, tick) == any_has(rest, tick) }
-    count_same(range_list(0, last.start), tick => any_has(spans, tick), tick => any_has(rest, tick))
-    prove every tick in last.start..last.end { any_has(spans, tick) }
     prove range_list(last.start, last.end).count(tick => any_has(spans, tick))
       == last.end - last.start
     prove range_list(last.end, end).count(tick => any_has(spans, tick)) == 0
-    prove range_list(0, end)
-      == range_list(0, last.start) + range_list(last.start, last.end) + range_list(last.end, end)
   }
 }
 
