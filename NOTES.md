@@ -19,3 +19,10 @@
 ## Other rules
 - A requirement is obeyed even if its two symbols don't overlap, and giving it twice changes nothing.
 - A symbol that's required to be below itself is a circular requirement.
+- Of the symbols that would show equally much, the larger goes lower, and then the earlier in the list.
+- A symbol of size 0 is stacked like any other. It hides nothing, has no pieces and has a share of 1.
+- Edges that are apart by no more than the rounding of their coordinates are taken to coincide, as
+  long as that's under a millionth of the smaller symbol's size.
+- With no symbols, the stack is empty and its worst share is 1.
+- An invalid symbol is reported before an invalid requirement, and both before a circular one. Only
+  the first is reported.

@@ -179,6 +179,18 @@ test "the badly hidden symbols are those under the threshold, worst first" {
   expect stack.badly_hidden(0.0).is_empty()
 }
 
+test "the example in the README" {
+  symbols = [
+    Symbol.circle(0.0, 0.0, 4.0),
+    Symbol.square(2.0, 0.0, 3.0),
+    Symbol.circle(2.2, 0.0, 2.6),
+  ]
+  stack = arrange(symbols, [Requirement { below: 2, above: 1 }])
+  expect stack.order() == [0, 2, 1]
+  expect stack.layers.map(layer => layer.visible_share.to_fixed(2)) == ["0.73", "0.00", "1.00"]
+  expect stack.badly_hidden().map(layer => layer.index) == [2]
+}
+
 test "no symbols make an empty stack" {
   stack = arrange([])
   expect stack.layers.is_empty() and stack.worst_share() == 1.0
