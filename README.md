@@ -59,7 +59,7 @@ Each place where two edges cross is rounded to one of 2^32 steps around the edge
 exact. Symbols are opaque, and their outlines have no width.
 
 On one core, bench/main.stet arranges 100,000 symbols in about 1 s if each overlaps a few others, and
-in 10 s if each overlaps a hundred. A million take 13 s and 500 MB. The time grows at least with the
+in 12 s if each overlaps a hundred. A million take 13 s and 500 MB. The time grows at least with the
 square of the count if all of them overlap, or all lie along one symbol's edge. Then 1,000 take under
 1 s, and 5,000 up to 25 s.
 

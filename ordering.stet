@@ -120,7 +120,6 @@ fn Builder.place_next(edit self) -> Layer? {
     some_candidate_matches(self, rival)
   }
 
-  spec before = self
   layer = try @candidates.take_best()
   prove is_unbeaten(symbols, required, layer.showing.ticks())
   @unplaced.remove(layer.symbol)
