@@ -87,6 +87,17 @@ pub fn arrange(symbols: [Symbol], required: [Requirement] = []) -> Stack fails P
     every layer in result.layers { identical(layer.symbol, symbols[layer.index]) }
   }
 
+  // The first invalid symbol is reported, and if there's none, the first invalid requirement.
+  claim if not symbols.all(symbol => symbol.is_valid()) {
+    fails :invalid_symbol(index)
+      and not symbols[index].is_valid()
+      and symbols[..index].all(symbol => symbol.is_valid())
+  } else if not is_valid {
+    fails :invalid_requirement(index)
+      and not required[index].fits(symbols.size)
+      and required[..index].all(pair => pair.fits(symbols.size))
+  }
+
   // Valid input is only refused if no order is permitted.
   claim if fails and is_valid {
     fails :circular(_)

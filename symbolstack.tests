@@ -214,6 +214,29 @@ test "a symbol that can't be drawn is refused" {
   expect arrange([Symbol.circle(0.0, 0.0, 1.0), bad]) fails :invalid_symbol(1)
 }
 
+test "a symbol may reach nearly to the largest float on any side, but not past it" {
+  far = 0.75 * F64.max_value()
+  (x, y) = each((far, 0.0), (-far, 0.0), (0.0, far), (0.0, -far))
+  symbol = Symbol { shape: each(Shape.all), x, y, size: 0.49 * F64.max_value() }
+  expect arrange([symbol]).worst_share() == 1.0
+  expect arrange([Symbol { ..symbol, size: 0.51 * F64.max_value() }]) fails :invalid_symbol(0)
+}
+
+test "the first bad symbol is reported, or else the first bad requirement, or else a cycle" {
+  (good, bad) = (Symbol.circle(0.0, 0.0, 1.0), Symbol.circle(0.0, 0.0, -1.0))
+  required =
+    [(0, 1), (1, 0), (0, 9), (2, 3), (9, 0)].map(((below, above)) => Requirement { below, above })
+  expect arrange([good, bad, good, bad], required) fails :invalid_symbol(1)
+  expect arrange([good, good, good, good], required) fails :invalid_requirement(2)
+  expect arrange([good, good, good, good], required[..2]) fails :circular([0, 1])
+}
+
+test "an error says which symbol or requirement is at fault" {
+  expect "{Problem.invalid_symbol(3)}"
+    == "symbol 3 has a negative size, or doesn't lie at finite coordinates"
+  expect "{Problem.invalid_requirement(4)}" == "requirement 4 names a symbol that isn't in the list"
+}
+
 test "any floats are either refused or stacked" (symbols: List<Symbol>) {
   valid = symbols.filter(symbol => symbol.is_valid())
   if valid.size < symbols.size { expect arrange(symbols) fails :invalid_symbol(_) }
