@@ -40,12 +40,22 @@ pub data Stack {
 pub fn Stack.order(self) -> List<Int> { @layers.map(layer => layer.index) }
 
 // The visible share of the worst-off symbol, or 1 if there are no symbols.
-pub fn Stack.worst_share(self) -> F64 { @layers.map(layer => layer.visible_share).min() else 1.0 }
+pub fn Stack.worst_share(self) -> F64 {
+  claim every layer in @layers { not (layer.visible_share < result) }
+  claim if @layers.is_empty() {
+    result == 1.0
+  } else {
+    any layer in @layers { identical(layer.visible_share, result) }
+  }
+
+  @layers.map(layer => layer.visible_share).min() else 1.0
+}
 
 // The layers whose visible share is less than the threshold, worst first.
 pub fn Stack.badly_hidden(self, threshold: F64 = 0.25) -> List<Layer> {
   require 0.0 <= threshold <= 1.0
   claim is_permutation(result, @layers.filter(layer => layer.visible_share < threshold))
+  claim every at in 1..result.size { result[at - 1].visible_share <= result[at].visible_share }
 
   @layers.filter(layer => layer.visible_share < threshold).sorted_by(layer => layer.visible_share)
 }
