@@ -96,3 +96,73 @@ test "neither the unit nor the origin matters" (lower: GridSymbol, upper: GridSy
 
   expect hidden_share(Symbol { ..a, x: a.x + 1e15 }, Symbol { ..b, x: b.x + 1e15 }) == share
 }
+
+// Takes a symbol's numbers as tenths, from an origin that's in tenths too. So each is rounded once,
+// as a decimal in a caller's data would be.
+fn in_tenths(symbol: Symbol, origin: (F64, F64)) -> Symbol {
+  (x, y) = (origin.0 + symbol.x, origin.1 + symbol.y)
+  Symbol { ..symbol, x: x / 10.0, y: y / 10.0, size: symbol.size / 10.0 }
+}
+
+// Each is far out along just one axis, but for the first two, which are in a map's meters.
+const far_origins = [
+  (5_000_001.0, 46_497_762.0),
+  (-46_497_763.0, -5_000_002.0),
+  (46_497_762.0, 0.0),
+  (-46_497_762.0, 0.0),
+  (0.0, 46_497_762.0),
+  (0.0, -46_497_762.0),
+]
+
+test "squares that stand side by side on a map hide nothing" {
+  south = Symbol.square(500000.1, 4649776.2, 0.1)
+  north = Symbol.square(500000.1, 4649776.3, 0.1)
+  expect hidden_share(south, north) == 0.0 and hidden_share(north, south) == 0.0
+}
+
+// Rounding may push such a corner across the edge, and that's measured like any other crossing.
+fn has_corner_on_circle(square: Symbol, circle: Symbol) -> Bool {
+  if square.shape is not :square or circle.shape is not :circle { return false }
+  [(1.0, 1.0), (1.0, -1.0), (-1.0, 1.0), (-1.0, -1.0)].any(((right, up)) => {
+    x = 2.0 * (square.x - circle.x) + right * square.size
+    y = 2.0 * (square.y - circle.y) + up * square.size
+    x != 0.0 and y != 0.0 and x * x + y * y == circle.size * circle.size
+  })
+}
+
+test "at decimal positions on a map, every pair on a grid hides what it does at the origin" {
+  lower = Symbol { shape: each(Shape.all), x: 0.0, y: 0.0, size: each(1.0, 2.0, 10.0) }
+  (shape, origin) = (each(Shape.all), each(far_origins))
+  for x in -6..=6 {
+    for y in -6..=6 {
+      for size in [1.0, 2.0, 4.0, 6.0, 10.0] {
+        upper = Symbol { shape, x: F64(x), y: F64(y), size }
+        exact = hidden_share(lower, upper)
+        on_map = hidden_share(in_tenths(lower, origin), in_tenths(upper, origin))
+        edges_meet = 0.0 < exact < 1.0 or has_corner_on_circle(upper, lower)
+        expect on_map.is_near(exact, if edges_meet { 1e-7 } else { 0.0 })
+      }
+    }
+  }
+}
+
+test "on a map, a symbol hides a twin that's one float away" {
+  symbol =
+    in_tenths(Symbol { shape: each(Shape.all), x: 0.0, y: 0.0, size: 1.0 }, each(far_origins))
+  next = [symbol.x, symbol.y].map(at => F64.from_bits(at.bits() + 1))
+  twin = Symbol { ..symbol, x: next[0], y: next[1] }
+  expect hidden_share(symbol, twin) == 1.0 and hidden_share(twin, symbol) == 1.0
+}
+
+test "on a map, squares that overlap by more than rounding hide a side" {
+  origin = each(far_origins)
+  left = in_tenths(Symbol.square(0.0, 0.0, 1.0), origin)
+  right = in_tenths(Symbol.square(1.0 - 1e-7, 0.0, 1.0), origin)
+  expect hidden_share(left, right).is_near(0.25, 1e-6)
+}
+
+test "however coarse the floats are, only an overlap under a millionth of the size is ignored" {
+  square = Symbol.square(1e15, 0.0, 1.0)
+  expect hidden_share(square, Symbol.square(1e15 + 2.0, 0.0, 3.0 + 2.0 * 0.9e-6)) == 0.0
+  expect hidden_share(square, Symbol.square(1e15 + 2.0, 0.0, 3.0 + 2.0 * 1.1e-6)) > 0.25
+}

@@ -141,6 +141,29 @@ test "the pieces are what a reader sees, in a random heap" (seed: u32) {
   expect_true_pieces(scattered(seed, 10, 4.0))
 }
 
+test "on a map, a block of squares that stand side by side shows every edge" {
+  block = List.filled_by(100, i => {
+    Symbol.square(F64(5_000_001 + i % 10) / 10.0, F64(46_497_762 + i / 10) / 10.0, 0.1)
+  })
+
+  expect arrange(block).layers.all(layer => layer.visible_share == 1.0 and layer.hidden.is_empty())
+}
+
+test "on a map, no more than rounding shows through the seam between two covers" {
+  on_top = [Requirement { below: 0, above: 1 }, Requirement { below: 0, above: 2 }]
+  shape = each(Shape.all)
+  for row in 46_497_762..46_497_772 {
+    symbols = [
+      Symbol { shape, x: 500000.1, y: (F64(row) + 0.5) / 10.0, size: 0.08 },
+      Symbol.square(500000.1, F64(row) / 10.0, 0.1),
+      Symbol.square(500000.1, F64(row + 1) / 10.0, 0.1),
+    ]
+
+    // Floats are about 1e-9 apart here, and the seam crosses the edge twice.
+    expect total_length(arrange(symbols, on_top).layers[0].visible) < 2e-9
+  }
+}
+
 test "a small symbol goes on top of one that contains it" {
   stack = arrange([Symbol.circle(0.0, 0.0, 1.0), Symbol.square(0.0, 0.0, 3.0)])
   expect stack.order() == [1, 0] and stack.worst_share() == 1.0
