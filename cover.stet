@@ -9,6 +9,7 @@
 
 import math { tau }
 
+import ./bounds { Bounds }
 import ./spans { Span, Tick, empty_span, ticks_per_edge, whole_span }
 import ./symbols { Symbol }
 
@@ -17,7 +18,12 @@ data Pair { radius: F64, cover_x: F64, cover_y: F64, cover_radius: F64, slack: F
 
 // Some of the spans may be empty.
 pub fn hidden_spans(lower: Symbol, upper: Symbol) -> [Span; 4] {
+  // The search for neighbors relies on this, since it only compares boxes.
+  claim Bounds.of(upper).meets(Bounds.of(lower)) or every span in result { span == empty_span }
+
   var spans = [empty_span; 4]
+  if not Bounds.of(upper).meets(Bounds.of(lower)) { return spans }
+
   var pair = Pair {
     radius: lower.size / 2.0,
     cover_x: upper.x - lower.x,

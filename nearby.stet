@@ -4,50 +4,8 @@
 // still below it. Node 1 is the root, node n has children 2n and 2n + 1, and each leaf has at most
 // one symbol.
 
+import ./bounds { Bounds, nowhere }
 import ./symbols { Symbol }
-
-data Bounds { low_x: F64, low_y: F64, high_x: F64, high_y: F64 }
-
-const nowhere = Bounds {
-  low_x: F64.infinity(),
-  low_y: F64.infinity(),
-  high_x: -F64.infinity(),
-  high_y: -F64.infinity(),
-}
-
-fn Bounds.of(symbol: Symbol) -> Bounds {
-  radius = symbol.size / 2.0
-  Bounds {
-    low_x: symbol.x - radius,
-    low_y: symbol.y - radius,
-    high_x: symbol.x + radius,
-    high_y: symbol.y + radius,
-  }
-}
-
-fn Bounds.union(self, other: Bounds) -> Bounds {
-  Bounds {
-    low_x: min(@low_x, other.low_x),
-    low_y: min(@low_y, other.low_y),
-    high_x: max(@high_x, other.high_x),
-    high_y: max(@high_y, other.high_y),
-  }
-}
-
-// Boxes that only touch count too, since their sides were rounded.
-fn Bounds.meets(self, other: Bounds) -> Bool {
-  @low_x <= other.high_x
-    and other.low_x <= @high_x
-    and @low_y <= other.high_y
-    and other.low_y <= @high_y
-}
-
-fn Bounds.difference(self, other: Bounds) -> F64 {
-  (@low_x - other.low_x).abs()
-    + (@high_x - other.high_x).abs()
-    + (@low_y - other.low_y).abs()
-    + (@high_y - other.high_y).abs()
-}
 
 pub type Tree { first_leaf: Size, bounds: List<Bounds>, by_leaf: List<Size>, leaf_of: List<Size> }
 
