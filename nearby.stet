@@ -4,20 +4,39 @@
 // still below it. Node 1 is the root, node n has children 2n and 2n + 1, and each leaf has at most
 // one symbol.
 
+part proofs/nearby
+
 import ./bounds { Bounds, nowhere }
 import ./symbols { Symbol }
 
 pub type Tree { first_leaf: Size, bounds: List<Bounds>, by_leaf: List<Size>, leaf_of: List<Size> }
+  claim @bounds.size == 2 * @first_leaf and @by_leaf.size <= @first_leaf
+  claim every node in 1..@first_leaf { encloses_children(@bounds, node) }
+  claim every symbol, leaf in @leaf_of {
+    0 <= leaf - @first_leaf < @by_leaf.size and @by_leaf[leaf - @first_leaf] == symbol
+  }
+
+// Whether the tree has the symbol with this index, in this box.
+pub spec fn Tree.holds(self, symbol: Int, bounds: Bounds) -> Bool {
+  0 <= symbol < @leaf_of.size and identical(@bounds[@leaf_of[symbol]], bounds)
+}
 
 pub fn Tree.of(symbols: [Symbol]) -> Tree {
+  claim every index, symbol in symbols { result.holds(index, Bounds.of(symbol)) }
+
   var first_leaf: Size = 1
   while first_leaf < symbols.size { first_leaf *= 2 }
 
   var by_leaf = List.filled_by(symbols.size, i => Size(i))
   var leaves_per_node = first_leaf
+  spec unsorted = by_leaf
   while leaves_per_node > 1 {
+    invariant is_permutation(by_leaf, unsorted)
+
     var start = 0
     while start < by_leaf.size {
+      invariant is_permutation(by_leaf, unsorted)
+
       sort_by_widest_axis(symbols, edit by_leaf[start..min(start + leaves_per_node, symbols.size)])
       start += leaves_per_node
     }
@@ -26,16 +45,33 @@ pub fn Tree.of(symbols: [Symbol]) -> Tree {
   }
 
   var bounds = List.filled(2 * first_leaf, nowhere), leaf_of = List.filled(symbols.size, Size(0))
+  prove every symbol in 0..symbols.size { unsorted[symbol] == symbol and by_leaf.has(symbol) }
   for at, symbol in by_leaf {
+    invariant every done in by_leaf[..at] {
+      done < symbols.size
+        and 0 <= leaf_of[done] - first_leaf < at
+        and by_leaf[leaf_of[done] - first_leaf] == done
+        and identical(bounds[leaf_of[done]], Bounds.of(symbols[done]))
+    }
+
     leaf_of[symbol] = first_leaf + at
     bounds[first_leaf + at] = Bounds.of(symbols[symbol])
   }
 
-  for node in reverse 1..first_leaf { bounds[node] = bounds[2 * node].union(bounds[2 * node + 1]) }
+  spec leaves = bounds
+  for node in reverse 1..first_leaf {
+    invariant every done in node..first_leaf { encloses_children(bounds, done) }
+    invariant every leaf in first_leaf..2 * first_leaf { identical(bounds[leaf], leaves[leaf]) }
+
+    bounds[node] = bounds[2 * node].union(bounds[2 * node + 1])
+  }
+
   Tree { first_leaf, bounds, by_leaf, leaf_of }
 }
 
 fn sort_by_widest_axis(symbols: [Symbol], edit group: [Size]) {
+  claim is_permutation(group, old group)
+
   x_range = range_of(group, i => symbols[i].x)
   y_range = range_of(group, i => symbols[i].y)
   if range_of(group, i => symbols[i].size) > max(x_range, y_range) {
@@ -57,9 +93,23 @@ fn range_of(group: [Size], value: fn(Size) -> F64) -> F64 {
 }
 
 pub fn Tree.remove(edit self, symbol: Size) {
+  claim every other: Size {
+    every bounds: Bounds {
+      if other != symbol and (old self).holds(other, bounds) { @holds(other, bounds) }
+    }
+  }
+
   var node = @leaf_of[symbol]
   @bounds[node] = nowhere
+  spec leaves = @bounds
   while node > 1 {
+    invariant 1 <= node < @bounds.size
+    invariant every other in 1..@first_leaf {
+      other == node / 2 or encloses_children(@bounds, other)
+    }
+
+    invariant every leaf in @first_leaf..@bounds.size { identical(@bounds[leaf], leaves[leaf]) }
+
     node /= 2
     @bounds[node] = @bounds[2 * node].union(@bounds[2 * node + 1])
   }
@@ -68,12 +118,41 @@ pub fn Tree.remove(edit self, symbol: Size) {
 // The nodes that are left to visit, with the nearest last.
 pub type Search { target: Bounds, pending: List<Size> }
 
+// Whether the search is still to come to this symbol.
+pub spec fn Tree.will_find(self, search: Search, symbol: Int) -> Bool {
+  0 <= symbol < @leaf_of.size
+    and @bounds[@leaf_of[symbol]].meets(search.target)
+    and any node in search.pending { node >= 1 and is_within(@leaf_of[symbol], node) }
+}
+
 // The symbol has to be one that hasn't been removed. The search won't find the symbol itself.
 pub fn Tree.search_near(self, symbol: Size) -> Search {
+  claim every other: Size {
+    every near: Bounds {
+      every target: Bounds {
+        if other != symbol
+            and @holds(other, near)
+            and @holds(symbol, target)
+            and near.meets(target) {
+          @will_find(result, other)
+        }
+      }
+    }
+  }
+
   var node = @leaf_of[symbol]
   var search = Search { target: @bounds[node], pending: [] }
   while node > 1 {
+    invariant 1 <= node < @bounds.size and identical(search.target, @bounds[@leaf_of[symbol]])
+    invariant every other, leaf in @leaf_of {
+      if other != symbol and is_within(leaf, node) and @bounds[leaf].meets(search.target) {
+        @will_find(search, other)
+      }
+    }
+
     sibling = node ^ 1
+    prove sibling == if node % 2 == 0 { node + 1 } else { node - 1 }
+    proof a_child_leads_on(self, node / 2, search.target)
     if @bounds[sibling].meets(search.target) { search.pending.push(sibling) }
     node /= 2
   }
@@ -83,8 +162,19 @@ pub fn Tree.search_near(self, symbol: Size) -> Search {
 }
 
 pub fn Tree.next(self, edit search: Search) -> Size? {
+  claim every symbol: Size {
+    if @will_find(old search, symbol) {
+      result is some(found) and (found == symbol or @will_find(search, symbol))
+    }
+  }
+
   while search.pending.pop() is some(node) {
+    invariant every symbol: Size {
+      if @will_find(old search, symbol) { @will_find(search, symbol) }
+    }
+
     if node >= @first_leaf { return @by_leaf[node - @first_leaf] }
+    proof a_child_leads_on(self, node, search.target)
     var near = 2 * node, far = 2 * node + 1
     if @bounds[far].difference(search.target) < @bounds[near].difference(search.target) {
       (near, far) = (far, near)

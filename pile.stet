@@ -1,5 +1,6 @@
 // The symbols that are yet to be placed, and what they'd hide of one that went below them all.
 
+import ./bounds { Bounds }
 import ./cover { hidden_spans }
 import ./nearby { Tree }
 import ./rules { hides }
@@ -12,6 +13,9 @@ pub type Pile {
   tree: Tree,
 }
   claim @is_present.size == @symbols.size
+  claim every index, symbol in @symbols {
+    if @is_present[index] { @tree.holds(index, Bounds.of(symbol)) }
+  }
 
 pub fn Pile.of(symbols: [Symbol]) -> Pile {
   claim identical(result.symbols, symbols) and every flag in result.is_present { flag }
@@ -30,6 +34,13 @@ pub fn Pile.remove(edit self, symbol: Size) {
   @tree.remove(symbol)
 }
 
+// Whether the upper symbol hides none of these ticks of the lower one.
+pub spec fn is_clear_of(symbols: [Symbol], lower: Int, upper: Int, showing: Showing) -> Bool {
+  every tick in 0..ticks_per_edge {
+    if showing.has(tick) { not hides(symbols, lower, upper, tick) }
+  }
+}
+
 // Returns what would show of a symbol under all the others, and its blockers: some of those others,
 // which are enough to hide the rest of it.
 pub fn Pile.measure_at_bottom(self, symbol: Size) -> (Showing, List<Size>) {
@@ -38,12 +49,25 @@ pub fn Pile.measure_at_bottom(self, symbol: Size) -> (Showing, List<Size>) {
     result.0.has(tick) or any blocker in result.1 { hides(@symbols, symbol, blocker, tick) }
   }
 
+  // None of the others is overlooked.
+  claim if @has(symbol) {
+    every other in 0..@symbols.size {
+      if other != symbol and @has(other) { is_clear_of(@symbols, symbol, other, result.0) }
+    }
+  }
+
   var showing = Showing.whole(), blockers = List<Size>()
 
   // Near symbols hide the most, so trying them first keeps the blockers few, and soon finishes with
   // a symbol that's buried.
   var search = @tree.search_near(symbol)
   while not showing.spans.is_empty() and @tree.next(edit search) is some(other) {
+    invariant every upper in 0..@symbols.size {
+      if @has(symbol) and upper != symbol and @has(upper) {
+        @tree.will_find(search, upper) or is_clear_of(@symbols, symbol, upper, showing)
+      }
+    }
+
     if other == symbol or not @has(other) {
       panic("a search only finds the other remaining symbols")
     }
