@@ -11,9 +11,11 @@
 part proofs/ordering
 
 import ./candidates { Candidates, Layer }
-import ./pile { Pile }
+import ./pile { Pile, is_clear_of }
 import ./requirements { Requirement, required_below }
-import ./rules { hides, is_permitted, is_visible, obeys, shows_at_most, visible_ticks }
+import ./rules {
+  has_each_once, hides, is_permitted, is_visible, obeys, shows_at_most, shows_just, visible_ticks,
+}
 import ./spans { Showing, ticks_per_edge }
 import ./symbols { Symbol }
 
@@ -40,6 +42,12 @@ pub fn layers_from_bottom(symbols: [Symbol], required: [Requirement]) -> List<La
     every layer in layers { is_unbeaten(symbols, required, layer.showing.ticks()) }
   }
 
+  claim if result is some(layers) {
+    every level, layer in layers {
+      shows_just(symbols, layer.symbol, order_of(layers)[level + 1..], layer.showing)
+    }
+  }
+
   var builder = Builder.new(symbols, required), layers = List<Layer>()
   for level in 0..symbols.size {
     // Each unplaced symbol is watching all that it has to, so what it would show is up to date.
@@ -56,8 +64,19 @@ pub fn layers_from_bottom(symbols: [Symbol], required: [Requirement]) -> List<La
     }
 
     invariant obeys(order_of(layers), required)
+    invariant every at, layer in layers {
+      shows_under_rest(symbols, layer, order_of(layers)[..at + 1])
+    }
 
-    layers.push(try builder.place_next())
+    layer = try builder.place_next()
+    prove shows_under_rest(symbols, layer, order_of(layers) + [Int(layer.symbol)])
+    layers.push(layer)
+  }
+
+  prove every level, layer in layers {
+    shows_just(symbols, layer.symbol, order_of(layers)[level + 1..], layer.showing)
+  } by {
+    the_rest_are_above(symbols, order_of(layers), level, layer)
   }
 
   layers
@@ -105,6 +124,7 @@ fn Builder.place_next(edit self) -> Layer? {
       and (old self).is_ready(layer.symbol)
       and @unplaced.is_present == (old @unplaced.is_present).with_item_at(layer.symbol, false)
       and is_unbeaten(symbols, required, layer.showing.ticks())
+      and @shows_under_unplaced(layer)
   } else {
     every rival: List<Int> { not is_permitted(rival, symbols.size, required) }
   }

@@ -4,7 +4,7 @@
 
 import ./cover { hidden_spans }
 import ./requirements { Requirement }
-import ./spans { any_has, ticks_per_edge }
+import ./spans { Showing, any_has, ticks_per_edge }
 import ./symbols { Symbol }
 
 pub spec fn has_each_once(order: [Int], symbol_count: Int) -> Bool {
@@ -41,6 +41,13 @@ pub spec fn is_visible(symbols: [Symbol], symbol: Int, above: [Int], tick: Int) 
   every upper in above { not hides(symbols, symbol, upper, tick) }
 }
 
+// Whether these are the very ticks of a symbol that the ones above it leave visible.
+pub spec fn shows_just(symbols: [Symbol], symbol: Int, above: [Int], showing: Showing) -> Bool {
+  every tick in 0..ticks_per_edge {
+    showing.has(tick) == is_visible(symbols, symbol, above, tick)
+  }
+}
+
 pub spec fn visible_ticks(symbols: [Symbol], symbol: Int, above: [Int]) -> Int {
   range_list(0, ticks_per_edge).count(tick => is_visible(symbols, symbol, above, tick))
 }
@@ -49,5 +56,20 @@ pub spec fn visible_ticks(symbols: [Symbol], symbol: Int, above: [Int]) -> Int {
 pub spec fn shows_at_most(symbols: [Symbol], order: [Int], ticks: Int) -> Bool {
   any level in 0..order.size {
     visible_ticks(symbols, order[level], order[level + 1..]) <= ticks
+  }
+}
+
+// The part of its edge that the symbol at this level shows, when the order is drawn.
+pub spec fn share_shown(symbols: [Symbol], order: [Int], level: Int) -> F64 {
+  symbol = order.get(level) else return 1.0
+  F64(visible_ticks(symbols, symbol, order[level + 1..])) / F64(ticks_per_edge)
+}
+
+// Whether every permitted order leaves some symbol with no more than this share showing.
+pub spec fn no_order_beats(symbols: [Symbol], required: [Requirement], share: F64) -> Bool {
+  every rival: List<Int> {
+    if is_permitted(rival, symbols.size, required) {
+      any level in 0..rival.size { share_shown(symbols, rival, level) <= share }
+    }
   }
 }

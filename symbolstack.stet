@@ -5,10 +5,12 @@
 
 pub module
 
+part proofs/symbolstack
+
 import ./ordering { is_unbeaten, layers_from_bottom }
 import ./pieces { pieces_of }
 import ./requirements { find_cycle }
-import ./rules { is_permitted }
+import ./rules { is_permitted, no_order_beats, share_shown, shows_just, visible_ticks }
 import ./spans { Showing, ticks_per_edge }
 import ./symbols as shapes
 
@@ -123,6 +125,18 @@ pub fn arrange(symbols: [Symbol], required: [Requirement] = []) -> Stack fails P
     }
   }
 
+  // The order really shows the shares that it reports.
+  claim if succeeds {
+    every level, layer in result.layers {
+      identical(layer.visible_share, share_shown(symbols, result.order(), level))
+    }
+  }
+
+  // So no permitted order does better for its worst-off symbol than this one does for any.
+  claim if succeeds {
+    every layer in result.layers { no_order_beats(symbols, required, layer.visible_share) }
+  }
+
   if symbols.find_where(symbol => not symbol.is_valid()) is some(index) {
     fail :invalid_symbol(index)
   }
@@ -135,9 +149,24 @@ pub fn arrange(symbols: [Symbol], required: [Requirement] = []) -> Stack fails P
     find_cycle(symbols.size, required) else panic("only a cycle rules out every order")
   )
 
-  Stack {
+  stack = Stack {
     layers: stacked.map(layer => layer_of(layer.symbol, symbols[layer.symbol], layer.showing)),
   }
+
+  spec order = stack.order()
+  prove order == stacked.map(layer => Int(layer.symbol))
+  prove every level, layer in stacked {
+    shows_just(symbols, order[level], order[level + 1..], layer.showing)
+      and layer.showing.ticks() == visible_ticks(symbols, order[level], order[level + 1..])
+  }
+
+  prove every level, layer in stack.layers {
+    no_order_beats(symbols, required, layer.visible_share)
+  } by {
+    shares_follow_ticks(symbols, required, stacked[level].showing.ticks())
+  }
+
+  stack
 }
 
 fn layer_of(index: Size, symbol: Symbol, showing: Showing) -> Layer {

@@ -11,7 +11,8 @@ spec fn Builder.is_unplaced(self, symbol: Int) -> Bool {
   0 <= symbol < @unplaced.is_present.size and @unplaced.is_present[symbol]
 }
 
-// The waiting lists match the requirements, and only a symbol that's ready is a candidate.
+// The waiting lists match the requirements, and only a symbol that's ready is a candidate. No
+// unplaced symbol hides what a candidate is said to show.
 spec fn Builder.is_sound(self) -> Bool {
   count = @unplaced.symbols.size
   @waits_for.size == count
@@ -23,7 +24,17 @@ spec fn Builder.is_sound(self) -> Bool {
     and (every above, symbols in @waits_for {
       every below in symbols { @required.has(Requirement { below, above }) }
     })
-    and every symbol, item in @candidates.showing { item is none or @is_ready(symbol) }
+    and every symbol, item in @candidates.showing {
+      if item is some(showing) { @is_ready(symbol) and @is_clear(symbol, showing) }
+    }
+}
+
+spec fn Builder.is_clear(self, symbol: Int, showing: Showing) -> Bool {
+  every other in 0..@unplaced.symbols.size {
+    if other != symbol and @is_unplaced(other) {
+      is_clear_of(@unplaced.symbols, symbol, other, showing)
+    }
+  }
 }
 
 spec fn Builder.watches(self, symbol: Size, other: Int) -> Bool {
@@ -77,5 +88,33 @@ proof fn some_candidate_matches(builder: Builder, rival: [Int]) {
       // So this is the symbol that keeps the rival from doing better.
       prove visible_ticks(symbols, lowest, above) <= showing.ticks()
     }
+  }
+}
+
+// The next two say that a layer has just the ticks that the symbols still to come leave showing.
+
+spec fn Builder.shows_under_unplaced(self, layer: Layer) -> Bool {
+  every tick in 0..ticks_per_edge {
+    layer.showing.has(tick) == every other in 0..@unplaced.symbols.size {
+      not @is_unplaced(other) or not hides(@unplaced.symbols, layer.symbol, other, tick)
+    }
+  }
+}
+
+spec fn shows_under_rest(symbols: [Symbol], layer: Layer, placed: [Int]) -> Bool {
+  every tick in 0..ticks_per_edge {
+    layer.showing.has(tick) == every other in 0..symbols.size {
+      placed.has(other) or not hides(symbols, layer.symbol, other, tick)
+    }
+  }
+}
+
+proof fn the_rest_are_above(symbols: [Symbol], order: [Int], level: Int, layer: Layer) {
+  require has_each_once(order, symbols.size), 0 <= level < order.size
+  require shows_under_rest(symbols, layer, order[..level + 1])
+  claim shows_just(symbols, layer.symbol, order[level + 1..], layer.showing)
+
+  prove every other in 0..symbols.size {
+    order[..level + 1].has(other) != order[level + 1..].has(other)
   }
 }
