@@ -137,6 +137,16 @@ pub fn arrange(symbols: [Symbol], required: [Requirement] = []) -> Stack fails P
     every layer in result.layers { no_order_beats(symbols, required, layer.visible_share) }
   }
 
+  // The pieces are made from just the ticks that show, and from just the others.
+  claim if succeeds {
+    every level, layer in result.layers {
+      any showing: Showing {
+        shows_just(symbols, layer.index, result.order()[level + 1..], showing)
+          and has_pieces_of(layer, showing)
+      }
+    }
+  }
+
   if symbols.find_where(symbol => not symbol.is_valid()) is some(index) {
     fail :invalid_symbol(index)
   }
@@ -166,12 +176,14 @@ pub fn arrange(symbols: [Symbol], required: [Requirement] = []) -> Stack fails P
     shares_follow_ticks(symbols, required, stacked[level].showing.ticks())
   }
 
+  prove every level, layer in stack.layers { has_pieces_of(layer, stacked[level].showing) }
   stack
 }
 
 fn layer_of(index: Size, symbol: Symbol, showing: Showing) -> Layer {
   claim result.index == index and identical(result.symbol, symbol)
   claim identical(result.visible_share, share_of(showing.ticks()))
+  claim has_pieces_of(result, showing)
 
   Layer {
     index,
@@ -180,6 +192,13 @@ fn layer_of(index: Size, symbol: Symbol, showing: Showing) -> Layer {
     visible: pieces_of(symbol, showing.spans),
     hidden: pieces_of(symbol, showing.gaps()),
   }
+}
+
+spec fn has_pieces_of(layer: Layer, showing: Showing) -> Bool {
+  pieces_of(layer.symbol, showing.spans) returns _
+    and pieces_of(layer.symbol, showing.gaps()) returns _
+    and identical(layer.visible, pieces_of(layer.symbol, showing.spans))
+    and identical(layer.hidden, pieces_of(layer.symbol, showing.gaps()))
 }
 
 fn share_of(ticks: Int) -> F64 { F64(ticks) / F64(ticks_per_edge) }
