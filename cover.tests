@@ -83,6 +83,13 @@ test "a speck on a huge circle's edge is half hidden" {
   expect hidden_share(speck, Symbol.circle(0.0, 0.0, 2e9)).is_near(0.5, 1e-6)
 }
 
+test "a speck on a huge edge hides its own width of it" {
+  huge = Symbol { shape: each(Shape.all), x: 0.0, y: 0.0, size: 1e8 }
+  speck = Symbol { shape: each(Shape.all), x: 5e7, y: 0.0, size: 1.0 }
+  perimeter = if huge.shape is :circle { tau * 5e7 } else { 4e8 }
+  expect hidden_share(huge, speck).is_near(1.0 / perimeter, 1.0 / F64(ticks_per_edge))
+}
+
 fn scaled(symbol: Symbol, by: F64) -> Symbol {
   Symbol { ..symbol, x: symbol.x * by, y: symbol.y * by, size: symbol.size * by }
 }
@@ -163,6 +170,28 @@ test "on a map, squares that overlap by more than rounding hide a side" {
 
 test "however coarse the floats are, only an overlap under a millionth of the size is ignored" {
   square = Symbol.square(1e15, 0.0, 1.0)
-  expect hidden_share(square, Symbol.square(1e15 + 2.0, 0.0, 3.0 + 2.0 * 0.9e-6)) == 0.0
-  expect hidden_share(square, Symbol.square(1e15 + 2.0, 0.0, 3.0 + 2.0 * 1.1e-6)) > 0.25
+  touching = Symbol.square(1e15 + 2.0, 0.0, 3.0 + 2.0 * 0.9e-6)
+  overlapping = Symbol.square(1e15 + 2.0, 0.0, 3.0 + 2.0 * 1.1e-6)
+  expect hidden_share(square, touching) == 0.0 and hidden_share(touching, square) == 0.0
+  expect hidden_share(square, overlapping) > 0.25 and hidden_share(overlapping, square) > 0.08
+}
+
+test "on a map, a square with its corner at a circle's center hides exactly a quarter" {
+  origin = each(far_origins)
+  circle = in_tenths(Symbol.circle(0.0, 0.0, 1.0), origin)
+  square = in_tenths(Symbol.square(each(-1.0, 1.0), each(-1.0, 1.0), 2.0), origin)
+  expect hidden_share(circle, square) == 0.25
+}
+
+test "at the origin, a symbol hides a twin whose size differs by rounding" {
+  symbol = Symbol { shape: each(Shape.all), x: 0.0, y: 0.0, size: 0.1 }
+  expect hidden_share(symbol, Symbol { ..symbol, size: 0.3 - 0.2 }) == 1.0
+}
+
+test "a small square at the origin only touches a large one, whose numbers are rounded more" {
+  small = Symbol.square(0.0, 0.0, 0.1)
+  for tenths in 10_000..10_020 {
+    large = Symbol.square((F64(tenths) + 0.5) / 10.0, 0.0, F64(tenths) / 5.0)
+    expect hidden_share(small, large) == 0.0 and hidden_share(large, small) == 0.0
+  }
 }

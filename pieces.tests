@@ -1,4 +1,5 @@
 import ./spans { whole_span }
+import ./symbols { Shape }
 
 const eighth = ticks_per_edge / 8
 
@@ -34,6 +35,15 @@ test "an arc isn't broken at angle 0" {
 
   expect pieces_of(Symbol.circle(10.0, 20.0, 2.0), spans)
     == [arc_in_turns(0.25, 0.5), arc_in_turns(0.75, 1.125)]
+}
+
+test "a single tick makes a piece, and a gap of one at angle 0 breaks an arc" {
+  symbol = Symbol { shape: each(Shape.all), x: 0.0, y: 0.0, size: 2.0 }
+  (first, last) = each((1, ticks_per_edge), (0, ticks_per_edge - 1))
+  spans = [Span { start: first, end: first + 1 }, Span { start: last - 1, end: last }]
+  tick_length = (if symbol.shape is :circle { tau } else { 8.0 }) / F64(ticks_per_edge)
+  pieces = pieces_of(symbol, spans)
+  expect pieces.size == 2 and pieces.all(piece => piece.length().is_near(tick_length, 1e-14))
 }
 
 test "a symbol of size 0 has no edge" {

@@ -215,6 +215,12 @@ test "in a tie the larger symbol goes lower, and then the earlier one" {
   expect arrange(apart).order() == [1, 0, 2]
 }
 
+test "a tie is broken by the least difference in size, and -0 is the same size as 0" {
+  sizes = [0.0, -0.0, 1.0, 1.0 + F64.epsilon()]
+  apart = List.filled_by(sizes.size, i => Symbol.circle(5.0 * F64(i), 0.0, sizes[i]))
+  expect arrange(apart).order() == [3, 2, 0, 1]
+}
+
 test "the badly hidden symbols are those under the threshold, worst first" {
   // The last square is required on top, and leaves about 27%, 14%, 50% and 0% of the others.
   symbols = [
