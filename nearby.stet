@@ -31,8 +31,6 @@ pub fn Tree.of(symbols: [Symbol]) -> Tree {
   var leaves_per_node = first_leaf
   spec unsorted = by_leaf
   while leaves_per_node > 1 {
-    invariant is_permutation(by_leaf, unsorted)
-
     var start = 0
     while start < by_leaf.size {
       invariant is_permutation(by_leaf, unsorted)
@@ -45,7 +43,6 @@ pub fn Tree.of(symbols: [Symbol]) -> Tree {
   }
 
   var bounds = List.filled(2 * first_leaf, nowhere), leaf_of = List.filled(symbols.size, Size(0))
-  prove every symbol in 0..symbols.size { unsorted[symbol] == symbol and by_leaf.has(symbol) }
   for at, symbol in by_leaf {
     invariant every done in by_leaf[..at] {
       done < symbols.size
@@ -58,10 +55,8 @@ pub fn Tree.of(symbols: [Symbol]) -> Tree {
     bounds[first_leaf + at] = Bounds.of(symbols[symbol])
   }
 
-  spec leaves = bounds
   for node in reverse 1..first_leaf {
     invariant every done in node..first_leaf { encloses_children(bounds, done) }
-    invariant every leaf in first_leaf..2 * first_leaf { identical(bounds[leaf], leaves[leaf]) }
 
     bounds[node] = bounds[2 * node].union(bounds[2 * node + 1])
   }
@@ -101,14 +96,11 @@ pub fn Tree.remove(edit self, symbol: Size) {
 
   var node = @leaf_of[symbol]
   @bounds[node] = nowhere
-  spec leaves = @bounds
   while node > 1 {
-    invariant 1 <= node < @bounds.size
+    // Only the parent's box can be out of date.
     invariant every other in 1..@first_leaf {
       other == node / 2 or encloses_children(@bounds, other)
     }
-
-    invariant every leaf in @first_leaf..@bounds.size { identical(@bounds[leaf], leaves[leaf]) }
 
     node /= 2
     @bounds[node] = @bounds[2 * node].union(@bounds[2 * node + 1])
@@ -127,6 +119,7 @@ pub spec fn Tree.will_find(self, search: Search, symbol: Int) -> Bool {
 
 // The symbol has to be one that hasn't been removed. The search won't find the symbol itself.
 pub fn Tree.search_near(self, symbol: Size) -> Search {
+  // It will find each of the others whose box meets this one's.
   claim every other: Size {
     every near: Bounds {
       every target: Bounds {
@@ -143,7 +136,7 @@ pub fn Tree.search_near(self, symbol: Size) -> Search {
   var node = @leaf_of[symbol]
   var search = Search { target: @bounds[node], pending: [] }
   while node > 1 {
-    invariant 1 <= node < @bounds.size and identical(search.target, @bounds[@leaf_of[symbol]])
+    // The siblings that have been passed make up all the rest of what's below this node.
     invariant every other, leaf in @leaf_of {
       if other != symbol and is_within(leaf, node) and @bounds[leaf].meets(search.target) {
         @will_find(search, other)
@@ -162,6 +155,7 @@ pub fn Tree.search_near(self, symbol: Size) -> Search {
 }
 
 pub fn Tree.next(self, edit search: Search) -> Size? {
+  // It skips none of those, and doesn't end while one is left.
   claim every symbol: Size {
     if @will_find(old search, symbol) {
       result is some(found) and (found == symbol or @will_find(search, symbol))

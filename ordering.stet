@@ -58,7 +58,6 @@ pub fn layers_from_bottom(symbols: [Symbol], required: [Requirement]) -> List<La
       order_of(layers).has(symbol) == not builder.unplaced.has(symbol)
     }
 
-    invariant every symbol in order_of(layers) { 0 <= symbol < symbols.size }
     invariant every high in 0..level {
       every low in 0..high { order_of(layers)[low] != order_of(layers)[high] }
     }

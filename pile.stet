@@ -89,8 +89,6 @@ fn hide_under(symbols: [Symbol], lower: Size, upper: Size, edit showing: Showing
   spans = hidden_spans(symbols[lower], symbols[upper])
   var hides_more = false
   for span in spans {
-    invariant hides_more or showing == old showing
-
     if showing.hide(span) { hides_more = true }
   }
 

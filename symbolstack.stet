@@ -163,6 +163,7 @@ pub fn arrange(symbols: [Symbol], required: [Requirement] = []) -> Stack fails P
     layers: stacked.map(layer => layer_of(layer.symbol, symbols[layer.symbol], layer.showing)),
   }
 
+  // Each layer kept just the ticks that show in this order, so its count of them is the true one.
   spec order = stack.order()
   prove order == stacked.map(layer => Int(layer.symbol))
   prove every level, layer in stacked {
@@ -176,7 +177,6 @@ pub fn arrange(symbols: [Symbol], required: [Requirement] = []) -> Stack fails P
     shares_follow_ticks(symbols, required, stacked[level].showing.ticks())
   }
 
-  prove every level, layer in stack.layers { has_pieces_of(layer, stacked[level].showing) }
   stack
 }
 

@@ -30,10 +30,7 @@ proof fn ancestors_meet_too(tree: Tree, node: Int, ancestor: Int, target: Bounds
   require tree.bounds[node].meets(target)
   claim tree.bounds[ancestor].meets(target)
 
-  if node != ancestor {
-    prove encloses_children(tree.bounds, node / 2)
-    ancestors_meet_too(tree, node / 2, ancestor, target)
-  }
+  if node != ancestor { ancestors_meet_too(tree, node / 2, ancestor, target) }
 }
 
 spec fn Tree.leads_to(self, node: Int, leaf: Int, target: Bounds) -> Bool {

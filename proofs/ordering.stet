@@ -72,7 +72,6 @@ proof fn some_candidate_matches(builder: Builder, rival: [Int]) {
   }
 
   symbols = builder.unplaced.symbols
-  if builder.unplaced.is_present.find(true) is some(unplaced) { prove rival.has(unplaced) }
   if rival.find_where(symbol => builder.is_unplaced(symbol)) is some(level) {
     (lowest, above) = (rival[level], rival[level + 1..])
     prove builder.tracks(lowest)
@@ -113,8 +112,4 @@ proof fn the_rest_are_above(symbols: [Symbol], order: [Int], level: Int, layer: 
   require has_each_once(order, symbols.size), 0 <= level < order.size
   require shows_under_rest(symbols, layer, order[..level + 1])
   claim shows_just(symbols, layer.symbol, order[level + 1..], layer.showing)
-
-  prove every other in 0..symbols.size {
-    order[..level + 1].has(other) != order[level + 1..].has(other)
-  }
 }

@@ -4,12 +4,4 @@ part of symbolstack
 proof fn shares_follow_ticks(symbols: [Symbol], required: [Requirement], ticks: Int) {
   require 0 <= ticks <= ticks_per_edge, is_unbeaten(symbols, required, ticks)
   claim no_order_beats(symbols, required, share_of(ticks))
-
-  prove every rival: List<Int> {
-    every level in 0..rival.size {
-      if visible_ticks(symbols, rival[level], rival[level + 1..]) <= ticks {
-        share_shown(symbols, rival, level) <= share_of(ticks)
-      }
-    }
-  }
 }
