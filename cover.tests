@@ -188,10 +188,13 @@ test "at the origin, a symbol hides a twin whose size differs by rounding" {
   expect hidden_share(symbol, Symbol { ..symbol, size: 0.3 - 0.2 }) == 1.0
 }
 
-test "a small square at the origin only touches a large one, whose numbers are rounded more" {
+test "a small square at the origin is flush with a large one, whose numbers are rounded more" {
   small = Symbol.square(0.0, 0.0, 0.1)
   for tenths in 10_000..10_020 {
-    large = Symbol.square((F64(tenths) + 0.5) / 10.0, 0.0, F64(tenths) / 5.0)
-    expect hidden_share(small, large) == 0.0 and hidden_share(large, small) == 0.0
+    beside = Symbol.square((F64(tenths) + 0.5) / 10.0, 0.0, F64(tenths) / 5.0)
+    expect hidden_share(small, beside) == 0.0 and hidden_share(beside, small) == 0.0
+
+    around = Symbol { ..beside, x: (F64(tenths) - 0.5) / 10.0 }
+    expect hidden_share(small, around) == 1.0
   }
 }
