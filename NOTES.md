@@ -21,8 +21,10 @@
 - A symbol that's required to be below itself is a circular requirement.
 - Of the symbols that would show equally much, the larger goes lower, and then the earlier in the list.
 - A symbol of size 0 is stacked like any other. It hides nothing, has no pieces and has a share of 1.
-- Edges that are apart by no more than the rounding of their coordinates are taken to coincide, as
-  long as that's under a millionth of the smaller symbol's size.
+- A symbol's edge is taken to coincide with that of one above it if they're apart by no more than the
+  rounding of their coordinates, as long as that's under a millionth of the smaller symbol's size.
+- Rounding can still leave a piece that's about as long as its error: a visible one under the seam
+  between two symbols that stand side by side, or a hidden one where a corner just touches a circle.
 - With no symbols, the stack is empty and its worst share is 1.
 - An invalid symbol is reported before an invalid requirement, and both before a circular one. Only
   the first is reported.

@@ -67,17 +67,30 @@ square of the count if all of them overlap, or all lie along one symbol's edge. 
 These hold for every call that returns an answer or an error.
 - Every symbol appears once in the order, with its original shape, size and position.
 - Every requirement is obeyed, so circular ones never give a stack.
+- The first invalid symbol is reported, and if there's none, the first invalid requirement.
 - Valid input is refused only as `:circular`, and only if no order obeys the requirements.
-- No permitted order gives its worst-off symbol a larger share than the least one that's reported.
-  This takes as given the steps that one symbol is measured to hide of another.
-- `badly_hidden` lists just the layers whose reported share is under the threshold.
+- `worst_share` is the least of the layers' shares. `badly_hidden` lists just the layers whose share
+  is under the threshold, worst first.
+
+The next three take as given the steps that one symbol is measured to hide of another.
+- Each layer's share is exactly what the symbols above it leave showing. None of them is overlooked,
+  however many there are and however little each one hides.
+- No permitted order gives its worst-off symbol a larger share than the returned order does.
+- A layer's `visible` pieces are made from just the steps that show, and its `hidden` pieces from
+  just the others. Turning steps into arcs and lines is only tested.
 
 ## What's only tested
-- The geometry of one symbol over another, and the arcs and lines that are returned. Both are compared
-  with a model that tests single points, on twins, tangent and flush symbols too.
-- That the order really shows the shares that are reported, which needs the search for neighbors to
-  miss none. Small charts are compared with every possible order, and larger ones with a plain version.
-- Which input counts as invalid, which symbols a `:circular` error names, how ties are broken, and
-  that `badly_hidden` puts the worst first.
-- That a call ends, and doesn't panic. Every call checks that the search for neighbors finds only
-  symbols that are yet to be placed.
+- The geometry of one symbol over another. It's compared with a model that tests single points, on
+  twins, tangent and flush symbols too. A grid of such pairs is also tried at decimal positions on a
+  map, and has to give the shares that it does at the origin.
+- That the arcs and lines lie where their steps are, by the same model.
+- Which symbols and requirements count as invalid, which symbols a `:circular` error names, how ties
+  are broken, and that the default threshold is 0.25.
+- That a call ends, and doesn't panic.
+
+## What's checked on every call
+A call panics if one of these is false.
+- The threshold that's given to `badly_hidden` is from 0 to 1.
+- The search for neighbors finds only other symbols that are yet to be placed.
+- When no order obeys the requirements, a cycle is found among them.
+- Where two edges cross, the place is a number and not a NaN.
