@@ -194,6 +194,16 @@ test "on a map, no more than rounding shows through the seam between two covers"
   }
 }
 
+test "a square whose side lies under the seam between two covers is wholly hidden" {
+  square = Symbol.square(0.0, 0.0, 0.1)
+  right = Symbol.square(100.05, 0.0, 200.0)
+  left = Symbol.square(right.x - right.size / 2.0 - 0.1, 0.0, 0.2)
+  on_top = [Requirement { below: 0, above: 1 }, Requirement { below: 0, above: 2 }]
+  stack = arrange([square, left, right], on_top)
+  expect stack.worst_share() == 0.0
+  expect stack.badly_hidden().map(layer => layer.index) == [0]
+}
+
 test "a small symbol goes on top of one that contains it" {
   stack = arrange([Symbol.circle(0.0, 0.0, 1.0), Symbol.square(0.0, 0.0, 3.0)])
   expect stack.order() == [1, 0] and stack.worst_share() == 1.0
