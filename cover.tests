@@ -1,6 +1,7 @@
 import random
 
 import ./model { GridSymbol, is_inside, point_on, sample_fractions }
+import ./spans { Showing }
 import ./symbols { Shape }
 
 fn hidden_share(lower: Symbol, upper: Symbol) -> F64 {
@@ -196,5 +197,38 @@ test "a small square at the origin is flush with a large one, whose numbers are 
 
     around = Symbol { ..beside, x: (F64(tenths) - 0.5) / 10.0 }
     expect hidden_share(small, around) == 1.0
+  }
+}
+
+// The inner cover has all of the symbol but a rim, and the outer one starts inside the inner one.
+// The rim goes from far thinner than any rounding to far thicker.
+test "nothing shows of a symbol that two squares cover between them, wherever they meet" {
+  (x, y) = each((0.0, 0.0), (-122.4, 37.8), (500000.1, 4649776.2))
+  lower = Symbol { shape: each(Shape.all), x, y, size: 0.1 }
+  (right, up) = each((1.0, 0.0), (0.0, 1.0), (-1.0, 0.0), (0.0, -1.0))
+  (inner_size, outer_size) = (each(0.2, 200.0, 1e5), each(0.2, 200.0, 1e5))
+  overlap = F64.epsilon() * (x.abs() + y.abs() + inner_size + outer_size)
+  for power in -400..-20 {
+    rim = lower.size * 1.1.powi(power)
+    inner_offset = lower.size / 2.0 - rim - inner_size / 2.0
+    outer_offset = lower.size / 2.0 - rim - overlap + outer_size / 2.0
+    var showing = Showing.whole()
+    for (offset, size) in [(inner_offset, inner_size), (outer_offset, outer_size)] {
+      cover = Symbol.square(x + right * offset, y + up * offset, size)
+      for span in hidden_spans(lower, cover) { _ = showing.hide(span) }
+    }
+
+    expect showing.tick_count() == 0
+  }
+}
+
+test "a side doesn't show through a seam that rounding has opened along it" {
+  y = each(37.8, 4649776.2)
+  square = Symbol.square(0.0, y, 0.1)
+  for floats in 0..40 {
+    // The south cover is one float further from the north one than it should be.
+    north = Symbol.square(0.0, F64.from_bits((y + 0.15).bits() - u64(floats)), 0.2)
+    south = Symbol.square(0.0, F64.from_bits((north.y - 0.2).bits() - 1), 0.2)
+    expect hidden_share(square, south) + hidden_share(square, north) > 1.0 - 1e-7
   }
 }
