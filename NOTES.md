@@ -23,6 +23,9 @@
 - A symbol of size 0 is stacked like any other. It hides nothing, has no pieces and has a share of 1.
 - A symbol's edge is taken to coincide with that of one above it if they're apart by no more than the
   rounding of their coordinates, as long as that's under a millionth of the smaller symbol's size.
+- A square also hides an edge that it falls short of, from the inside, by up to twice that and a
+  billionth of the lower symbol's size. So an edge that runs along the seam between two squares is
+  hidden, as long as neither is over a million times as large as the lower symbol.
 - Rounding can still leave a piece that's about as long as its error: a visible one under the seam
   between two symbols that stand side by side, or a hidden one where a corner just touches a circle.
 - With no symbols, the stack is empty and its worst share is 1.

@@ -95,10 +95,12 @@ fn Pair.circle_under_circle(self) -> [Span; 4] {
 
 // Along this quadrant x only falls and y only rises, so each side of the cover sets one limit.
 fn Pair.quadrant_under_square(self) -> (F64, F64) {
-  enters_by_x = 1.0 - @quadrant_at_height(@cover_x + @cover_radius)
-  leaves_by_x = 1.0 - @quadrant_at_height(@cover_x - @cover_radius)
-  enters_by_y = @quadrant_at_height(@cover_y - @cover_radius)
-  leaves_by_y = @quadrant_at_height(@cover_y + @cover_radius)
+  (low_x, high_x) = @square_extent(@cover_x)
+  (low_y, high_y) = @square_extent(@cover_y)
+  enters_by_x = 1.0 - @quadrant_at_height(high_x)
+  leaves_by_x = 1.0 - @quadrant_at_height(low_x)
+  enters_by_y = @quadrant_at_height(low_y)
+  leaves_by_y = @quadrant_at_height(high_y)
   (max(enters_by_x, enters_by_y), min(leaves_by_x, leaves_by_y))
 }
 
@@ -112,9 +114,23 @@ fn Pair.side_under_circle(self) -> (F64, F64) {
 // A cover that's flush with the side hides it from the inside, but only touches it from the
 // outside.
 fn Pair.side_under_square(self) -> (F64, F64) {
-  just_inside = @radius - @slack
-  if not (@cover_x - @cover_radius < just_inside <= @cover_x + @cover_radius) { return (0.0, 0.0) }
-  (@side_at_height(@cover_y - @cover_radius), @side_at_height(@cover_y + @cover_radius))
+  (low_x, high_x) = @square_extent(@cover_x)
+  if low_x >= @radius - @slack or high_x < @radius { return (0.0, 0.0) }
+  (low_y, high_y) = @square_extent(@cover_y)
+  (@side_at_height(low_y), @side_at_height(high_y))
+}
+
+// Where a square cover starts and ends along one axis. If it nearly reaches the lower symbol's edge
+// from the inside, it's stretched to it. That has to allow more than the slack of any second cover
+// that comes from the outside, or an edge under the seam between them would be hidden by neither.
+// A tick's length is the slack of one that's a million times as large as the lower symbol.
+fn Pair.square_extent(self, center: F64) -> (F64, F64) {
+  tick_length = @radius * (8.0 / F64(ticks_per_edge))
+  near_edge = @radius - (2.0 * @slack + tick_length)
+  var low = center - @cover_radius, high = center + @cover_radius
+  if low <= -near_edge { low = min(low, -@radius) }
+  if high >= near_edge { high = max(high, @radius) }
+  (low, high)
 }
 
 // How much of the first quadrant has a y below this one.

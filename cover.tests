@@ -232,3 +232,10 @@ test "a side doesn't show through a seam that rounding has opened along it" {
     expect hidden_share(square, south) + hidden_share(square, north) > 1.0 - 1e-7
   }
 }
+
+test "a side shows if a square falls short of it by two ticks" {
+  short = 2.0 * 8.0 / F64(ticks_per_edge)
+  (x, y) = each((1.0, 0.0), (0.0, 1.0), (-1.0, 0.0), (0.0, -1.0))
+  cover = Symbol.square(x * (1.0 + short), y * (1.0 + short), 4.0)
+  expect hidden_share(Symbol.square(0.0, 0.0, 2.0), cover).is_near(0.75, 1e-9)
+}

@@ -249,16 +249,16 @@ test "the badly hidden symbols are those under the threshold, worst first" {
 }
 
 test "by default, a symbol is badly hidden just when less than a quarter of its edge shows" {
-  // The cover leaves one side of the square showing, and the speck takes a millionth from that.
+  // The covers leave one corner of the square showing, and the speck takes a millionth from that.
   square = Symbol.square(0.0, 0.0, 2.0)
-  cover = Symbol.square(-1.0 - 1e-12, 0.0, 4.0)
-  speck = Symbol.square(1.0, 0.0, 8e-6)
-  on_top = [Requirement { below: 0, above: 1 }, Requirement { below: 0, above: 2 }]
+  (west, south) = (Symbol.square(-2.0, 0.0, 4.0), Symbol.square(0.0, -2.0, 4.0))
+  speck = Symbol.square(1.0, 0.5, 8e-6)
+  on_top = [1, 2, 3].map(above => Requirement { below: 0, above })
 
-  quarter = arrange([square, cover], on_top[..1])
+  quarter = arrange([square, west, south], on_top[..2])
   expect quarter.worst_share() == 0.25 and quarter.badly_hidden().is_empty()
 
-  less = arrange([square, cover, speck], on_top)
+  less = arrange([square, west, south, speck], on_top)
   expect less.worst_share().is_near(0.25 - 1e-6, 1e-9)
   expect less.badly_hidden().map(layer => layer.index) == [0]
 }
