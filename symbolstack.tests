@@ -285,6 +285,10 @@ test "a symbol of size 0 neither hides nor is hidden" {
   expect arrange([dot, dot, Symbol.circle(0.0, 0.0, 2.0)]).worst_share() == 1.0
 }
 
+test "many symbols of size 0 in one place are stacked within the time limit" {
+  expect arrange(List.filled(100_000, Symbol.circle(0.0, 0.0, 0.0))).worst_share() == 1.0
+}
+
 test "a symbol that can't be drawn is refused" {
   bad = each(
     Symbol.circle(0.0, 0.0, -1.0),
