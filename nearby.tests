@@ -1,6 +1,6 @@
 import random
 
-import ./model { scattered }
+import ./model { GridSymbol, scattered }
 
 fn Tree.all_near(self, symbol: Size) -> List<Int> {
   var search = @search_near(symbol), found = List<Int>()
@@ -28,4 +28,19 @@ test "it finds each remaining symbol whose box meets the given one's, once" (see
 test "among concentric symbols, the nearest in size come first" {
   symbols = [5.0, 1.0, 9.0, 2.0].map(size => Symbol.circle(0.0, 0.0, size))
   expect Tree.of(symbols).all_near(1) == [3, 0, 2]
+}
+
+test "no time is spent on a pair in which either has size 0" (grid: List<(GridSymbol, Bool)>) {
+  symbols = grid.map(((item, is_dot)) => {
+    if is_dot { Symbol { ..item.symbol(), size: 0.0 } } else { item.symbol() }
+  })
+
+  tree = Tree.of(symbols)
+  for index, symbol in symbols {
+    expect tree.all_near(index).sorted() == List.filled_by(symbols.size, i => i).filter(other => {
+      other != index
+        and min(symbol.size, symbols[other].size) > 0.0
+        and boxes_meet(symbol, symbols[other])
+    })
+  }
 }
