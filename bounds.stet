@@ -11,7 +11,9 @@ pub const nowhere = Bounds {
   high_y: -F64.infinity(),
 }
 
+// A symbol of size 0 neither hides nor is hidden, so a search has no need to find it.
 pub fn Bounds.of(symbol: Symbol) -> Bounds {
+  if symbol.size == 0.0 { return nowhere }
   radius = symbol.size / 2.0
   Bounds {
     low_x: symbol.x - radius,
