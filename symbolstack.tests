@@ -330,3 +330,12 @@ test "any floats are either refused or stacked" (symbols: List<Symbol>) {
   if valid.size < symbols.size { expect arrange(symbols) fails :invalid_symbol(_) }
   expect arrange(valid).layers.count(layer => 0.0 <= layer.visible_share <= 1.0) == valid.size
 }
+
+test "a large symbol with thousands along its edge is stacked within the time limit" {
+  beads = List.filled_by(5000, i => {
+    angle = 2.0 * pi * F64(i) / 5000.0
+    Symbol.circle(angle.cos(), angle.sin(), 0.0012)
+  })
+
+  expect arrange([Symbol.circle(0.0, 0.0, 2.0)] + beads).worst_share().is_near(0.5, 1e-3)
+}
