@@ -2,7 +2,7 @@ import math { pi }
 import random
 
 import ./cover { hidden_spans }
-import ./model { GridSymbol, all_orders, is_inside, sampled_share, scattered }
+import ./model { GridSymbol, all_orders, is_inside, point_on, sampled_share, scattered }
 import ./spans { Showing }
 
 type FewSymbols = List<GridSymbol> where it.size <= 6
@@ -338,4 +338,22 @@ test "a large symbol with thousands along its edge is stacked within the time li
   })
 
   expect arrange([Symbol.circle(0.0, 0.0, 2.0)] + beads).worst_share().is_near(0.5, 1e-3)
+}
+
+test "no crowd along an edge is slow, whatever its shapes, overlaps and requirements" {
+  large = Symbol { shape: each(Shape.all), x: 0.0, y: 0.0, size: 2.0 }
+  (size, chained) = each((0.0004, 0), (0.001, 0), (0.0004, 2000))
+  var rng = random.new(1)
+  small = List.filled_by(16_000, i => {
+    (x, y) = point_on(large, rng.float())
+    Symbol { shape: Shape.all[i % 2], x, y, size: size * (0.5 + rng.float()) }
+  })
+
+  symbols = small + [large]
+  stack = arrange(symbols, List.filled_by(chained, i => Requirement { below: i, above: i + 1 }))
+
+  // However many estimates were made on the way, its share is a measured one.
+  level = stack.order().find(small.size) else panic("every symbol is in the order")
+  rest = stack.layers[level..].map(layer => layer.symbol)
+  expect stack.layers[level].visible_share == bottom_layer(rest).visible_share
 }
