@@ -1,4 +1,4 @@
-// The symbols that could go next, each with what would show of it there.
+// The symbols that could go next, each with the most that could show of it there.
 
 import ./spans { Showing }
 

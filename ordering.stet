@@ -7,11 +7,14 @@
 // A symbol is only looked at again when one that it's watching is placed. While it has to wait, it
 // watches one of those that are required below it. After that, it watches a few that between them
 // hide all that's hidden of it. So a crowd needs no record of each pair that overlaps.
+//
+// When one of those few is placed, all that it hid is taken to show. That's an estimate, which is
+// never too low, so the symbol needn't be measured again until it seems to be the best.
 
 part proofs/ordering
 
 import ./candidates { Candidates, Layer }
-import ./pile { Pile, is_clear_of }
+import ./pile { Pile, is_clear_of, uncovered }
 import ./requirements { Requirement, required_below }
 import ./rules {
   has_each_once, hides, is_permitted, is_visible, obeys, shows_at_most, shows_just, visible_ticks,
@@ -19,12 +22,13 @@ import ./rules {
 import ./spans { Showing, ticks_per_edge }
 import ./symbols { Symbol }
 
-// Both lists have an item for each symbol.
+// Each of the three lists has an item for each symbol.
 type Builder {
   required: ProofOnly<List<Requirement>>,
   unplaced: Pile,
   waits_for: List<List<Size>>,
   watchers: List<Set<Size>>,
+  is_estimate: List<Bool>,
   candidates: Candidates,
 }
 
@@ -99,6 +103,7 @@ fn Builder.new(symbols: [Symbol], required: [Requirement]) -> Builder {
     unplaced: Pile.of(symbols),
     waits_for: required_below(symbols.size, required),
     watchers: List.filled(symbols.size, Set<Size>()),
+    is_estimate: List.filled(symbols.size, false),
     candidates: Candidates.new(symbols.size),
   }
 
@@ -128,19 +133,7 @@ fn Builder.place_next(edit self) -> Layer? {
     every rival: List<Int> { not is_permitted(rival, symbols.size, required) }
   }
 
-  // Whatever a rival order does, one of the candidates would show at least as much as its worst.
-  prove every rival: List<Int> {
-    if is_permitted(rival, symbols.size, required) {
-      any item in @candidates.showing {
-        item is some(showing) and shows_at_most(symbols, rival, showing.ticks())
-      }
-    }
-  } by {
-    some_candidate_matches(self, rival)
-  }
-
-  layer = try @candidates.take_best()
-  prove is_unbeaten(symbols, required, layer.showing.ticks())
+  layer = try @take_best()
   @unplaced.remove(layer.symbol)
   watchers = replace(edit @watchers[layer.symbol], Set<Size>())
 
@@ -151,10 +144,75 @@ fn Builder.place_next(edit self) -> Layer? {
       if @unplaced.has(symbol) and not _rest.has(symbol) { @tracks(symbol) }
     }
 
-    if @unplaced.has(watcher) { @consider(watcher) }
+    invariant every symbol in 0..symbols.size { @tracks_but_for(symbol, layer.symbol) }
+
+    if @unplaced.has(watcher) { @reconsider(watcher, layer.symbol) }
   }
 
   layer
+}
+
+// Removes and returns the candidate that would really show the most.
+fn Builder.take_best(edit self) -> Layer? {
+  proved require @is_sound() and @tracks_all() and @unplaced.is_present.has(true)
+  spec symbols = old @unplaced.symbols
+  spec required = old @required
+  claim identical(@unplaced, old @unplaced) and @required == required
+  claim if result is some(layer) {
+    @is_sound()
+      and @is_ready(layer.symbol)
+      and @candidates.showing[layer.symbol] is none
+      and is_unbeaten(symbols, required, layer.showing.ticks())
+      and @is_clear(layer.symbol, layer.showing)
+      and @watches_blockers(layer.symbol, layer.showing)
+      and every other in 0..symbols.size {
+        if other != layer.symbol and @unplaced.has(other) { @tracks(other) }
+      }
+  } else {
+    every rival: List<Int> { not is_permitted(rival, symbols.size, required) }
+  }
+
+  loop {
+    invariant @is_sound() and @tracks_all()
+    invariant identical(@unplaced, old @unplaced) and @required == required
+
+    // Whatever a rival order does, one of the candidates would show at least as much as its worst.
+    prove every rival: List<Int> {
+      if is_permitted(rival, symbols.size, required) {
+        any item in @candidates.showing {
+          item is some(showing) and shows_at_most(symbols, rival, showing.ticks())
+        }
+      }
+    } by {
+      some_candidate_matches(self, rival)
+    }
+
+    layer = try @candidates.take_best()
+    prove is_unbeaten(symbols, required, layer.showing.ticks())
+    if not @is_estimate[layer.symbol] { return layer }
+    @consider(layer.symbol)
+  }
+}
+
+fn Builder.reconsider(edit self, symbol: Size, placed: Size) {
+  proved require @is_sound() and @unplaced.has(symbol) and @tracks_but_for(symbol, placed)
+  claim identical(@unplaced, old @unplaced) and @required == old @required
+  claim @is_sound() and @tracks(symbol)
+  claim every other in 0..@watchers.size {
+    if (old self).tracks(other) { @tracks(other) }
+  }
+
+  claim every other in 0..@watchers.size {
+    if (old self).tracks_but_for(other, placed) { @tracks_but_for(other, placed) }
+  }
+
+  if @candidates.showing[symbol] is some(showing) {
+    estimate = uncovered(@unplaced.symbols, symbol, placed, showing)
+    @candidates.offer(symbol, @unplaced.symbols[symbol].size, estimate)
+    @is_estimate[symbol] = true
+  } else {
+    @consider(symbol)
+  }
 }
 
 fn Builder.consider(edit self, symbol: Size) {
@@ -165,6 +223,12 @@ fn Builder.consider(edit self, symbol: Size) {
     if (old self).tracks(other) { @tracks(other) }
   }
 
+  claim every other in 0..@watchers.size {
+    every placed: Size {
+      if (old self).tracks_but_for(other, placed) { @tracks_but_for(other, placed) }
+    }
+  }
+
   if first_unplaced(edit @waits_for[symbol], @unplaced) is some(below) {
     add_watcher(edit @watchers, symbol, [below])
     return
@@ -173,6 +237,7 @@ fn Builder.consider(edit self, symbol: Size) {
   (showing, blockers) = @unplaced.measure_at_bottom(symbol)
   add_watcher(edit @watchers, symbol, blockers)
   @candidates.offer(symbol, @unplaced.symbols[symbol].size, showing)
+  @is_estimate[symbol] = false
 }
 
 // Drops the placed symbols that it passes, so that none is looked at twice.

@@ -94,3 +94,14 @@ fn hide_under(symbols: [Symbol], lower: Size, upper: Size, edit showing: Showing
 
   hides_more
 }
+
+// The most that could show of the lower symbol once the upper one is gone.
+pub fn uncovered(symbols: [Symbol], lower: Size, upper: Size, showing: Showing) -> Showing {
+  claim every tick in 0..ticks_per_edge {
+    result.has(tick) == (showing.has(tick) or hides(symbols, lower, upper, tick))
+  }
+
+  var hidden = showing.inverse()
+  _ = hide_under(symbols, lower, upper, edit hidden)
+  hidden.inverse()
+}

@@ -99,12 +99,20 @@ pub fn Showing.hide(edit self, hidden: Span) -> Bool {
   true
 }
 
+pub fn Showing.inverse(self) -> Showing {
+  claim every tick in 0..ticks_per_edge { result.has(tick) == not @has(tick) }
+
+  Showing { spans: @gaps() }
+}
+
 // The spans that aren't showing, in order.
 pub fn Showing.gaps(self) -> List<Span> {
+  claim are_separate(result)
   claim every tick in 0..ticks_per_edge { any_has(result, tick) == not @has(tick) }
 
   var gaps = List<Span>(), start: Tick = 0
   for at, span in @spans {
+    invariant are_separate(gaps) and every gap in gaps { gap.end < start }
     invariant start == if at == 0 { 0 } else { @spans[at - 1].end }
     invariant every tick in 0..ticks_per_edge {
       any_has(gaps, tick) == (tick < start and not @has(tick))

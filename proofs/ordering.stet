@@ -12,11 +12,12 @@ spec fn Builder.is_unplaced(self, symbol: Int) -> Bool {
 }
 
 // The waiting lists match the requirements, and only a symbol that's ready is a candidate. No
-// unplaced symbol hides what a candidate is said to show.
+// unplaced symbol hides what a candidate is said to show, unless that's an estimate.
 spec fn Builder.is_sound(self) -> Bool {
   count = @unplaced.symbols.size
   @waits_for.size == count
     and @watchers.size == count
+    and @is_estimate.size == count
     and @candidates.showing.size == count
     and (every pair in @required {
       pair.fits(count) and (not @is_unplaced(pair.below) or @waits_for[pair.above].has(pair.below))
@@ -25,7 +26,9 @@ spec fn Builder.is_sound(self) -> Bool {
       every below in symbols { @required.has(Requirement { below, above }) }
     })
     and every symbol, item in @candidates.showing {
-      if item is some(showing) { @is_ready(symbol) and @is_clear(symbol, showing) }
+      if item is some(showing) {
+        @is_ready(symbol) and (@is_estimate[symbol] or @is_clear(symbol, showing))
+      }
     }
 }
 
@@ -41,18 +44,35 @@ spec fn Builder.watches(self, symbol: Size, other: Int) -> Bool {
   @is_unplaced(other) and other < @watchers.size and @watchers[other].has(symbol)
 }
 
+spec fn Builder.watches_blocker(self, symbol: Size, tick: Int) -> Bool {
+  any other in 0..@watchers.size {
+    other != symbol and @watches(symbol, other) and hides(@unplaced.symbols, symbol, other, tick)
+  }
+}
+
+spec fn Builder.watches_blockers(self, symbol: Size, showing: Showing) -> Bool {
+  every tick in 0..ticks_per_edge { showing.has(tick) or @watches_blocker(symbol, tick) }
+}
+
 // A symbol is watching one that it waits for, or else the ones that hide what it doesn't show.
 spec fn Builder.tracks(self, symbol: Size) -> Bool {
   if @candidates.showing.get(symbol) is some(some(showing)) {
-    every tick in 0..ticks_per_edge {
-      showing.has(tick) or any other in 0..@watchers.size {
-        other != symbol
-          and @watches(symbol, other)
-          and hides(@unplaced.symbols, symbol, other, tick)
-      }
-    }
+    @watches_blockers(symbol, showing)
   } else {
     any pair in @required { pair.above == symbol and @watches(symbol, pair.below) }
+  }
+}
+
+// The same for a candidate, leaving out what's hidden by a symbol that has just been placed.
+spec fn Builder.tracks_but_for(self, symbol: Size, placed: Size) -> Bool {
+  if @candidates.showing.get(symbol) is some(some(showing)) {
+    every tick in 0..ticks_per_edge {
+      showing.has(tick)
+        or @watches_blocker(symbol, tick)
+        or hides(@unplaced.symbols, symbol, placed, tick)
+    }
+  } else {
+    true
   }
 }
 
