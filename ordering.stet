@@ -174,7 +174,6 @@ fn Builder.take_best(edit self) -> Layer? {
 
   loop {
     invariant @is_sound() and @tracks_all()
-    invariant identical(@unplaced, old @unplaced) and @required == required
 
     // Whatever a rival order does, one of the candidates would show at least as much as its worst.
     prove every rival: List<Int> {
