@@ -56,12 +56,14 @@ symbol's share goes from 5% to 34%. To see it:
 
 ## Rounding and speed
 Each place where two edges cross is rounded to one of 2^32 steps around the edge, and all the rest is
-exact. Symbols are opaque, and their outlines have no width.
+exact. Edges that are within rounding of each other are taken to coincide, as NOTES.md describes.
+Symbols are opaque, and their outlines have no width.
 
 On one core, bench/main.stet arranges 100,000 symbols in about 1 s if each overlaps a few others, and
 in 12 s if each overlaps a hundred. A million take 13 s and 500 MB. The time grows at least with the
-square of the count if all of them overlap, or all lie along one symbol's edge. Then 1,000 take under
-1 s, and 5,000 up to 25 s.
+square of the count if all of them overlap, and so can the memory. Then 1,000 take under 1 s, and
+5,000 up to 25 s and 140 MB. If they all lie along one symbol's edge, the time grows that way too,
+but 5,000 take 0.1 s and 50,000 take 6 s.
 
 ## What's proved
 These hold for every call that returns an answer or an error.
@@ -83,6 +85,7 @@ The next three take as given the steps that one symbol is measured to hide of an
 - The geometry of one symbol over another. It's compared with a model that tests single points, on
   twins, tangent and flush symbols too. A grid of such pairs is also tried at decimal positions on a
   map, and has to give the shares that it does at the origin.
+- That nothing shows of a symbol that two overlapping squares cover between them.
 - That the arcs and lines lie where their steps are, by the same model.
 - Which symbols and requirements count as invalid, which symbols a `:circular` error names, how ties
   are broken, and that the default threshold is 0.25.
