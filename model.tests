@@ -3,6 +3,7 @@
 import math { tau }
 import random
 
+import ./pieces { Piece, Point }
 import ./symbols { Shape, Symbol }
 
 // On so coarse a grid, symbols are often twins, tangent, concentric or flush.
@@ -33,12 +34,36 @@ pub fn point_on(symbol: Symbol, fraction: F64) -> (F64, F64) {
   (symbol.x + radius * x, symbol.y + radius * y)
 }
 
+// A point that's part of the way along a piece, and a hair toward the symbol's center.
+pub fn point_along(piece: Piece, fraction: F64, symbol: Symbol) -> (F64, F64) {
+  point = match piece {
+    :arc(arc) => arc.point_at(arc.start_angle + fraction * (arc.end_angle - arc.start_angle))
+    :line(line) => Point {
+      x: line.from.x + fraction * (line.to.x - line.from.x),
+      y: line.from.y + fraction * (line.to.y - line.from.y),
+    }
+  }
+
+  (point.x + 1e-11 * (symbol.x - point.x), point.y + 1e-11 * (symbol.y - point.y))
+}
+
+pub fn total_length(pieces: [Piece]) -> F64 {
+  var total = 0.0
+  for piece in pieces { total += piece.length() }
+  total
+}
+
 pub fn is_inside(point: (F64, F64), symbol: Symbol) -> Bool {
   (x, y) = (point.0 - symbol.x, point.1 - symbol.y)
   match symbol.shape {
     :circle => 4.0 * (x * x + y * y) < symbol.size * symbol.size
     :square => 2.0 * x.abs() < symbol.size and 2.0 * y.abs() < symbol.size
   }
+}
+
+// All that's painted for a symbol, out to the far side of its outline.
+pub fn with_outline(symbol: Symbol, width: F64) -> Symbol {
+  Symbol { ..symbol, size: if symbol.size > 0.0 { symbol.size + width } else { 0.0 } }
 }
 
 // Evenly spaced fractions of an edge, which miss the round numbers where grid symbols cross.
@@ -76,4 +101,26 @@ pub fn scattered(seed: u32, count: Size, width: F64) -> List<Symbol> {
     y: width * rng.float(),
     size: 1.0 + 3.0 * rng.float() * rng.float(),
   })
+}
+
+pub data Drawing { symbols: List<Symbol>, outline_width: F64 }
+
+pub type Fate = visible | hidden
+
+pub fn Drawing.fate_of(self, point: (F64, F64), above: [Int]) -> Fate {
+  is_covered = above.any(upper => is_inside(point, with_outline(@symbols[upper], @outline_width)))
+  if is_covered { :hidden } else { :visible }
+}
+
+type FewSymbols = List<GridSymbol> where it.size <= 5
+type OutlineWidth = Int where 0 <= it <= 2
+pub data GridDrawing { symbols: FewSymbols, outline_width: OutlineWidth }
+
+pub fn GridDrawing.drawing(self) -> Drawing {
+  Drawing { symbols: @symbols.map(item => item.symbol()), outline_width: F64(@outline_width) }
+}
+
+pub fn scattered_drawing(seed: u32, count: Size, width: F64) -> Drawing {
+  var rng = random.new(~seed)
+  Drawing { symbols: scattered(seed, count, width), outline_width: 0.5 * rng.float() }
 }

@@ -117,24 +117,19 @@ pub spec fn Tree.will_find(self, search: Search, symbol: Int) -> Bool {
     and any node in search.pending { node >= 1 and is_within(@leaf_of[symbol], node) }
 }
 
-// The symbol has to be one that hasn't been removed. The search won't find the symbol itself.
-pub fn Tree.search_near(self, symbol: Size) -> Search {
-  // It will find each of the others whose box meets this one's.
+// The search starts from a symbol that's near the target, and won't find that symbol itself.
+pub fn Tree.search_near(self, symbol: Size, target: Bounds) -> Search {
+  // It will find each of the others whose box meets the target.
   claim every other: Size {
     every near: Bounds {
-      every target: Bounds {
-        if other != symbol
-            and @holds(other, near)
-            and @holds(symbol, target)
-            and near.meets(target) {
-          @will_find(result, other)
-        }
+      if other != symbol and @holds(other, near) and near.meets(target) {
+        @will_find(result, other)
       }
     }
   }
 
   var node = @leaf_of[symbol]
-  var search = Search { target: @bounds[node], pending: [] }
+  var search = Search { target, pending: [] }
   while node > 1 {
     // The siblings that have been passed make up all the rest of what's below this node.
     invariant every other, leaf in @leaf_of {

@@ -3,7 +3,7 @@ import random
 import ./model { GridSymbol, scattered }
 
 fn Tree.all_near(self, symbol: Size) -> List<Int> {
-  var search = @search_near(symbol), found = List<Int>()
+  var search = @search_near(symbol, @bounds[@leaf_of[symbol]]), found = List<Int>()
   while @next(edit search) is some(other) { found.push(other) }
   found
 }

@@ -14,13 +14,13 @@
 part proofs/ordering
 
 import ./candidates { Candidates, Layer }
+import ./chart { Chart }
 import ./pile { Pile, is_clear_of, uncovered }
 import ./requirements { Requirement, required_below }
 import ./rules {
   has_each_once, hides, is_permitted, is_visible, obeys, shows_at_most, shows_just, visible_ticks,
 }
 import ./spans { Showing, ticks_per_edge }
-import ./symbols { Symbol }
 
 // Each of the three lists has an item for each symbol.
 type Builder {
@@ -35,30 +35,30 @@ type Builder {
 spec fn order_of(layers: [Layer]) -> [Int] { layers.map(layer => Int(layer.symbol)) }
 
 // Returns none if no order obeys the requirements.
-pub fn layers_from_bottom(symbols: [Symbol], required: [Requirement]) -> List<Layer>? {
-  require required.all(pair => pair.fits(symbols.size))
-  claim if result is some(layers) { is_permitted(order_of(layers), symbols.size, required) }
+pub fn layers_from_bottom(chart: Chart, required: [Requirement]) -> List<Layer>? {
+  require required.all(pair => pair.fits(chart.symbols.size))
+  claim if result is some(layers) { is_permitted(order_of(layers), chart.symbols.size, required) }
   claim if result is none {
-    every rival: List<Int> { not is_permitted(rival, symbols.size, required) }
+    every rival: List<Int> { not is_permitted(rival, chart.symbols.size, required) }
   }
 
   claim if result is some(layers) {
-    every layer in layers { is_unbeaten(symbols, required, layer.showing.ticks()) }
+    every layer in layers { is_unbeaten(chart, required, layer.showing.ticks()) }
   }
 
   claim if result is some(layers) {
     every level, layer in layers {
-      shows_just(symbols, layer.symbol, order_of(layers)[level + 1..], layer.showing)
+      shows_just(chart, layer.symbol, order_of(layers)[level + 1..], layer.showing)
     }
   }
 
-  var builder = Builder.new(symbols, required), layers = List<Layer>()
-  for level in 0..symbols.size {
+  var builder = Builder.new(chart, required), layers = List<Layer>()
+  for level in 0..chart.symbols.size {
     // Each unplaced symbol is watching all that it has to, so what it would show is up to date.
     invariant builder.is_sound() and builder.tracks_all()
     invariant layers.size == level
-    invariant builder.unplaced.is_present.count(flag => flag) == symbols.size - level
-    invariant every symbol in 0..symbols.size {
+    invariant builder.unplaced.is_present.count(flag => flag) == chart.symbols.size - level
+    invariant every symbol in 0..chart.symbols.size {
       order_of(layers).has(symbol) == not builder.unplaced.has(symbol)
     }
 
@@ -68,46 +68,46 @@ pub fn layers_from_bottom(symbols: [Symbol], required: [Requirement]) -> List<La
 
     invariant obeys(order_of(layers), required)
     invariant every at, layer in layers {
-      shows_under_rest(symbols, layer, order_of(layers)[..at + 1])
+      shows_under_rest(chart, layer, order_of(layers)[..at + 1])
     }
 
     layer = try builder.place_next()
-    prove shows_under_rest(symbols, layer, order_of(layers) + [Int(layer.symbol)])
+    prove shows_under_rest(chart, layer, order_of(layers) + [Int(layer.symbol)])
     layers.push(layer)
   }
 
   prove every level, layer in layers {
-    shows_just(symbols, layer.symbol, order_of(layers)[level + 1..], layer.showing)
+    shows_just(chart, layer.symbol, order_of(layers)[level + 1..], layer.showing)
   } by {
-    the_rest_are_above(symbols, order_of(layers), level, layer)
+    the_rest_are_above(chart, order_of(layers), level, layer)
   }
 
   layers
 }
 
 // Whether every permitted order leaves some symbol with no more than this many ticks showing.
-pub spec fn is_unbeaten(symbols: [Symbol], required: [Requirement], ticks: Int) -> Bool {
+pub spec fn is_unbeaten(chart: Chart, required: [Requirement], ticks: Int) -> Bool {
   every rival: List<Int> {
-    if is_permitted(rival, symbols.size, required) { shows_at_most(symbols, rival, ticks) }
+    if is_permitted(rival, chart.symbols.size, required) { shows_at_most(chart, rival, ticks) }
   }
 }
 
-fn Builder.new(symbols: [Symbol], required: [Requirement]) -> Builder {
-  require required.all(pair => pair.fits(symbols.size))
+fn Builder.new(chart: Chart, required: [Requirement]) -> Builder {
+  require required.all(pair => pair.fits(chart.symbols.size))
   claim result.is_sound() and result.tracks_all()
-  claim identical(result.unplaced.symbols, symbols) and result.required == required
+  claim identical(result.unplaced.chart, chart) and result.required == required
   claim every flag in result.unplaced.is_present { flag }
 
   var builder = Builder {
     required: proof_only(required),
-    unplaced: Pile.of(symbols),
-    waits_for: required_below(symbols.size, required),
-    watchers: List.filled(symbols.size, Set<Size>()),
-    is_estimate: List.filled(symbols.size, false),
-    candidates: Candidates.new(symbols.size),
+    unplaced: Pile.of(chart),
+    waits_for: required_below(chart.symbols.size, required),
+    watchers: List.filled(chart.symbols.size, Set<Size>()),
+    is_estimate: List.filled(chart.symbols.size, false),
+    candidates: Candidates.new(chart.symbols.size),
   }
 
-  for symbol in 0..symbols.size {
+  for symbol in 0..chart.symbols.size {
     invariant builder.is_sound() and every done in 0..symbol { builder.tracks(done) }
 
     builder.consider(symbol)
@@ -119,18 +119,18 @@ fn Builder.new(symbols: [Symbol], required: [Requirement]) -> Builder {
 // Returns none if all the unplaced symbols are waiting.
 fn Builder.place_next(edit self) -> Layer? {
   proved require @is_sound() and @tracks_all() and @unplaced.is_present.has(true)
-  spec symbols = old @unplaced.symbols
+  spec chart = old @unplaced.chart
   spec required = old @required
-  claim identical(@unplaced.symbols, symbols) and @required == required
+  claim identical(@unplaced.chart, chart) and @required == required
   claim if result is some(layer) {
     @is_sound()
       and @tracks_all()
       and (old self).is_ready(layer.symbol)
       and @unplaced.is_present == (old @unplaced.is_present).with_item_at(layer.symbol, false)
-      and is_unbeaten(symbols, required, layer.showing.ticks())
+      and is_unbeaten(chart, required, layer.showing.ticks())
       and @shows_under_unplaced(layer)
   } else {
-    every rival: List<Int> { not is_permitted(rival, symbols.size, required) }
+    every rival: List<Int> { not is_permitted(rival, chart.symbols.size, required) }
   }
 
   layer = try @take_best()
@@ -140,11 +140,11 @@ fn Builder.place_next(edit self) -> Layer? {
   spec placed = @unplaced
   for watcher in watchers {
     invariant @is_sound() and identical(@unplaced, placed) and @required == required
-    invariant every symbol in 0..symbols.size {
+    invariant every symbol in 0..chart.symbols.size {
       if @unplaced.has(symbol) and not _rest.has(symbol) { @tracks(symbol) }
     }
 
-    invariant every symbol in 0..symbols.size { @tracks_but_for(symbol, layer.symbol) }
+    invariant every symbol in 0..chart.symbols.size { @tracks_but_for(symbol, layer.symbol) }
 
     if @unplaced.has(watcher) { @reconsider(watcher, layer.symbol) }
   }
@@ -155,21 +155,21 @@ fn Builder.place_next(edit self) -> Layer? {
 // Removes and returns the candidate that would really show the most.
 fn Builder.take_best(edit self) -> Layer? {
   proved require @is_sound() and @tracks_all() and @unplaced.is_present.has(true)
-  spec symbols = old @unplaced.symbols
+  spec chart = old @unplaced.chart
   spec required = old @required
   claim identical(@unplaced, old @unplaced) and @required == required
   claim if result is some(layer) {
     @is_sound()
       and @is_ready(layer.symbol)
       and @candidates.showing[layer.symbol] is none
-      and is_unbeaten(symbols, required, layer.showing.ticks())
+      and is_unbeaten(chart, required, layer.showing.ticks())
       and @is_clear(layer.symbol, layer.showing)
       and @watches_blockers(layer.symbol, layer.showing)
-      and every other in 0..symbols.size {
+      and every other in 0..chart.symbols.size {
         if other != layer.symbol and @unplaced.has(other) { @tracks(other) }
       }
   } else {
-    every rival: List<Int> { not is_permitted(rival, symbols.size, required) }
+    every rival: List<Int> { not is_permitted(rival, chart.symbols.size, required) }
   }
 
   loop {
@@ -177,9 +177,9 @@ fn Builder.take_best(edit self) -> Layer? {
 
     // Whatever a rival order does, one of the candidates would show at least as much as its worst.
     prove every rival: List<Int> {
-      if is_permitted(rival, symbols.size, required) {
+      if is_permitted(rival, chart.symbols.size, required) {
         any item in @candidates.showing {
-          item is some(showing) and shows_at_most(symbols, rival, showing.ticks())
+          item is some(showing) and shows_at_most(chart, rival, showing.ticks())
         }
       }
     } by {
@@ -187,7 +187,7 @@ fn Builder.take_best(edit self) -> Layer? {
     }
 
     layer = try @candidates.take_best()
-    prove is_unbeaten(symbols, required, layer.showing.ticks())
+    prove is_unbeaten(chart, required, layer.showing.ticks())
     if not @is_estimate[layer.symbol] { return layer }
     @consider(layer.symbol)
   }
@@ -206,8 +206,8 @@ fn Builder.reconsider(edit self, symbol: Size, placed: Size) {
   }
 
   if @candidates.showing[symbol] is some(showing) {
-    estimate = uncovered(@unplaced.symbols, symbol, placed, showing)
-    @candidates.offer(symbol, @unplaced.symbols[symbol].size, estimate)
+    estimate = uncovered(@unplaced.chart, symbol, placed, showing)
+    @candidates.offer(symbol, @unplaced.chart.symbols[symbol].size, estimate)
     @is_estimate[symbol] = true
   } else {
     @consider(symbol)
@@ -235,7 +235,7 @@ fn Builder.consider(edit self, symbol: Size) {
 
   (showing, blockers) = @unplaced.measure_at_bottom(symbol)
   add_watcher(edit @watchers, symbol, blockers)
-  @candidates.offer(symbol, @unplaced.symbols[symbol].size, showing)
+  @candidates.offer(symbol, @unplaced.chart.symbols[symbol].size, showing)
   @is_estimate[symbol] = false
 }
 

@@ -1,33 +1,30 @@
 // The symbols that are yet to be placed, and what they'd hide of one that went below them all.
 
 import ./bounds { Bounds }
+import ./chart { Chart }
 import ./cover { hidden_spans }
 import ./nearby { Tree }
 import ./rules { hides }
 import ./spans { Showing, ticks_per_edge }
-import ./symbols { Symbol }
 
-pub type Pile {
-  pub readonly symbols: List<Symbol>,
-  pub readonly is_present: List<Bool>,
-  tree: Tree,
-}
-  claim @is_present.size == @symbols.size
-  claim every index, symbol in @symbols {
-    if @is_present[index] { @tree.holds(index, Bounds.of(symbol)) }
+pub type Pile { pub readonly chart: Chart, pub readonly is_present: List<Bool>, tree: Tree }
+  claim @is_present.size == @chart.symbols.size
+  claim every symbol in 0..@chart.symbols.size {
+    if @is_present[symbol] { @tree.holds(symbol, Bounds.of(@chart.cover(symbol))) }
   }
 
-pub fn Pile.of(symbols: [Symbol]) -> Pile {
-  claim identical(result.symbols, symbols) and every flag in result.is_present { flag }
+pub fn Pile.of(chart: Chart) -> Pile {
+  claim identical(result.chart, chart) and every flag in result.is_present { flag }
 
-  Pile { symbols, is_present: List.filled(symbols.size, true), tree: Tree.of(symbols) }
+  covers = List.filled_by(chart.symbols.size, symbol => chart.cover(symbol))
+  Pile { chart, is_present: List.filled(covers.size, true), tree: Tree.of(covers) }
 }
 
 pub fn Pile.has(self, symbol: Size) -> Bool { symbol < @is_present.size and @is_present[symbol] }
 
 pub fn Pile.remove(edit self, symbol: Size) {
-  require symbol < @symbols.size
-  claim identical(@symbols, old @symbols)
+  require symbol < @chart.symbols.size
+  claim identical(@chart, old @chart)
     and @is_present == (old @is_present).with_item_at(symbol, false)
 
   @is_present[symbol] = false
@@ -35,9 +32,9 @@ pub fn Pile.remove(edit self, symbol: Size) {
 }
 
 // Whether the upper symbol hides none of these ticks of the lower one.
-pub spec fn is_clear_of(symbols: [Symbol], lower: Int, upper: Int, showing: Showing) -> Bool {
+pub spec fn is_clear_of(chart: Chart, lower: Int, upper: Int, showing: Showing) -> Bool {
   every tick in 0..ticks_per_edge {
-    if showing.has(tick) { not hides(symbols, lower, upper, tick) }
+    if showing.has(tick) { not hides(chart, lower, upper, tick) }
   }
 }
 
@@ -46,13 +43,13 @@ pub spec fn is_clear_of(symbols: [Symbol], lower: Int, upper: Int, showing: Show
 pub fn Pile.measure_at_bottom(self, symbol: Size) -> (Showing, List<Size>) {
   claim every blocker in result.1 { blocker != symbol and @has(blocker) }
   claim every tick in 0..ticks_per_edge {
-    result.0.has(tick) or any blocker in result.1 { hides(@symbols, symbol, blocker, tick) }
+    result.0.has(tick) or any blocker in result.1 { hides(@chart, symbol, blocker, tick) }
   }
 
   // None of the others is overlooked.
   claim if @has(symbol) {
-    every other in 0..@symbols.size {
-      if other != symbol and @has(other) { is_clear_of(@symbols, symbol, other, result.0) }
+    every other in 0..@chart.symbols.size {
+      if other != symbol and @has(other) { is_clear_of(@chart, symbol, other, result.0) }
     }
   }
 
@@ -60,11 +57,11 @@ pub fn Pile.measure_at_bottom(self, symbol: Size) -> (Showing, List<Size>) {
 
   // Near symbols hide the most, so trying them first keeps the blockers few, and soon finishes with
   // a symbol that's buried.
-  var search = @tree.search_near(symbol)
+  var search = @tree.search_near(symbol, Bounds.of(@chart.symbols[symbol]))
   while not showing.spans.is_empty() and @tree.next(edit search) is some(other) {
-    invariant every upper in 0..@symbols.size {
+    invariant every upper in 0..@chart.symbols.size {
       if @has(symbol) and upper != symbol and @has(upper) {
-        @tree.will_find(search, upper) or is_clear_of(@symbols, symbol, upper, showing)
+        @tree.will_find(search, upper) or is_clear_of(@chart, symbol, upper, showing)
       }
     }
 
@@ -72,21 +69,21 @@ pub fn Pile.measure_at_bottom(self, symbol: Size) -> (Showing, List<Size>) {
       panic("a search only finds the other remaining symbols")
     }
 
-    if hide_under(@symbols, symbol, other, edit showing) { blockers.push(other) }
+    if hide_under(@chart, symbol, other, edit showing) { blockers.push(other) }
   }
 
   (showing, blockers)
 }
 
 // Returns whether the upper symbol hid anything that was showing.
-fn hide_under(symbols: [Symbol], lower: Size, upper: Size, edit showing: Showing) -> Bool {
+fn hide_under(chart: Chart, lower: Size, upper: Size, edit showing: Showing) -> Bool {
   claim every tick in 0..ticks_per_edge {
-    showing.has(tick) == ((old showing).has(tick) and not hides(symbols, lower, upper, tick))
+    showing.has(tick) == ((old showing).has(tick) and not hides(chart, lower, upper, tick))
   }
 
   claim result or showing == old showing
 
-  spans = hidden_spans(symbols[lower], symbols[upper])
+  spans = hidden_spans(chart.symbols[lower], chart.cover(upper))
   var hides_more = false
   for span in spans {
     if showing.hide(span) { hides_more = true }
@@ -96,12 +93,12 @@ fn hide_under(symbols: [Symbol], lower: Size, upper: Size, edit showing: Showing
 }
 
 // The most that could show of the lower symbol once the upper one is gone.
-pub fn uncovered(symbols: [Symbol], lower: Size, upper: Size, showing: Showing) -> Showing {
+pub fn uncovered(chart: Chart, lower: Size, upper: Size, showing: Showing) -> Showing {
   claim every tick in 0..ticks_per_edge {
-    result.has(tick) == (showing.has(tick) or hides(symbols, lower, upper, tick))
+    result.has(tick) == (showing.has(tick) or hides(chart, lower, upper, tick))
   }
 
   var hidden = showing.inverse()
-  _ = hide_under(symbols, lower, upper, edit hidden)
+  _ = hide_under(chart, lower, upper, edit hidden)
   hidden.inverse()
 }

@@ -2,10 +2,10 @@
 //
 // An order lists the symbols' indexes, bottom first.
 
+import ./chart { Chart }
 import ./cover { hidden_spans }
 import ./requirements { Requirement }
 import ./spans { Showing, any_has, ticks_per_edge }
-import ./symbols { Symbol }
 
 pub spec fn has_each_once(order: [Int], symbol_count: Int) -> Bool {
   order.size == symbol_count
@@ -28,48 +28,46 @@ pub spec fn is_permitted(order: [Int], symbol_count: Int, required: [Requirement
   has_each_once(order, symbol_count) and obeys(order, required)
 }
 
-pub spec fn hides(symbols: [Symbol], lower: Int, upper: Int, tick: Int) -> Bool {
+pub spec fn hides(chart: Chart, lower: Int, upper: Int, tick: Int) -> Bool {
   opaque
 
-  0 <= lower < symbols.size
-    and 0 <= upper < symbols.size
-    and hidden_spans(symbols[lower], symbols[upper]) returns _
-    and any_has(hidden_spans(symbols[lower], symbols[upper]), tick)
+  0 <= lower < chart.symbols.size
+    and 0 <= upper < chart.symbols.size
+    and hidden_spans(chart.symbols[lower], chart.cover(upper)) returns _
+    and any_has(hidden_spans(chart.symbols[lower], chart.cover(upper)), tick)
 }
 
-pub spec fn is_visible(symbols: [Symbol], symbol: Int, above: [Int], tick: Int) -> Bool {
-  every upper in above { not hides(symbols, symbol, upper, tick) }
+pub spec fn is_visible(chart: Chart, symbol: Int, above: [Int], tick: Int) -> Bool {
+  every upper in above { not hides(chart, symbol, upper, tick) }
 }
 
 // Whether these are the very ticks of a symbol that the ones above it leave visible.
-pub spec fn shows_just(symbols: [Symbol], symbol: Int, above: [Int], showing: Showing) -> Bool {
-  every tick in 0..ticks_per_edge {
-    showing.has(tick) == is_visible(symbols, symbol, above, tick)
-  }
+pub spec fn shows_just(chart: Chart, symbol: Int, above: [Int], showing: Showing) -> Bool {
+  every tick in 0..ticks_per_edge { showing.has(tick) == is_visible(chart, symbol, above, tick) }
 }
 
-pub spec fn visible_ticks(symbols: [Symbol], symbol: Int, above: [Int]) -> Int {
-  range_list(0, ticks_per_edge).count(tick => is_visible(symbols, symbol, above, tick))
+pub spec fn visible_ticks(chart: Chart, symbol: Int, above: [Int]) -> Int {
+  range_list(0, ticks_per_edge).count(tick => is_visible(chart, symbol, above, tick))
 }
 
 // Whether the order leaves some symbol with no more than this many ticks showing.
-pub spec fn shows_at_most(symbols: [Symbol], order: [Int], ticks: Int) -> Bool {
+pub spec fn shows_at_most(chart: Chart, order: [Int], ticks: Int) -> Bool {
   any level in 0..order.size {
-    visible_ticks(symbols, order[level], order[level + 1..]) <= ticks
+    visible_ticks(chart, order[level], order[level + 1..]) <= ticks
   }
 }
 
 // The part of its edge that the symbol at this level shows, when the order is drawn.
-pub spec fn share_shown(symbols: [Symbol], order: [Int], level: Int) -> F64 {
+pub spec fn share_shown(chart: Chart, order: [Int], level: Int) -> F64 {
   symbol = order.get(level) else return 1.0
-  F64(visible_ticks(symbols, symbol, order[level + 1..])) / F64(ticks_per_edge)
+  F64(visible_ticks(chart, symbol, order[level + 1..])) / F64(ticks_per_edge)
 }
 
 // Whether every permitted order leaves some symbol with no more than this share showing.
-pub spec fn no_order_beats(symbols: [Symbol], required: [Requirement], share: F64) -> Bool {
+pub spec fn no_order_beats(chart: Chart, required: [Requirement], share: F64) -> Bool {
   every rival: List<Int> {
-    if is_permitted(rival, symbols.size, required) {
-      any level in 0..rival.size { share_shown(symbols, rival, level) <= share }
+    if is_permitted(rival, chart.symbols.size, required) {
+      any level in 0..rival.size { share_shown(chart, rival, level) <= share }
     }
   }
 }

@@ -18,3 +18,9 @@ pub fn Symbol.square(x: F64, y: F64, side: F64) -> Symbol {
 pub fn Symbol.is_valid(self) -> Bool {
   @size >= 0.0 and (@x.abs() + @size / 2.0).is_finite() and (@y.abs() + @size / 2.0).is_finite()
 }
+
+// An outline is centered on the edge, so half of its width is added on each side. A symbol of size
+// 0 has none.
+pub fn Symbol.outlined(self, width: F64) -> Symbol {
+  if @size == 0.0 { self } else { Symbol { ..self, size: @size + width } }
+}

@@ -7,6 +7,7 @@ pub module
 
 part proofs/symbolstack
 
+import ./chart { Chart }
 import ./ordering { is_unbeaten, layers_from_bottom }
 import ./pieces { pieces_of }
 import ./requirements { find_cycle }
@@ -67,6 +68,8 @@ pub type Problem =
   | invalid_symbol(Int)
   // The requirement with this index names a symbol that isn't in the list.
   | invalid_requirement(Int)
+  // The width is negative or isn't finite, or a symbol that's grown by it would be invalid.
+  | invalid_outline_width
   // Each of these symbols is required to be below the next, and the last below the first.
   | circular(List<Int>)
 
@@ -76,6 +79,7 @@ Problem is Shown {
       :invalid_symbol(index) =>
         "symbol {index} has a negative size, or doesn't lie at finite coordinates"
       :invalid_requirement(index) => "requirement {index} names a symbol that isn't in the list"
+      :invalid_outline_width => "the outline width is negative, too large or not a number"
       :circular(cycle) => {
         chain = (cycle + cycle.first_items(1)).map(index => "{index}").join(" below ")
         "the required order is circular: {chain}"
@@ -86,9 +90,14 @@ Problem is Shown {
 
 // Of the orders that obey the requirements, finds one that gives the worst-off symbol the largest
 // visible share.
-pub fn arrange(symbols: [Symbol], required: [Requirement] = []) -> Stack fails Problem {
-  spec is_valid =
-    symbols.all(symbol => symbol.is_valid()) and required.all(pair => pair.fits(symbols.size))
+//
+// Outlines are opaque and centered on the edge.
+pub fn arrange(symbols: [Symbol], required: [Requirement] = [], outline_width: F64 = 0.0) -> Stack
+    fails Problem {
+  spec drawn = Chart { symbols, outline_width }
+  spec is_valid = symbols.all(symbol => symbol.is_valid())
+    and required.all(pair => pair.fits(symbols.size))
+    and drawn.has_valid_width()
 
   // Every symbol appears once, unchanged, and the requirements are obeyed.
   claim if succeeds {
@@ -99,15 +108,17 @@ pub fn arrange(symbols: [Symbol], required: [Requirement] = []) -> Stack fails P
     every layer in result.layers { identical(layer.symbol, symbols[layer.index]) }
   }
 
-  // The first invalid symbol is reported, and if there's none, the first invalid requirement.
+  // The first thing that's invalid is reported, in this order.
   claim if not symbols.all(symbol => symbol.is_valid()) {
     fails :invalid_symbol(index)
       and not symbols[index].is_valid()
       and symbols[..index].all(symbol => symbol.is_valid())
-  } else if not is_valid {
+  } else if not required.all(pair => pair.fits(symbols.size)) {
     fails :invalid_requirement(index)
       and not required[index].fits(symbols.size)
       and required[..index].all(pair => pair.fits(symbols.size))
+  } else if not is_valid {
+    fails :invalid_outline_width
   }
 
   // Valid input is only refused if no order is permitted.
@@ -120,7 +131,7 @@ pub fn arrange(symbols: [Symbol], required: [Requirement] = []) -> Stack fails P
   claim if succeeds {
     every layer in result.layers {
       any ticks in 0..=ticks_per_edge {
-        identical(layer.visible_share, share_of(ticks)) and is_unbeaten(symbols, required, ticks)
+        identical(layer.visible_share, share_of(ticks)) and is_unbeaten(drawn, required, ticks)
       }
     }
   }
@@ -128,20 +139,20 @@ pub fn arrange(symbols: [Symbol], required: [Requirement] = []) -> Stack fails P
   // The order really shows the shares that it reports.
   claim if succeeds {
     every level, layer in result.layers {
-      identical(layer.visible_share, share_shown(symbols, result.order(), level))
+      identical(layer.visible_share, share_shown(drawn, result.order(), level))
     }
   }
 
   // So no permitted order does better for its worst-off symbol than this one does for any.
   claim if succeeds {
-    every layer in result.layers { no_order_beats(symbols, required, layer.visible_share) }
+    every layer in result.layers { no_order_beats(drawn, required, layer.visible_share) }
   }
 
   // The pieces are made from just the ticks that show, and from just the others.
   claim if succeeds {
     every level, layer in result.layers {
       any showing: Showing {
-        shows_just(symbols, layer.index, result.order()[level + 1..], showing)
+        shows_just(drawn, layer.index, result.order()[level + 1..], showing)
           and has_pieces_of(layer, showing)
       }
     }
@@ -155,7 +166,10 @@ pub fn arrange(symbols: [Symbol], required: [Requirement] = []) -> Stack fails P
     fail :invalid_requirement(index)
   }
 
-  stacked = layers_from_bottom(symbols, required) else fail :circular(
+  chart = Chart { symbols, outline_width }
+  if not chart.has_valid_width() { fail :invalid_outline_width }
+
+  stacked = layers_from_bottom(chart, required) else fail :circular(
     find_cycle(symbols.size, required) else panic("only a cycle rules out every order")
   )
 
@@ -167,14 +181,14 @@ pub fn arrange(symbols: [Symbol], required: [Requirement] = []) -> Stack fails P
   spec order = stack.order()
   prove order == stacked.map(layer => Int(layer.symbol))
   prove every level, layer in stacked {
-    shows_just(symbols, order[level], order[level + 1..], layer.showing)
-      and layer.showing.ticks() == visible_ticks(symbols, order[level], order[level + 1..])
+    shows_just(chart, order[level], order[level + 1..], layer.showing)
+      and layer.showing.ticks() == visible_ticks(chart, order[level], order[level + 1..])
   }
 
   prove every level, layer in stack.layers {
-    no_order_beats(symbols, required, layer.visible_share)
+    no_order_beats(chart, required, layer.visible_share)
   } by {
-    shares_follow_ticks(symbols, required, stacked[level].showing.ticks())
+    shares_follow_ticks(chart, required, stacked[level].showing.ticks())
   }
 
   stack

@@ -2,7 +2,9 @@ import math { pi }
 import random
 
 import ./cover { hidden_spans }
-import ./model { GridSymbol, all_orders, is_inside, point_on, sampled_share, scattered }
+import ./model {
+  GridSymbol, all_orders, is_inside, point_along, point_on, sampled_share, scattered, total_length,
+}
 import ./spans { Showing }
 
 type FewSymbols = List<GridSymbol> where it.size <= 6
@@ -124,25 +126,6 @@ test "a far symbol hides the last sliver that a near one leaves" {
   far = Symbol.square(11.0, 11.0, 21.0)
   expect 0.0 < bottom_layer([square, near]).visible_share < sliver
   expect bottom_layer([square, near, far]).visible_share == 0.0
-}
-
-// A point that's part of the way along a piece, and a hair toward the symbol's center.
-fn point_along(piece: Piece, fraction: F64, symbol: Symbol) -> (F64, F64) {
-  point = match piece {
-    :arc(arc) => arc.point_at(arc.start_angle + fraction * (arc.end_angle - arc.start_angle))
-    :line(line) => Point {
-      x: line.from.x + fraction * (line.to.x - line.from.x),
-      y: line.from.y + fraction * (line.to.y - line.from.y),
-    }
-  }
-
-  (point.x + 1e-11 * (symbol.x - point.x), point.y + 1e-11 * (symbol.y - point.y))
-}
-
-fn total_length(pieces: [Piece]) -> F64 {
-  var total = 0.0
-  for piece in pieces { total += piece.length() }
-  total
 }
 
 fn expect_true_pieces(symbols: [Symbol]) {

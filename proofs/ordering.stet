@@ -14,7 +14,7 @@ spec fn Builder.is_unplaced(self, symbol: Int) -> Bool {
 // The waiting lists match the requirements, and only a symbol that's ready is a candidate. No
 // unplaced symbol hides what a candidate is said to show, unless that's an estimate.
 spec fn Builder.is_sound(self) -> Bool {
-  count = @unplaced.symbols.size
+  count = @unplaced.chart.symbols.size
   @waits_for.size == count
     and @watchers.size == count
     and @is_estimate.size == count
@@ -33,9 +33,9 @@ spec fn Builder.is_sound(self) -> Bool {
 }
 
 spec fn Builder.is_clear(self, symbol: Int, showing: Showing) -> Bool {
-  every other in 0..@unplaced.symbols.size {
+  every other in 0..@unplaced.chart.symbols.size {
     if other != symbol and @is_unplaced(other) {
-      is_clear_of(@unplaced.symbols, symbol, other, showing)
+      is_clear_of(@unplaced.chart, symbol, other, showing)
     }
   }
 }
@@ -46,7 +46,7 @@ spec fn Builder.watches(self, symbol: Size, other: Int) -> Bool {
 
 spec fn Builder.watches_blocker(self, symbol: Size, tick: Int) -> Bool {
   any other in 0..@watchers.size {
-    other != symbol and @watches(symbol, other) and hides(@unplaced.symbols, symbol, other, tick)
+    other != symbol and @watches(symbol, other) and hides(@unplaced.chart, symbol, other, tick)
   }
 }
 
@@ -69,7 +69,7 @@ spec fn Builder.tracks_but_for(self, symbol: Size, placed: Size) -> Bool {
     every tick in 0..ticks_per_edge {
       showing.has(tick)
         or @watches_blocker(symbol, tick)
-        or hides(@unplaced.symbols, symbol, placed, tick)
+        or hides(@unplaced.chart, symbol, placed, tick)
     }
   } else {
     true
@@ -77,7 +77,7 @@ spec fn Builder.tracks_but_for(self, symbol: Size, placed: Size) -> Bool {
 }
 
 spec fn Builder.tracks_all(self) -> Bool {
-  every symbol in 0..@unplaced.symbols.size {
+  every symbol in 0..@unplaced.chart.symbols.size {
     if @unplaced.has(symbol) { @tracks(symbol) }
   }
 }
@@ -86,12 +86,12 @@ spec fn Builder.tracks_all(self) -> Bool {
 // of its blockers are above it there too, so it shows no more in that order than it would here.
 proof fn some_candidate_matches(builder: Builder, rival: [Int]) {
   require builder.is_sound(), builder.tracks_all(), builder.unplaced.is_present.has(true)
-  require is_permitted(rival, builder.unplaced.symbols.size, builder.required)
+  require is_permitted(rival, builder.unplaced.chart.symbols.size, builder.required)
   claim any item in builder.candidates.showing {
-    item is some(showing) and shows_at_most(builder.unplaced.symbols, rival, showing.ticks())
+    item is some(showing) and shows_at_most(builder.unplaced.chart, rival, showing.ticks())
   }
 
-  symbols = builder.unplaced.symbols
+  chart = builder.unplaced.chart
   if rival.find_where(symbol => builder.is_unplaced(symbol)) is some(level) {
     (lowest, above) = (rival[level], rival[level + 1..])
     prove builder.tracks(lowest)
@@ -101,11 +101,11 @@ proof fn some_candidate_matches(builder: Builder, rival: [Int]) {
 
     if builder.candidates.showing[lowest] is some(showing) {
       prove every tick in 0..ticks_per_edge {
-        if is_visible(symbols, lowest, above, tick) { showing.has(tick) }
+        if is_visible(chart, lowest, above, tick) { showing.has(tick) }
       }
 
       // So this is the symbol that keeps the rival from doing better.
-      prove visible_ticks(symbols, lowest, above) <= showing.ticks()
+      prove visible_ticks(chart, lowest, above) <= showing.ticks()
     }
   }
 }
@@ -114,22 +114,22 @@ proof fn some_candidate_matches(builder: Builder, rival: [Int]) {
 
 spec fn Builder.shows_under_unplaced(self, layer: Layer) -> Bool {
   every tick in 0..ticks_per_edge {
-    layer.showing.has(tick) == every other in 0..@unplaced.symbols.size {
-      not @is_unplaced(other) or not hides(@unplaced.symbols, layer.symbol, other, tick)
+    layer.showing.has(tick) == every other in 0..@unplaced.chart.symbols.size {
+      not @is_unplaced(other) or not hides(@unplaced.chart, layer.symbol, other, tick)
     }
   }
 }
 
-spec fn shows_under_rest(symbols: [Symbol], layer: Layer, placed: [Int]) -> Bool {
+spec fn shows_under_rest(chart: Chart, layer: Layer, placed: [Int]) -> Bool {
   every tick in 0..ticks_per_edge {
-    layer.showing.has(tick) == every other in 0..symbols.size {
-      placed.has(other) or not hides(symbols, layer.symbol, other, tick)
+    layer.showing.has(tick) == every other in 0..chart.symbols.size {
+      placed.has(other) or not hides(chart, layer.symbol, other, tick)
     }
   }
 }
 
-proof fn the_rest_are_above(symbols: [Symbol], order: [Int], level: Int, layer: Layer) {
-  require has_each_once(order, symbols.size), 0 <= level < order.size
-  require shows_under_rest(symbols, layer, order[..level + 1])
-  claim shows_just(symbols, layer.symbol, order[level + 1..], layer.showing)
+proof fn the_rest_are_above(chart: Chart, order: [Int], level: Int, layer: Layer) {
+  require has_each_once(order, chart.symbols.size), 0 <= level < order.size
+  require shows_under_rest(chart, layer, order[..level + 1])
+  claim shows_just(chart, layer.symbol, order[level + 1..], layer.showing)
 }
