@@ -1,5 +1,6 @@
-// Boxes around symbols, with their sides parallel to the axes.
+// Boxes around symbols and labels, with their sides parallel to the axes.
 
+import ./rectangles { Rectangle }
 import ./symbols { Symbol }
 
 pub data Bounds { low_x: F64, low_y: F64, high_x: F64, high_y: F64 }
@@ -21,6 +22,12 @@ pub fn Bounds.of(symbol: Symbol) -> Bounds {
     high_x: symbol.x + radius,
     high_y: symbol.y + radius,
   }
+}
+
+// Nor does a label with no area hide anything.
+pub fn Bounds.of_label(label: Rectangle) -> Bounds {
+  if not label.has_area() { return nowhere }
+  Bounds { low_x: label.min_x, low_y: label.min_y, high_x: label.max_x, high_y: label.max_y }
 }
 
 pub fn Bounds.union(self, other: Bounds) -> Bounds {

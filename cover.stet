@@ -1,4 +1,4 @@
-// Works out which part of one symbol's edge is hidden by another that lies above it.
+// Works out which part of one symbol's edge is hidden by another that lies above it, or by a label.
 //
 // Ticks run from the x axis toward the y axis. On a circle they start at angle 0, and on a square
 // at the corner with the high x and the low y. So each quarter of the ticks is a quadrant or a
@@ -10,21 +10,26 @@
 import math { tau }
 
 import ./bounds { Bounds }
+import ./rectangles { Rectangle }
 import ./spans { Span, Tick, empty_span, ticks_per_edge, whole_span }
-import ./symbols { Symbol }
+import ./symbols { Shape, Symbol }
 
 // Two symbols, with the lower one's center as the origin. A radius is half of a size.
 data Pair { radius: F64, cover_x: F64, cover_y: F64, cover_radius: F64, slack: F64 }
+
+// The lower symbol's edge, with its center as the origin.
+data Edge { radius: F64, slack: F64 }
+
+const no_spans = [empty_span; 4]
 
 // Some of the spans may be empty.
 pub fn hidden_spans(lower: Symbol, upper: Symbol) -> [Span; 4] {
   // The search for neighbors relies on this, since it only compares boxes.
   claim Bounds.of(upper).meets(Bounds.of(lower)) or every span in result { span == empty_span }
 
-  var spans = [empty_span; 4]
-  if not Bounds.of(upper).meets(Bounds.of(lower)) { return spans }
+  if not Bounds.of(upper).meets(Bounds.of(lower)) { return no_spans }
 
-  var pair = Pair {
+  pair = Pair {
     radius: lower.size / 2.0,
     cover_x: upper.x - lower.x,
     cover_y: upper.y - lower.y,
@@ -32,24 +37,33 @@ pub fn hidden_spans(lower: Symbol, upper: Symbol) -> [Span; 4] {
     slack: slack(lower, upper),
   }
 
-  if pair.cannot_overlap() { return spans }
-  for quarter in 0..4 {
-    (start, end) = match (lower.shape, upper.shape) {
-      (:circle, :circle) => return pair.circle_under_circle()
-      (:circle, :square) => pair.quadrant_under_square()
-      (:square, :circle) => pair.side_under_circle()
-      (:square, :square) => pair.side_under_square()
-    }
-
-    spans[quarter] = Span {
-      start: tick_at((F64(quarter) + start) / 4.0),
-      end: tick_at((F64(quarter) + end) / 4.0),
-    }
-
-    (pair.cover_x, pair.cover_y) = (pair.cover_y, -pair.cover_x)
+  if pair.cannot_overlap() { return no_spans }
+  match (lower.shape, upper.shape) {
+    (:circle, :circle) => pair.circle_under_circle()
+    (:square, :circle) => pair.square_under_circle()
+    (_, :square) => pair.edge().under_box(lower.shape, pair.cover_box())
   }
+}
 
-  spans
+pub fn spans_under_label(symbol: Symbol, label: Rectangle) -> [Span; 4] {
+  // The search for the symbols under a label relies on this.
+  claim Bounds.of(symbol).meets(Bounds.of_label(label))
+    or every span in result { span == empty_span }
+
+  if not Bounds.of(symbol).meets(Bounds.of_label(label)) { return no_spans }
+  edge = Edge { radius: symbol.size / 2.0, slack: rectangle_slack(symbol, label) }
+  if edge.radius == 0.0 { return no_spans }
+  edge.under_box(symbol.shape, box_from_center(symbol, label))
+}
+
+// A side that's very far away may come out as infinite, which still compares as it should.
+fn box_from_center(symbol: Symbol, rectangle: Rectangle) -> Bounds {
+  Bounds {
+    low_x: rectangle.min_x - symbol.x,
+    low_y: rectangle.min_y - symbol.y,
+    high_x: rectangle.max_x - symbol.x,
+    high_y: rectangle.max_y - symbol.y,
+  }
 }
 
 // Edges that are this close are taken to coincide. Without that, the error in 0.3 - 0.2 would
@@ -60,13 +74,33 @@ fn slack(a: Symbol, b: Symbol) -> F64 {
   min(4.0 * F64.epsilon() * largest, 1e-6 * min(a.size, b.size))
 }
 
+// A rectangle's far sides may have been rounded into its near ones, as a square's size is. But they
+// count only up to a point, so that one that stands for half of the plane blurs nothing.
+fn rectangle_slack(symbol: Symbol, rectangle: Rectangle) -> F64 {
+  farthest = max(max(-rectangle.min_x, rectangle.max_x), max(-rectangle.min_y, rectangle.max_y))
+  largest =
+    max(max(symbol.x.abs(), symbol.y.abs()), max(symbol.size, min(farthest, 1e3 * symbol.size)))
+  min(4.0 * F64.epsilon() * largest, 1e-6 * symbol.size)
+}
+
+fn Pair.edge(self) -> Edge { Edge { radius: @radius, slack: @slack } }
+
+fn Pair.cover_box(self) -> Bounds {
+  Bounds {
+    low_x: @cover_x - @cover_radius,
+    low_y: @cover_y - @cover_radius,
+    high_x: @cover_x + @cover_radius,
+    high_y: @cover_y + @cover_radius,
+  }
+}
+
 fn Pair.cannot_overlap(self) -> Bool {
   if @radius == 0.0 or @cover_radius == 0.0 { return true }
   max(@cover_x.abs(), @cover_y.abs()) >= @radius + @cover_radius
 }
 
 fn Pair.circle_under_circle(self) -> [Span; 4] {
-  var spans = [empty_span; 4]
+  var spans = no_spans
   distance = @cover_x.hypot(@cover_y)
   overlap = (@radius + @cover_radius) - distance
   sticks_out = distance + (@radius - @cover_radius)
@@ -91,60 +125,94 @@ fn Pair.circle_under_circle(self) -> [Span; 4] {
   spans
 }
 
-// The next three return where the hidden part of the first quarter starts and ends, from 0 to 1.
+fn Pair.square_under_circle(self) -> [Span; 4] {
+  var spans = no_spans, x = @cover_x, y = @cover_y
+  for quarter in 0..4 {
+    spans[quarter] = span_in(quarter, @edge().side_under_circle(x, y, @cover_radius))
+    (x, y) = (y, -x)
+  }
 
-// Along this quadrant x only falls and y only rises, so each side of the cover sets one limit.
-fn Pair.quadrant_under_square(self) -> (F64, F64) {
-  (low_x, high_x) = @square_extent(@cover_x)
-  (low_y, high_y) = @square_extent(@cover_y)
-  enters_by_x = 1.0 - @quadrant_at_height(high_x)
-  leaves_by_x = 1.0 - @quadrant_at_height(low_x)
-  enters_by_y = @quadrant_at_height(low_y)
-  leaves_by_y = @quadrant_at_height(high_y)
+  spans
+}
+
+// If a box nearly reaches the edge from the inside, it's stretched to it. That has to allow more
+// than the slack of any second cover that comes from the outside, or an edge under the seam between
+// them would be hidden by neither. A tick's length is the slack of one that's a million times as
+// large as the lower symbol.
+fn Edge.under_box(self, shape: Shape, box: Bounds) -> [Span; 4] {
+  tick_length = @radius * (8.0 / F64(ticks_per_edge))
+  var spans = no_spans, turned = @stretched(box, 2.0 * @slack + tick_length)
+  for quarter in 0..4 {
+    part = match shape {
+      :circle => @quadrant_in_box(turned)
+      :square => @side_in_box(turned)
+    }
+
+    spans[quarter] = span_in(quarter, part)
+    turned = Bounds {
+      low_x: turned.low_y,
+      low_y: -turned.high_x,
+      high_x: turned.high_y,
+      high_y: -turned.low_x,
+    }
+  }
+
+  spans
+}
+
+fn Edge.stretched(self, box: Bounds, by: F64) -> Bounds {
+  near_edge = @radius - by
+  Bounds {
+    low_x: if box.low_x <= -near_edge { min(box.low_x, -@radius) } else { box.low_x },
+    low_y: if box.low_y <= -near_edge { min(box.low_y, -@radius) } else { box.low_y },
+    high_x: if box.high_x >= near_edge { max(box.high_x, @radius) } else { box.high_x },
+    high_y: if box.high_y >= near_edge { max(box.high_y, @radius) } else { box.high_y },
+  }
+}
+
+// The next three return where the covered part of the first quarter starts and ends, from 0 to 1.
+
+// Along this quadrant x only falls and y only rises, so each side of the box sets one limit.
+fn Edge.quadrant_in_box(self, box: Bounds) -> (F64, F64) {
+  enters_by_x = 1.0 - @quadrant_at_height(box.high_x)
+  leaves_by_x = 1.0 - @quadrant_at_height(box.low_x)
+  enters_by_y = @quadrant_at_height(box.low_y)
+  leaves_by_y = @quadrant_at_height(box.high_y)
   (max(enters_by_x, enters_by_y), min(leaves_by_x, leaves_by_y))
 }
 
-fn Pair.side_under_circle(self) -> (F64, F64) {
-  distance = (@cover_x - @radius).abs()
-  if distance >= @cover_radius - @slack { return (0.0, 0.0) }
-  half_chord = (@cover_radius - distance).sqrt() * (@cover_radius + distance).sqrt()
-  (@side_at_height(@cover_y - half_chord), @side_at_height(@cover_y + half_chord))
+fn Edge.side_under_circle(self, cover_x: F64, cover_y: F64, cover_radius: F64) -> (F64, F64) {
+  distance = (cover_x - @radius).abs()
+  if distance >= cover_radius - @slack { return (0.0, 0.0) }
+  half_chord = (cover_radius - distance).sqrt() * (cover_radius + distance).sqrt()
+  (@side_at_height(cover_y - half_chord), @side_at_height(cover_y + half_chord))
 }
 
-// A cover that's flush with the side hides it from the inside, but only touches it from the
-// outside.
-fn Pair.side_under_square(self) -> (F64, F64) {
-  (low_x, high_x) = @square_extent(@cover_x)
-  if low_x >= @radius - @slack or high_x < @radius { return (0.0, 0.0) }
-  (low_y, high_y) = @square_extent(@cover_y)
-  (@side_at_height(low_y), @side_at_height(high_y))
-}
-
-// Where a square cover starts and ends along one axis. If it nearly reaches the lower symbol's edge
-// from the inside, it's stretched to it. That has to allow more than the slack of any second cover
-// that comes from the outside, or an edge under the seam between them would be hidden by neither.
-// A tick's length is the slack of one that's a million times as large as the lower symbol.
-fn Pair.square_extent(self, center: F64) -> (F64, F64) {
-  tick_length = @radius * (8.0 / F64(ticks_per_edge))
-  near_edge = @radius - (2.0 * @slack + tick_length)
-  var low = center - @cover_radius, high = center + @cover_radius
-  if low <= -near_edge { low = min(low, -@radius) }
-  if high >= near_edge { high = max(high, @radius) }
-  (low, high)
+// A box that's flush with the side has it from the inside, but only touches it from the outside.
+fn Edge.side_in_box(self, box: Bounds) -> (F64, F64) {
+  if box.low_x >= @radius - @slack or box.high_x < @radius { return (0.0, 0.0) }
+  (@side_at_height(box.low_y), @side_at_height(box.high_y))
 }
 
 // How much of the first quadrant has a y below this one.
-fn Pair.quadrant_at_height(self, y: F64) -> F64 {
+fn Edge.quadrant_at_height(self, y: F64) -> F64 {
   if y <= @slack { return 0.0 }
   if y >= @radius - @slack { return 1.0 }
   (y / @radius).asin() / (tau / 4.0)
 }
 
 // How much of the first side has a y below this one.
-fn Pair.side_at_height(self, y: F64) -> F64 {
+fn Edge.side_at_height(self, y: F64) -> F64 {
   if y <= @slack - @radius { return 0.0 }
   if y >= @radius - @slack { return 1.0 }
   (y / @radius + 1.0) / 2.0
+}
+
+fn span_in(quarter: Int, part: (F64, F64)) -> Span {
+  Span {
+    start: tick_at((F64(quarter) + part.0) / 4.0),
+    end: tick_at((F64(quarter) + part.1) / 4.0),
+  }
 }
 
 // The nearest tick to a fraction of the way around. An arc is cut off at either end of the edge.

@@ -1,16 +1,20 @@
 import random
 
-import ./model { GridSymbol, is_inside, point_on, sample_fractions }
+import ./model { GridSymbol, is_in_rectangle, is_inside, point_on, rectangle, sample_fractions }
 import ./spans { Showing }
-import ./symbols { Shape }
 
-fn hidden_share(lower: Symbol, upper: Symbol) -> F64 {
-  F64(hidden_spans(lower, upper).sum(span => max(span.end - span.start, 0))) / F64(ticks_per_edge)
+fn share_in(spans: [Span]) -> F64 {
+  F64(spans.sum(span => max(span.end - span.start, 0))) / F64(ticks_per_edge)
+}
+
+fn hidden_share(lower: Symbol, upper: Symbol) -> F64 { share_in(hidden_spans(lower, upper)) }
+
+fn agrees_with_points(lower: Symbol, upper: Symbol) -> Bool {
+  has_just(lower, hidden_spans(lower, upper), point => is_inside(point, upper))
 }
 
 // Tries points all around the edge, and on both sides of each end of a span.
-fn agrees_with_points(lower: Symbol, upper: Symbol) -> Bool {
-  hidden = hidden_spans(lower, upper)
+fn has_just(lower: Symbol, hidden: [Span], is_wanted: fn((F64, F64)) -> Bool) -> Bool {
   var fractions = sample_fractions(100)
   for span in hidden {
     for tick in [span.start, span.end] {
@@ -23,7 +27,7 @@ fn agrees_with_points(lower: Symbol, upper: Symbol) -> Bool {
   fractions.all(fraction => {
     tick = fraction * F64(ticks_per_edge)
     is_hidden = hidden.any(span => F64(span.start) <= tick < F64(span.end))
-    is_hidden == is_inside(point_on(lower, fraction), upper)
+    is_hidden == is_wanted(point_on(lower, fraction))
   })
 }
 
@@ -238,4 +242,65 @@ test "a side shows if a square falls short of it by two ticks" {
   (x, y) = each((1.0, 0.0), (0.0, 1.0), (-1.0, 0.0), (0.0, -1.0))
   cover = Symbol.square(x * (1.0 + short), y * (1.0 + short), 4.0)
   expect hidden_share(Symbol.square(0.0, 0.0, 2.0), cover).is_near(0.75, 1e-9)
+}
+
+// Every rectangle with its sides at these places, even with no area.
+fn rectangles_on(places: [F64]) -> List<Rectangle> {
+  extents = places.flat_map(low => places.filter(high => low <= high).map(high => (low, high)))
+  extents.flat_map(x => extents.map(y => rectangle(x, y)))
+}
+
+const grid_places = [-6.0, -5.0, -3.0, 0.0, 1.0, 4.0, 5.0, 7.0]
+
+test "every label on a grid agrees with the model" {
+  symbol = Symbol { shape: each(Shape.all), x: 0.0, y: 0.0, size: each(2.0, 10.0) }
+  for label in rectangles_on(grid_places) {
+    expect has_just(
+      symbol,
+      spans_under_label(symbol, label),
+      point => is_in_rectangle(point, label),
+    )
+  }
+}
+
+fn sides_of(square: Symbol) -> Rectangle {
+  radius = square.size / 2.0
+  rectangle((square.x - radius, square.x + radius), (square.y - radius, square.y + radius))
+}
+
+test "a label hides what a square would, at decimal positions too" {
+  lower = Symbol { shape: each(Shape.all), x: 0.0, y: 0.0, size: each(1.0, 2.0, 10.0) }
+  origin = each((0.0, 0.0), far_origins[0], far_origins[1])
+  for x in -6..=6 {
+    for y in -6..=6 {
+      for size in [1.0, 2.0, 4.0, 6.0, 10.0] {
+        upper = Symbol.square(F64(x), F64(y), size)
+        exact = hidden_share(lower, upper)
+        expect share_in(spans_under_label(lower, sides_of(upper))) == exact
+
+        on_map = spans_under_label(in_tenths(lower, origin), sides_of(in_tenths(upper, origin)))
+        edges_meet = 0.0 < exact < 1.0 or has_corner_on_circle(upper, lower)
+        expect share_in(on_map).is_near(exact, if edges_meet { 1e-7 } else { 0.0 })
+      }
+    }
+  }
+}
+
+test "a small square is flush with a large label, whose sides were worked out from its center" {
+  small = Symbol.square(0.0, 0.0, 0.1)
+  for tenths in 1000..1020 {
+    beside = Symbol.square((F64(tenths) + 0.5) / 10.0, 0.0, F64(tenths) / 5.0)
+    expect share_in(spans_under_label(small, sides_of(beside))) == 0.0
+  }
+}
+
+test "a label that reaches the largest floats is measured as finely as any" {
+  most = F64.max_value()
+  label = rectangle((1.0 - 1e-10, most), (-most, most))
+  expect share_in(spans_under_label(Symbol.square(0.0, 0.0, 2.0), label)) == 0.25
+  expect share_in(spans_under_label(Symbol.circle(0.0, 0.0, 2.0), label))
+    .is_near((1.0 - 1e-10).acos() / (tau / 2.0), 1e-9)
+
+  far = Symbol { shape: each(Shape.all), x: 0.7 * most, y: -0.7 * most, size: 0.5 * most }
+  expect share_in(spans_under_label(far, label)) == 1.0
 }

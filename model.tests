@@ -4,6 +4,7 @@ import math { tau }
 import random
 
 import ./pieces { Piece, Point }
+import ./rectangles { Rectangle }
 import ./symbols { Shape, Symbol }
 
 // On so coarse a grid, symbols are often twins, tangent, concentric or flush.
@@ -59,6 +60,15 @@ pub fn is_inside(point: (F64, F64), symbol: Symbol) -> Bool {
     :circle => 4.0 * (x * x + y * y) < symbol.size * symbol.size
     :square => 2.0 * x.abs() < symbol.size and 2.0 * y.abs() < symbol.size
   }
+}
+
+pub fn is_in_rectangle(point: (F64, F64), rectangle: Rectangle) -> Bool {
+  rectangle.min_x < point.0 < rectangle.max_x and rectangle.min_y < point.1 < rectangle.max_y
+}
+
+// Each pair is the least and the greatest.
+pub fn rectangle(x: (F64, F64), y: (F64, F64)) -> Rectangle {
+  Rectangle { min_x: x.0, min_y: y.0, max_x: x.1, max_y: y.1 }
 }
 
 // All that's painted for a symbol, out to the far side of its outline.
