@@ -1,8 +1,9 @@
 // All that decides what a reader sees, apart from the order.
 
+import ./rectangles { Rectangle }
 import ./symbols { Symbol }
 
-pub data Chart { symbols: [Symbol], outline_width: F64 = 0.0 }
+pub data Chart { symbols: [Symbol], outline_width: F64 = 0.0, labels: [Rectangle] = [] }
 
 // The shape that a symbol hides, which takes in its outline.
 pub fn Chart.cover(self, symbol: Size) -> Symbol {

@@ -2,7 +2,7 @@
 import math { pi }
 
 import ./model {
-  Drawing, Fate, GridDrawing, all_orders, point_along, point_on, sample_fractions,
+  Drawing, Fate, GridDrawing, all_orders, point_along, point_on, rectangle, sample_fractions,
   scattered_drawing, total_length,
 }
 import ./symbolstack { Layer, Line, Piece, Point, Problem, Requirement, Shape, Stack, arrange }
@@ -24,7 +24,7 @@ fn line(from: (F64, F64), to: (F64, F64)) -> Piece {
 }
 
 fn stack_of(drawing: Drawing, required: [Requirement] = []) -> Stack {
-  arrange(drawing.symbols, required, drawing.outline_width)
+  arrange(drawing.symbols, required, drawing.outline_width, drawing.labels)
 }
 
 fn lies_on(point: (F64, F64), piece: Piece) -> Bool {
@@ -65,6 +65,9 @@ fn expect_what_a_reader_sees(drawing: Drawing) {
     perimeter = layer.symbol.size * if layer.symbol.shape is :circle { pi } else { 4.0 }
     expect total_length(layer.visible + layer.hidden).is_near(perimeter, 1e-9)
     expect layer.visible_share.is_near(total_length(layer.visible) / perimeter, 1e-9)
+
+    alone = stack_of(Drawing { ..drawing, symbols: [layer.symbol] })
+    expect layer.share_on_top == alone.worst_share()
   }
 }
 
@@ -117,6 +120,7 @@ test "the outline of a smaller circle can bury a larger one" {
   thick = arrange(circles, outline_width: 1.0)
   expect thick.order() == [0, 1] and shares(thick) == [0.0, 1.0]
   expect thick.badly_hidden().map(layer => layer.index) == [0]
+  expect thick.layers[0].share_on_top == 1.0
 }
 
 test "an outline reaches a symbol that its own symbol doesn't" {
@@ -149,4 +153,43 @@ test "an outline may reach nearly to the largest float, but not past it" {
   ]
   expect arrange(symbols, outline_width: 0.49 * most) succeeds
   expect arrange(symbols, outline_width: 0.51 * most) fails :invalid_outline_width
+}
+
+test "a label counts against a symbol, even on top" {
+  labels = [rectangle((-3.0, -1.0), (-3.0, 3.0))]
+  stack = arrange(two_squares, labels: labels)
+  expect stack.order() == [1, 0] and shares(stack) == [10.0 / 16.0, 10.0 / 16.0]
+  expect stack.layers.map(layer => layer.share_on_top) == [1.0, 10.0 / 16.0]
+
+  forced = arrange(two_squares, first_below_second, labels: labels)
+  expect forced.layers[0].visible_share == 0.25 and forced.badly_hidden().is_empty()
+  expect forced.layers[0].share_on_top == 10.0 / 16.0
+}
+
+test "a label has no outline, and one with no area hides nothing" {
+  label = each(
+    rectangle((2.0, 9.0), (-9.0, 9.0)),
+    rectangle((2.0, 2.0), (-9.0, 9.0)),
+    rectangle((-9.0, 9.0), (-2.0, -2.0)),
+    rectangle((2.0 - 1e-10, 2.0 - 1e-10), (-9.0, 9.0)),
+  )
+
+  stack = arrange(two_squares[..1], [], 1.0, [label])
+  expect stack.worst_share() == 1.0 and stack.layers[0].hidden.is_empty()
+}
+
+test "a label doesn't hide a symbol of size 0" {
+  dot = Symbol { shape: each(Shape.all), x: 0.0, y: 0.0, size: 0.0 }
+  layer = arrange([dot], labels: [rectangle((-1.0, 1.0), (-1.0, 1.0))]).layers[0]
+  expect layer.visible_share == 1.0 and layer.share_on_top == 1.0 and layer.hidden.is_empty()
+}
+
+test "the first label that can't be drawn is refused" {
+  good = (0.0, 1.0)
+  inf = F64.infinity()
+  extent = each((1.0, 0.0), (-inf, 0.0), (0.0, inf), (F64.nan(), 0.0), (0.0, F64.nan()))
+  bad = each(rectangle(extent, good), rectangle(good, extent))
+  expect arrange([], labels: [rectangle(good, good), bad, bad]) fails :invalid_label(1)
+  expect "{Problem.invalid_label(1)}"
+    == "label 1 has a minimum over its maximum, or doesn't lie at finite coordinates"
 }

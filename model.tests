@@ -3,6 +3,7 @@
 import math { tau }
 import random
 
+import ./chart { Chart }
 import ./pieces { Piece, Point }
 import ./rectangles { Rectangle }
 import ./symbols { Shape, Symbol }
@@ -113,24 +114,46 @@ pub fn scattered(seed: u32, count: Size, width: F64) -> List<Symbol> {
   })
 }
 
-pub data Drawing { symbols: List<Symbol>, outline_width: F64 }
+pub data Drawing { symbols: List<Symbol>, outline_width: F64, labels: List<Rectangle> }
+
+pub fn Drawing.chart(self) -> Chart {
+  Chart { symbols: @symbols, outline_width: @outline_width, labels: @labels }
+}
 
 pub type Fate = visible | hidden
 
 pub fn Drawing.fate_of(self, point: (F64, F64), above: [Int]) -> Fate {
   is_covered = above.any(upper => is_inside(point, with_outline(@symbols[upper], @outline_width)))
+    or @labels.any(label => is_in_rectangle(point, label))
   if is_covered { :hidden } else { :visible }
 }
 
+type Extent = Int where 0 <= it <= 6
+pub data GridRectangle { x: Coordinate, y: Coordinate, width: Extent, height: Extent }
+
+fn GridRectangle.rectangle(self) -> Rectangle {
+  rectangle((F64(@x - @width), F64(@x)), (F64(@y), F64(@y + @height)))
+}
+
+type FewLabels = List<GridRectangle> where it.size <= 3
 type FewSymbols = List<GridSymbol> where it.size <= 5
 type OutlineWidth = Int where 0 <= it <= 2
-pub data GridDrawing { symbols: FewSymbols, outline_width: OutlineWidth }
+pub data GridDrawing { symbols: FewSymbols, outline_width: OutlineWidth, labels: FewLabels }
 
 pub fn GridDrawing.drawing(self) -> Drawing {
-  Drawing { symbols: @symbols.map(item => item.symbol()), outline_width: F64(@outline_width) }
+  Drawing {
+    symbols: @symbols.map(item => item.symbol()),
+    outline_width: F64(@outline_width),
+    labels: @labels.map(item => item.rectangle()),
+  }
 }
 
 pub fn scattered_drawing(seed: u32, count: Size, width: F64) -> Drawing {
   var rng = random.new(~seed)
-  Drawing { symbols: scattered(seed, count, width), outline_width: 0.5 * rng.float() }
+  labels = List.filled_by(rng.below(4), _ => {
+    (x, y) = (width * rng.float(), width * rng.float())
+    rectangle((x - 2.0 * rng.float(), x + 0.1), (y - rng.float(), y + 0.1))
+  })
+
+  Drawing { symbols: scattered(seed, count, width), outline_width: 0.5 * rng.float(), labels }
 }

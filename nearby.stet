@@ -1,4 +1,4 @@
-// Finds the symbols that might overlap a given one, roughly nearest first.
+// Finds the symbols that might overlap a given box, roughly nearest first.
 //
 // It's a k-d tree over position and size, in which each node has a box around the symbols that are
 // still below it. Node 1 is the root, node n has children 2n and 2n + 1, and each leaf has at most
@@ -115,6 +115,17 @@ pub spec fn Tree.will_find(self, search: Search, symbol: Int) -> Bool {
   0 <= symbol < @leaf_of.size
     and @bounds[@leaf_of[symbol]].meets(search.target)
     and any node in search.pending { node >= 1 and is_within(@leaf_of[symbol], node) }
+}
+
+pub fn Tree.search(self, target: Bounds) -> Search {
+  // It will find each symbol whose box meets the target.
+  claim every symbol: Size {
+    every near: Bounds {
+      if @holds(symbol, near) and near.meets(target) { @will_find(result, symbol) }
+    }
+  }
+
+  Search { target, pending: if @bounds[1].meets(target) { [1] } else { [] } }
 }
 
 // The search starts from a symbol that's near the target, and won't find that symbol itself.

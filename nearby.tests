@@ -25,6 +25,15 @@ test "it finds each remaining symbol whose box meets the given one's, once" (see
   }
 }
 
+test "a search from the root finds each symbol whose box meets the target" (seed: u32, count: u8) {
+  symbols = scattered(seed, count % 70, 12.0)
+  (tree, target) = (Tree.of(symbols), Symbol.square(4.0, 7.0, 3.0))
+  var search = tree.search(Bounds.of(target)), found = List<Int>()
+  while tree.next(edit search) is some(symbol) { found.push(symbol) }
+  expect found.sorted()
+    == List.filled_by(symbols.size, i => i).filter(symbol => boxes_meet(symbols[symbol], target))
+}
+
 test "among concentric symbols, the nearest in size come first" {
   symbols = [5.0, 1.0, 9.0, 2.0].map(size => Symbol.circle(0.0, 0.0, size))
   expect Tree.of(symbols).all_near(1) == [3, 0, 2]

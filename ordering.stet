@@ -6,7 +6,7 @@
 //
 // A symbol is only looked at again when one that it's watching is placed. While it has to wait, it
 // watches one of those that are required below it. After that, it watches a few that between them
-// hide all that's hidden of it. So a crowd needs no record of each pair that overlaps.
+// hide all that other symbols hide of it. So a crowd needs no record of each pair that overlaps.
 //
 // When one of those few is placed, all that it hid is taken to show. That's an estimate, which is
 // never too low, so the symbol needn't be measured again until it seems to be the best.
@@ -21,10 +21,12 @@ import ./rules {
   has_each_once, hides, is_permitted, is_visible, obeys, shows_at_most, shows_just, visible_ticks,
 }
 import ./spans { Showing, ticks_per_edge }
+import ./views { Views }
 
 // Each of the three lists has an item for each symbol.
 type Builder {
   required: ProofOnly<List<Requirement>>,
+  views: read Views,
   unplaced: Pile,
   waits_for: List<List<Size>>,
   watchers: List<Set<Size>>,
@@ -35,8 +37,9 @@ type Builder {
 spec fn order_of(layers: [Layer]) -> [Int] { layers.map(layer => Int(layer.symbol)) }
 
 // Returns none if no order obeys the requirements.
-pub fn layers_from_bottom(chart: Chart, required: [Requirement]) -> List<Layer>? {
-  require required.all(pair => pair.fits(chart.symbols.size))
+pub fn layers_from_bottom(views: Views, required: [Requirement]) -> List<Layer>? {
+  require required.all(pair => pair.fits(views.chart.symbols.size))
+  spec chart = views.chart
   claim if result is some(layers) { is_permitted(order_of(layers), chart.symbols.size, required) }
   claim if result is none {
     every rival: List<Int> { not is_permitted(rival, chart.symbols.size, required) }
@@ -52,8 +55,8 @@ pub fn layers_from_bottom(chart: Chart, required: [Requirement]) -> List<Layer>?
     }
   }
 
-  var builder = Builder.new(chart, required), layers = List<Layer>()
-  for level in 0..chart.symbols.size {
+  var builder = Builder.new(views, required), layers = List<Layer>()
+  for level in 0..views.chart.symbols.size {
     // Each unplaced symbol is watching all that it has to, so what it would show is up to date.
     invariant builder.is_sound() and builder.tracks_all()
     invariant layers.size == level
@@ -92,14 +95,16 @@ pub spec fn is_unbeaten(chart: Chart, required: [Requirement], ticks: Int) -> Bo
   }
 }
 
-fn Builder.new(chart: Chart, required: [Requirement]) -> Builder {
-  require required.all(pair => pair.fits(chart.symbols.size))
+fn Builder.new(views: Views, required: [Requirement]) -> Builder {
+  require required.all(pair => pair.fits(views.chart.symbols.size))
   claim result.is_sound() and result.tracks_all()
-  claim identical(result.unplaced.chart, chart) and result.required == required
+  claim identical(result.unplaced.chart, views.chart) and result.required == required
   claim every flag in result.unplaced.is_present { flag }
 
+  chart = views.chart
   var builder = Builder {
     required: proof_only(required),
+    views,
     unplaced: Pile.of(chart),
     waits_for: required_below(chart.symbols.size, required),
     watchers: List.filled(chart.symbols.size, Set<Size>()),
@@ -233,7 +238,7 @@ fn Builder.consider(edit self, symbol: Size) {
     return
   }
 
-  (showing, blockers) = @unplaced.measure_at_bottom(symbol)
+  (showing, blockers) = @unplaced.measure_at_bottom(symbol, @views.on_top(symbol))
   add_watcher(edit @watchers, symbol, blockers)
   @candidates.offer(symbol, @unplaced.chart.symbols[symbol].size, showing)
   @is_estimate[symbol] = false

@@ -1,7 +1,7 @@
 import random
 
-import ./cover { hidden_spans }
-import ./model { GridSymbol, scattered, with_outline }
+import ./cover { hidden_spans, spans_under_label }
+import ./model { GridSymbol, scattered, scattered_drawing, with_outline }
 
 // The plain version measures every symbol again at each step.
 fn plain_layers(chart: Chart, required: [Requirement]) -> List<Layer>? {
@@ -22,6 +22,10 @@ fn plain_layers(chart: Chart, required: [Requirement]) -> List<Layer>? {
 
 fn lowest_of(chart: Chart, remaining: [Int], symbol: Size) -> Layer {
   var showing = Showing.whole()
+  for label in chart.labels {
+    for span in spans_under_label(chart.symbols[symbol], label) { _ = showing.hide(span) }
+  }
+
   for other in remaining {
     if other == symbol { continue }
     cover = with_outline(chart.symbols[other], chart.outline_width)
@@ -34,7 +38,7 @@ fn lowest_of(chart: Chart, remaining: [Int], symbol: Size) -> Layer {
 test "it agrees with the plain version, on a grid" (grid: List<GridSymbol>) {
   symbols = grid.first_items(30).map(each => each.symbol())
   chart = Chart { symbols, outline_width: each(0.0, 1.0) }
-  expect layers_from_bottom(chart, []) == plain_layers(chart, [])
+  expect layers_from_bottom(Views.of(chart), []) == plain_layers(chart, [])
 }
 
 test "it agrees with the plain version, from crowded to sparse" (seed: u32, pairs: u8) {
@@ -42,6 +46,11 @@ test "it agrees with the plain version, from crowded to sparse" (seed: u32, pair
   symbols = scattered(seed, 30, 15.0 * rng.float())
   required =
     List.filled_by(pairs % 20, _ => Requirement { below: rng.below(30), above: rng.below(30) })
-  chart = Chart { symbols, outline_width: each(0.0, 0.4) }
-  expect layers_from_bottom(chart, required) == plain_layers(chart, required)
+  chart = Chart { symbols }
+  expect layers_from_bottom(Views.of(chart), required) == plain_layers(chart, required)
+}
+
+test "it agrees with the plain version, as a chart is drawn" (seed: u32, width: u8) {
+  drawing = scattered_drawing(seed, 30, 1.0 + F64(width % 15))
+  expect layers_from_bottom(Views.of(drawing.chart()), []) == plain_layers(drawing.chart(), [])
 }

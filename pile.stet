@@ -39,11 +39,13 @@ pub spec fn is_clear_of(chart: Chart, lower: Int, upper: Int, showing: Showing) 
 }
 
 // Returns what would show of a symbol under all the others, and its blockers: some of those others,
-// which are enough to hide the rest of it.
-pub fn Pile.measure_at_bottom(self, symbol: Size) -> (Showing, List<Size>) {
+// which are enough to hide the rest of what it would show on top.
+pub fn Pile.measure_at_bottom(self, symbol: Size, take on_top: Showing) -> (Showing, List<Size>) {
   claim every blocker in result.1 { blocker != symbol and @has(blocker) }
   claim every tick in 0..ticks_per_edge {
-    result.0.has(tick) or any blocker in result.1 { hides(@chart, symbol, blocker, tick) }
+    result.0.has(tick)
+      == ((old on_top).has(tick)
+        and every blocker in result.1 { not hides(@chart, symbol, blocker, tick) })
   }
 
   // None of the others is overlooked.
@@ -53,7 +55,7 @@ pub fn Pile.measure_at_bottom(self, symbol: Size) -> (Showing, List<Size>) {
     }
   }
 
-  var showing = Showing.whole(), blockers = List<Size>()
+  var showing = on_top, blockers = List<Size>()
 
   // Near symbols hide the most, so trying them first keeps the blockers few, and soon finishes with
   // a symbol that's buried.

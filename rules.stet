@@ -3,7 +3,8 @@
 // An order lists the symbols' indexes, bottom first.
 
 import ./chart { Chart }
-import ./cover { hidden_spans }
+import ./cover { hidden_spans, spans_under_label }
+import ./rectangles { Rectangle }
 import ./requirements { Requirement }
 import ./spans { Showing, any_has, ticks_per_edge }
 
@@ -37,11 +38,24 @@ pub spec fn hides(chart: Chart, lower: Int, upper: Int, tick: Int) -> Bool {
     and any_has(hidden_spans(chart.symbols[lower], chart.cover(upper)), tick)
 }
 
-pub spec fn is_visible(chart: Chart, symbol: Int, above: [Int], tick: Int) -> Bool {
-  every upper in above { not hides(chart, symbol, upper, tick) }
+pub spec fn label_hides(chart: Chart, symbol: Int, label: Rectangle, tick: Int) -> Bool {
+  opaque
+
+  0 <= symbol < chart.symbols.size
+    and spans_under_label(chart.symbols[symbol], label) returns _
+    and any_has(spans_under_label(chart.symbols[symbol], label), tick)
 }
 
-// Whether these are the very ticks of a symbol that the ones above it leave visible.
+// Whether the tick would show if its symbol were on top.
+pub spec fn is_exposed(chart: Chart, symbol: Int, tick: Int) -> Bool {
+  every label in chart.labels { not label_hides(chart, symbol, label, tick) }
+}
+
+pub spec fn is_visible(chart: Chart, symbol: Int, above: [Int], tick: Int) -> Bool {
+  is_exposed(chart, symbol, tick) and every upper in above { not hides(chart, symbol, upper, tick) }
+}
+
+// Whether these are the very ticks of a symbol that the labels and the ones above it leave visible.
 pub spec fn shows_just(chart: Chart, symbol: Int, above: [Int], showing: Showing) -> Bool {
   every tick in 0..ticks_per_edge { showing.has(tick) == is_visible(chart, symbol, above, tick) }
 }
@@ -57,10 +71,15 @@ pub spec fn shows_at_most(chart: Chart, order: [Int], ticks: Int) -> Bool {
   }
 }
 
-// The part of its edge that the symbol at this level shows, when the order is drawn.
+// The part of its edge that a symbol shows under these others.
+pub spec fn share_under(chart: Chart, symbol: Int, above: [Int]) -> F64 {
+  F64(visible_ticks(chart, symbol, above)) / F64(ticks_per_edge)
+}
+
+// The share of the symbol at this level, when the order is drawn.
 pub spec fn share_shown(chart: Chart, order: [Int], level: Int) -> F64 {
   symbol = order.get(level) else return 1.0
-  F64(visible_ticks(chart, symbol, order[level + 1..])) / F64(ticks_per_edge)
+  share_under(chart, symbol, order[level + 1..])
 }
 
 // Whether every permitted order leaves some symbol with no more than this share showing.

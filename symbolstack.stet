@@ -10,14 +10,17 @@ part proofs/symbolstack
 import ./chart { Chart }
 import ./ordering { is_unbeaten, layers_from_bottom }
 import ./pieces { pieces_of }
+import ./rectangles
 import ./requirements { find_cycle }
-import ./rules { is_permitted, no_order_beats, share_shown, shows_just, visible_ticks }
+import ./rules { is_permitted, no_order_beats, share_shown, share_under, shows_just, visible_ticks }
 import ./spans { Showing, ticks_per_edge }
 import ./symbols as shapes
+import ./views { Views }
 
 pub type Shape = shapes.Shape
 pub type Symbol = shapes.Symbol
 pub type Requirement = requirements.Requirement
+pub type Rectangle = rectangles.Rectangle
 pub type Piece = pieces.Piece
 pub type Arc = pieces.Arc
 pub type Line = pieces.Line
@@ -32,6 +35,8 @@ pub data Layer {
   // Together, these make up the whole edge.
   visible: List<Piece>,
   hidden: List<Piece>,
+  // The share that it would have on top of all the other symbols, where only labels hide it.
+  share_on_top: F64 = 1.0,
 }
 
 pub data Stack {
@@ -70,6 +75,8 @@ pub type Problem =
   | invalid_requirement(Int)
   // The width is negative or isn't finite, or a symbol that's grown by it would be invalid.
   | invalid_outline_width
+  // The label with this index has a coordinate that isn't finite, or a minimum over its maximum.
+  | invalid_label(Int)
   // Each of these symbols is required to be below the next, and the last below the first.
   | circular(List<Int>)
 
@@ -80,6 +87,8 @@ Problem is Shown {
         "symbol {index} has a negative size, or doesn't lie at finite coordinates"
       :invalid_requirement(index) => "requirement {index} names a symbol that isn't in the list"
       :invalid_outline_width => "the outline width is negative, too large or not a number"
+      :invalid_label(index) =>
+        "label {index} has a minimum over its maximum, or doesn't lie at finite coordinates"
       :circular(cycle) => {
         chain = (cycle + cycle.first_items(1)).map(index => "{index}").join(" below ")
         "the required order is circular: {chain}"
@@ -91,13 +100,18 @@ Problem is Shown {
 // Of the orders that obey the requirements, finds one that gives the worst-off symbol the largest
 // visible share.
 //
-// Outlines are opaque and centered on the edge.
-pub fn arrange(symbols: [Symbol], required: [Requirement] = [], outline_width: F64 = 0.0) -> Stack
-    fails Problem {
-  spec drawn = Chart { symbols, outline_width }
+// Outlines are opaque and centered on the edge. Labels lie above every symbol.
+pub fn arrange(
+  symbols: [Symbol],
+  required: [Requirement] = [],
+  outline_width: F64 = 0.0,
+  labels: [Rectangle] = [],
+) -> Stack fails Problem {
+  spec drawn = Chart { symbols, outline_width, labels }
   spec is_valid = symbols.all(symbol => symbol.is_valid())
     and required.all(pair => pair.fits(symbols.size))
     and drawn.has_valid_width()
+    and labels.all(label => label.is_valid())
 
   // Every symbol appears once, unchanged, and the requirements are obeyed.
   claim if succeeds {
@@ -117,8 +131,12 @@ pub fn arrange(symbols: [Symbol], required: [Requirement] = [], outline_width: F
     fails :invalid_requirement(index)
       and not required[index].fits(symbols.size)
       and required[..index].all(pair => pair.fits(symbols.size))
-  } else if not is_valid {
+  } else if not drawn.has_valid_width() {
     fails :invalid_outline_width
+  } else if not is_valid {
+    fails :invalid_label(index)
+      and not labels[index].is_valid()
+      and labels[..index].all(label => label.is_valid())
   }
 
   // Valid input is only refused if no order is permitted.
@@ -140,6 +158,12 @@ pub fn arrange(symbols: [Symbol], required: [Requirement] = [], outline_width: F
   claim if succeeds {
     every level, layer in result.layers {
       identical(layer.visible_share, share_shown(drawn, result.order(), level))
+    }
+  }
+
+  claim if succeeds {
+    every layer in result.layers {
+      identical(layer.share_on_top, share_under(drawn, layer.index, []))
     }
   }
 
@@ -166,16 +190,16 @@ pub fn arrange(symbols: [Symbol], required: [Requirement] = [], outline_width: F
     fail :invalid_requirement(index)
   }
 
-  chart = Chart { symbols, outline_width }
+  chart = Chart { symbols, outline_width, labels }
   if not chart.has_valid_width() { fail :invalid_outline_width }
+  if labels.find_where(label => not label.is_valid()) is some(index) { fail :invalid_label(index) }
 
-  stacked = layers_from_bottom(chart, required) else fail :circular(
+  views = Views.of(chart)
+  stacked = layers_from_bottom(views, required) else fail :circular(
     find_cycle(symbols.size, required) else panic("only a cycle rules out every order")
   )
 
-  stack = Stack {
-    layers: stacked.map(layer => layer_of(layer.symbol, symbols[layer.symbol], layer.showing)),
-  }
+  stack = Stack { layers: stacked.map(layer => layer_of(views, layer.symbol, layer.showing)) }
 
   // Each layer kept just the ticks that show in this order, so its count of them is the true one.
   spec order = stack.order()
@@ -194,17 +218,19 @@ pub fn arrange(symbols: [Symbol], required: [Requirement] = [], outline_width: F
   stack
 }
 
-fn layer_of(index: Size, symbol: Symbol, showing: Showing) -> Layer {
-  claim result.index == index and identical(result.symbol, symbol)
+fn layer_of(views: Views, index: Size, showing: Showing) -> Layer {
+  claim result.index == index and identical(result.symbol, views.chart.symbols[index])
   claim identical(result.visible_share, share_of(showing.ticks()))
   claim has_pieces_of(result, showing)
 
+  symbol = views.chart.symbols[index]
   Layer {
     index,
     symbol,
     visible_share: share_of(showing.tick_count()),
     visible: pieces_of(symbol, showing.spans),
     hidden: pieces_of(symbol, showing.gaps()),
+    share_on_top: share_of(views.on_top(index).tick_count()),
   }
 }
 
