@@ -1,4 +1,5 @@
-// Works out which part of one symbol's edge is hidden by another that lies above it, or by a label.
+// Works out which part of one symbol's edge is hidden by another that lies above it, or by a label,
+// and which part is in the frame.
 //
 // Ticks run from the x axis toward the y axis. On a circle they start at angle 0, and on a square
 // at the corner with the high x and the low y. So each quarter of the ticks is a quadrant or a
@@ -54,6 +55,18 @@ pub fn spans_under_label(symbol: Symbol, label: Rectangle) -> [Span; 4] {
   edge = Edge { radius: symbol.size / 2.0, slack: rectangle_slack(symbol, label) }
   if edge.radius == 0.0 { return no_spans }
   edge.under_box(symbol.shape, box_from_center(symbol, label))
+}
+
+pub fn spans_in_frame(symbol: Symbol, frame: Rectangle) -> [Span; 4] {
+  edge = Edge { radius: symbol.size / 2.0, slack: rectangle_slack(symbol, frame) }
+  if edge.radius == 0.0 {
+    if not frame.has(symbol.x, symbol.y) { return no_spans }
+    return [whole_span, empty_span, empty_span, empty_span]
+  }
+
+  // Here it's the outside of the box that acts as a cover, so the two margins change places.
+  box = edge.stretched(box_from_center(symbol, frame), edge.slack)
+  edge.in_box(symbol.shape, box, least_overlap: edge.seam_width())
 }
 
 // A side that's very far away may come out as infinite, which still compares as it should.
@@ -135,17 +148,22 @@ fn Pair.square_under_circle(self) -> [Span; 4] {
   spans
 }
 
-// If a box nearly reaches the edge from the inside, it's stretched to it. That has to allow more
-// than the slack of any second cover that comes from the outside, or an edge under the seam between
-// them would be hidden by neither. A tick's length is the slack of one that's a million times as
-// large as the lower symbol.
+// A cover that comes within this of the edge from the inside is stretched to it. That has to be
+// more than the slack of any second cover that comes from the outside, or an edge under the seam
+// between them would be hidden by neither. A tick's length is the slack of one that's a million
+// times as large as the lower symbol.
+fn Edge.seam_width(self) -> F64 { 2.0 * @slack + @radius * (8.0 / F64(ticks_per_edge)) }
+
 fn Edge.under_box(self, shape: Shape, box: Bounds) -> [Span; 4] {
-  tick_length = @radius * (8.0 / F64(ticks_per_edge))
-  var spans = no_spans, turned = @stretched(box, 2.0 * @slack + tick_length)
+  @in_box(shape, @stretched(box, @seam_width()), least_overlap: @slack)
+}
+
+fn Edge.in_box(self, shape: Shape, box: Bounds, least_overlap: F64) -> [Span; 4] {
+  var spans = no_spans, turned = box
   for quarter in 0..4 {
     part = match shape {
       :circle => @quadrant_in_box(turned)
-      :square => @side_in_box(turned)
+      :square => @side_in_box(turned, least_overlap)
     }
 
     spans[quarter] = span_in(quarter, part)
@@ -189,8 +207,8 @@ fn Edge.side_under_circle(self, cover_x: F64, cover_y: F64, cover_radius: F64) -
 }
 
 // A box that's flush with the side has it from the inside, but only touches it from the outside.
-fn Edge.side_in_box(self, box: Bounds) -> (F64, F64) {
-  if box.low_x >= @radius - @slack or box.high_x < @radius { return (0.0, 0.0) }
+fn Edge.side_in_box(self, box: Bounds, least_overlap: F64) -> (F64, F64) {
+  if box.low_x >= @radius - least_overlap or box.high_x < @radius { return (0.0, 0.0) }
   (@side_at_height(box.low_y), @side_at_height(box.high_y))
 }
 

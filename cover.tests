@@ -304,3 +304,49 @@ test "a label that reaches the largest floats is measured as finely as any" {
   far = Symbol { shape: each(Shape.all), x: 0.7 * most, y: -0.7 * most, size: 0.5 * most }
   expect share_in(spans_under_label(far, label)) == 1.0
 }
+
+test "every frame on a grid agrees with the model" {
+  symbol = Symbol { shape: each(Shape.all), x: 0.0, y: 0.0, size: each(2.0, 10.0) }
+  for frame in rectangles_on(grid_places).filter(frame => frame.has_area()) {
+    expect has_just(symbol, spans_in_frame(symbol, frame), point => is_in_rectangle(point, frame))
+  }
+}
+
+test "at decimal positions, a frame has what it does of a symbol on a grid" {
+  symbol = Symbol { shape: each(Shape.all), x: 0.0, y: 0.0, size: each(2.0, 10.0) }
+  (x, y) = each((3.0, 7.0), far_origins[0], far_origins[1])
+  for frame in rectangles_on(grid_places).filter(frame => frame.has_area()) {
+    moved = rectangle(
+      ((x + frame.min_x) / 10.0, (x + frame.max_x) / 10.0),
+      ((y + frame.min_y) / 10.0, (y + frame.max_y) / 10.0),
+    )
+
+    exact = share_in(spans_in_frame(symbol, frame))
+    expect share_in(spans_in_frame(in_tenths(symbol, (x, y)), moved)).is_near(exact, 1e-7)
+  }
+}
+
+// The cover is in the frame and flush with its border, which goes from far closer to the symbol's
+// side than any rounding to far further.
+test "no side shows between the frame's border and a cover, wherever they meet" {
+  x = each(0.0, -122.4, 500000.1)
+  symbol = Symbol.square(x, 0.0, 0.1)
+  (cover_size, frame_size) = (each(0.2, 200.0, 1e5), each(0.2, 1e9))
+  (direction, way) = (each(1.0, -1.0), each(1.0, -1.0))
+  for power in -400..-20 {
+    border = x + 0.05 + way * symbol.size * 1.1.powi(power)
+    ends = [border, border + direction * frame_size].sorted()
+    frame = rectangle((ends[0], ends[1]), (-frame_size, frame_size))
+    overlap = F64.epsilon() * (x.abs() + cover_size)
+    cover = Symbol.square(border + direction * (cover_size / 2.0 - overlap), 0.0, cover_size)
+    for framed in spans_in_frame(symbol, frame).filter(span => span.start < span.end) {
+      var unhidden = Showing.whole()
+      for span in hidden_spans(symbol, cover) { _ = unhidden.hide(span) }
+      before = unhidden.tick_count()
+      _ = unhidden.hide(framed)
+
+      // The sides that cross the border may keep a tick, as each crossing is rounded by itself.
+      expect before - unhidden.tick_count() <= 1
+    }
+  }
+}

@@ -11,3 +11,8 @@ pub fn Rectangle.is_valid(self) -> Bool {
 }
 
 pub fn Rectangle.has_area(self) -> Bool { @min_x < @max_x and @min_y < @max_y }
+
+// A point on the border counts.
+pub fn Rectangle.has(self, x: F64, y: F64) -> Bool {
+  @min_x <= x <= @max_x and @min_y <= y <= @max_y
+}
