@@ -1,27 +1,33 @@
 // The symbols that could go next, each with the most that could show of it there.
 
+import ./shares { Share }
 import ./spans { Showing }
 
 // A symbol's index, and what shows of it under all the later layers.
-pub data Layer { symbol: Size, showing: Showing }
+pub data Layer { symbol: Size, showing: Showing, share: Share }
 
 // Sizes are ordered as their bits are.
-data Entry { ticks: Int, size_bits: u64, symbol: Size }
+data Entry { share: Share, size_bits: u64, symbol: Size }
 
 // The heap also has entries that are out of date, which are skipped when they come up.
-pub type Candidates { pub readonly showing: List<Showing?>, heap: Heap<Entry> }
+pub type Candidates {
+  pub readonly showing: List<Showing?>,
+  pub readonly shares: List<Share>,
+  heap: Heap<Entry>,
+}
+  claim @shares.size == @showing.size
   claim is_heap(@heap.items(), goes_lower)
   claim every entry in @heap.items() { entry.symbol < @showing.size }
   claim every symbol, item in @showing {
-    if item is some(showing) { has_entry(@heap.items(), symbol, showing.ticks()) }
+    if item is not none { has_entry(@heap.items(), symbol, @shares[symbol]) }
   }
 
-spec fn has_entry(entries: [Entry], symbol: Int, ticks: Int) -> Bool {
-  any entry in entries { entry.symbol == symbol and entry.ticks == ticks }
+spec fn has_entry(entries: [Entry], symbol: Int, share: F64) -> Bool {
+  any entry in entries { entry.symbol == symbol and entry.share == share }
 }
 
 fn goes_lower(a: Entry, b: Entry) -> Bool {
-  if a.ticks != b.ticks { return a.ticks > b.ticks }
+  if a.share != b.share { return a.share > b.share }
   if a.size_bits != b.size_bits { return a.size_bits > b.size_bits }
   a.symbol < b.symbol
 }
@@ -29,39 +35,44 @@ fn goes_lower(a: Entry, b: Entry) -> Bool {
 pub fn Candidates.new(symbol_count: Size) -> Candidates {
   claim result.showing.size == symbol_count and every item in result.showing { item is none }
 
-  Candidates { showing: List.filled(symbol_count, none), heap: Heap() }
+  Candidates {
+    showing: List.filled(symbol_count, none),
+    shares: List.filled(symbol_count, 0.0),
+    heap: Heap(),
+  }
 }
 
 // Adds a symbol, or updates one that's already a candidate. Its size only breaks ties.
-pub fn Candidates.offer(edit self, symbol: Size, size: F64, take showing: Showing) {
+pub fn Candidates.offer(edit self, symbol: Size, size: F64, take showing: Showing, share: Share) {
   require symbol < @showing.size
   claim @showing == (old @showing).with_item_at(symbol, some(old showing))
+  claim identical(@shares, (old @shares).with_item_at(symbol, share))
 
-  ticks = showing.tick_count()
-  if not @would_show(symbol, ticks) {
-    @heap.push(Entry { ticks, size_bits: size.abs().bits(), symbol }, goes_lower)
+  if not @would_have(symbol, share) {
+    @heap.push(Entry { share, size_bits: size.abs().bits(), symbol }, goes_lower)
   }
 
   @showing[symbol] = showing
+  @shares[symbol] = share
 }
 
-// Removes and returns the candidate that would show the most.
+// Removes and returns the candidate that would have the largest share.
 pub fn Candidates.take_best(edit self) -> Layer? {
+  claim identical(@shares, old @shares)
   claim if result is some(best) {
     best.symbol < @showing.size
       and (old @showing)[best.symbol] == some(best.showing)
+      and identical(best.share, @shares[best.symbol])
       and @showing == (old @showing).with_item_at(best.symbol, none)
   }
 
-  claim every item in old @showing {
-    if item is some(other) {
-      result is some(best) and other.ticks() <= best.showing.ticks()
-    }
+  claim every other, item in old @showing {
+    if item is not none { result is some(best) and @shares[other] <= best.share }
   }
 
   while @heap.pop(goes_lower) is some(entry) {
-    if @showing[entry.symbol] is some(showing) and showing.tick_count() == entry.ticks {
-      best = Layer { symbol: entry.symbol, showing }
+    if @showing[entry.symbol] is some(showing) and @shares[entry.symbol] == entry.share {
+      best = Layer { symbol: entry.symbol, showing, share: @shares[entry.symbol] }
       @showing[entry.symbol] = none
       return best
     }
@@ -70,6 +81,6 @@ pub fn Candidates.take_best(edit self) -> Layer? {
   none
 }
 
-fn Candidates.would_show(self, symbol: Size, ticks: Int) -> Bool {
-  @showing[symbol] is some(showing) and showing.tick_count() == ticks
+fn Candidates.would_have(self, symbol: Size, share: Share) -> Bool {
+  @showing[symbol] is not none and @shares[symbol] == share
 }

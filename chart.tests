@@ -24,7 +24,7 @@ fn line(from: (F64, F64), to: (F64, F64)) -> Piece {
 }
 
 fn stack_of(drawing: Drawing, required: [Requirement] = []) -> Stack {
-  arrange(drawing.symbols, required, drawing.outline_width, drawing.labels)
+  arrange(drawing.symbols, required, drawing.outline_width, drawing.labels, drawing.frame)
 }
 
 fn lies_on(point: (F64, F64), piece: Piece) -> Bool {
@@ -48,6 +48,7 @@ fn expect_what_a_reader_sees(drawing: Drawing) {
     above = stack.order()[level + 1..]
     pieces = layer.visible.map(piece => (piece, Fate.visible))
       + layer.hidden.map(piece => (piece, Fate.hidden))
+      + layer.cropped.map(piece => (piece, Fate.cropped))
 
     // Each point of the edge is on just one piece, which is of the right kind.
     for fraction in sample_fractions(60) {
@@ -63,8 +64,11 @@ fn expect_what_a_reader_sees(drawing: Drawing) {
     }
 
     perimeter = layer.symbol.size * if layer.symbol.shape is :circle { pi } else { 4.0 }
-    expect total_length(layer.visible + layer.hidden).is_near(perimeter, 1e-9)
-    expect layer.visible_share.is_near(total_length(layer.visible) / perimeter, 1e-9)
+    in_frame = total_length(layer.visible + layer.hidden)
+    expect (in_frame + total_length(layer.cropped)).is_near(perimeter, 1e-9)
+    expect layer.part_in_frame.is_near(in_frame / perimeter, 1e-9)
+    share = if in_frame < 1e-6 * perimeter { 1.0 } else { total_length(layer.visible) / in_frame }
+    expect layer.visible_share.is_near(share, 1e-9)
 
     alone = stack_of(Drawing { ..drawing, symbols: [layer.symbol] })
     expect layer.share_on_top == alone.worst_share()
@@ -192,4 +196,143 @@ test "the first label that can't be drawn is refused" {
   expect arrange([], labels: [rectangle(good, good), bad, bad]) fails :invalid_label(1)
   expect "{Problem.invalid_label(1)}"
     == "label 1 has a minimum over its maximum, or doesn't lie at finite coordinates"
+}
+
+test "cropped edge doesn't count for or against a symbol" {
+  stack = arrange(two_squares, frame: rectangle((1.5, 10.0), (-10.0, 10.0)))
+  expect stack.order() == [1, 0] and shares(stack) == [1.0, 10.0 / 11.0]
+  expect stack.layers.map(layer => layer.part_in_frame) == [11.0 / 16.0, 5.0 / 16.0]
+
+  lower = stack.layers[0]
+  expect total_length(lower.visible) == 10.0 and total_length(lower.hidden) == 1.0
+  expect total_length(lower.cropped) == 5.0
+}
+
+test "a symbol that's out of view is still stacked, and hides what's beneath it" {
+  circles = [
+    Symbol.circle(0.0, 0.0, 2.0),
+    Symbol.circle(0.0, 0.0, 100.0),
+    Symbol.circle(50.0, 50.0, 4.0),
+  ]
+  frame = rectangle((-5.0, 5.0), (-5.0, 5.0))
+  stack = arrange(circles, frame: frame)
+  expect stack.order() == [1, 2, 0] and shares(stack) == [1.0, 1.0, 1.0]
+  for layer in stack.layers[..2] {
+    expect layer.part_in_frame == 0.0 and layer.share_on_top == 1.0
+    expect layer.visible.is_empty() and layer.hidden.is_empty() and layer.cropped.size == 1
+  }
+
+  forced = arrange(circles, first_below_second, frame: frame)
+  expect forced.order() == [2, 0, 1] and forced.worst_share() == 0.0
+  expect forced.badly_hidden().map(layer => layer.index) == [0]
+}
+
+test "edge on the border is in the frame only if its symbol is, but an outline reaches in" {
+  squares = [Symbol.square(2.0, 2.0, 4.0), Symbol.square(6.0, 2.0, 4.0)]
+  frame = rectangle((0.0, 4.0), (0.0, 4.0))
+  stack = arrange(squares, frame: frame)
+  expect stack.order() == [0, 1] and shares(stack) == [1.0, 1.0]
+  expect stack.layers.map(layer => layer.part_in_frame) == [1.0, 0.0]
+
+  outlined = arrange(squares, outline_width: 1.0, frame: frame)
+  expect outlined.order() == [1, 0] and shares(outlined) == [1.0, 1.0]
+  expect shares(arrange(squares, first_below_second, 1.0, frame: frame)) == [11.0 / 16.0, 1.0]
+}
+
+fn degrees_of(arcs: [Piece]) -> List<(F64, F64)> {
+  arcs.map(piece => {
+    :arc(arc) = piece else panic("a circle's pieces are arcs")
+    (arc.start_angle.to_degrees().round_to(6), arc.end_angle.to_degrees().round_to(6))
+  })
+}
+
+test "an outline, a label and a frame all take from one circle" {
+  stack = arrange(
+    [Symbol.circle(0.0, 0.0, 4.0), Symbol.square(0.0, -4.0, 5.0)],
+    first_below_second,
+    outline_width: 1.0,
+    labels: [rectangle((-10.0, 10.0), (1.0, 10.0))],
+    frame: rectangle((0.0, 10.0), (-10.0, 10.0)),
+  )
+
+  (circle, square) = (stack.layers[0], stack.layers[1])
+  expect circle.part_in_frame == 0.5 and circle.visible_share.is_near(1.0 / 3.0, 1e-9)
+  expect circle.share_on_top.is_near(2.0 / 3.0, 1e-9)
+  expect degrees_of(circle.visible) == [(330.0, 390.0)]
+  expect degrees_of(circle.hidden) == [(30.0, 90.0), (270.0, 330.0)]
+  expect degrees_of(circle.cropped) == [(90.0, 270.0)]
+  expect square.part_in_frame == 0.5 and square.visible_share == 1.0
+}
+
+test "a tie goes by the share, and then by the size without the outline" {
+  // The label leaves half of what each has in the frame, which is more of the smaller one's edge.
+  symbols = [Symbol.square(0.0, 0.0, 2.0), Symbol.square(10.0, 0.0, 4.0)]
+  labels = [rectangle((-20.0, 20.0), (0.0, 20.0))]
+  stack = arrange(symbols, [], 1.0, labels, rectangle((-20.0, 10.0), (-20.0, 20.0)))
+  expect stack.order() == [1, 0] and shares(stack) == [0.5, 0.5]
+
+  // So wide an outline rounds both to one size.
+  expect arrange(symbols, outline_width: 1e20).order() == [1, 0]
+}
+
+test "a symbol is out of view just when under a millionth of its edge is in the frame" {
+  (part, share) = each((0.999e-6, 1.0), (1.001e-6, 0.0))
+  (shape, far) = (each(Shape.all), each(9.0, F64.max_value()))
+  frame = match shape {
+    :circle => rectangle(((pi * part).cos(), far), (-far, far))
+    :square => rectangle((1.0 - 4.0 * part, far), (1.0 - 4.0 * part, far))
+  }
+
+  stack = arrange([Symbol { shape, x: 0.0, y: 0.0, size: 2.0 }], labels: [frame], frame: frame)
+  layer = stack.layers[0]
+  expect layer.visible_share == share and layer.share_on_top == share
+  expect layer.part_in_frame.is_near(part, 1e-9)
+  expect layer.visible.is_empty() and not layer.hidden.is_empty()
+}
+
+test "a symbol of size 0 is in the frame if its center is in or on it" {
+  (x, y, part) =
+    each((0.5, 1.0, 1.0), (0.0, 0.0, 1.0), (1.0, 2.0, 1.0), (-5e-324, 1.0, 0.0), (0.5, 2.1, 0.0))
+  dot = Symbol { shape: each(Shape.all), x, y, size: 0.0 }
+  layer = arrange([dot], [], 1.0, frame: rectangle((0.0, 1.0), (0.0, 2.0))).layers[0]
+  expect layer.part_in_frame == part and layer.visible_share == 1.0 and layer.share_on_top == 1.0
+  expect (layer.visible + layer.hidden + layer.cropped).is_empty()
+  expect arrange([dot]).layers[0].part_in_frame == 1.0
+}
+
+test "a frame has to be finite, and have some area" {
+  inf = F64.infinity()
+  extent = each((1.0, 1.0), (1.0, 0.0), (-inf, 0.0), (0.0, inf), (F64.nan(), 0.0), (0.0, F64.nan()))
+  frame = each(rectangle(extent, (0.0, 1.0)), rectangle((0.0, 1.0), extent))
+  expect arrange([], frame: frame) fails :invalid_frame
+  expect "{Problem.invalid_frame}" == "the frame has no area, or doesn't lie at finite coordinates"
+}
+
+test "after a bad requirement comes the width, the frame, a label and then a cycle" {
+  circle: List<Symbol> = [Symbol.circle(0.0, 0.0, 2.0)]
+  cycle = [Requirement { below: 0, above: 0 }]
+  frame = rectangle((3.0, 3.0), (0.0, 1.0))
+  labels = [rectangle((0.0, 0.0), (-5.0, 5.0)), rectangle((2.0, 1.0), (-5.0, 5.0))]
+  expect arrange(circle, first_below_second, -1.0, labels, frame) fails :invalid_requirement(0)
+  expect arrange(circle, cycle, -1.0, labels, frame) fails :invalid_outline_width
+  expect arrange(circle, cycle, 0.0, labels, frame) fails :invalid_frame
+  expect arrange(circle, cycle, 0.0, labels) fails :invalid_label(1)
+  expect arrange(circle, cycle, 0.0, labels[..1]) fails :circular([0])
+  expect arrange(circle, [], 0.0, labels[..1]).worst_share() == 1.0
+}
+
+test "any floats are either refused or drawn" (drawing: Drawing) {
+  _ = stack_of(drawing) catch _ {}
+
+  // Few of those are valid, so this keeps the parts that are.
+  outline_width = drawing.outline_width.abs().min_ignoring_nan(1e300)
+  symbols = drawing.symbols.filter(
+    symbol => symbol.is_valid() and symbol.outlined(outline_width).is_valid()
+  )
+  labels = drawing.labels.filter(label => label.is_valid())
+  frame = drawing.labels.first_where(label => label.is_valid() and label.has_area())
+  for layer in arrange(symbols, [], outline_width, labels.last_items(2), frame).layers {
+    expect 0.0 <= layer.visible_share <= layer.share_on_top <= 1.0
+    expect 0.0 <= layer.part_in_frame <= 1.0
+  }
 }

@@ -114,15 +114,21 @@ pub fn scattered(seed: u32, count: Size, width: F64) -> List<Symbol> {
   })
 }
 
-pub data Drawing { symbols: List<Symbol>, outline_width: F64, labels: List<Rectangle> }
-
-pub fn Drawing.chart(self) -> Chart {
-  Chart { symbols: @symbols, outline_width: @outline_width, labels: @labels }
+pub data Drawing {
+  symbols: List<Symbol>,
+  outline_width: F64,
+  labels: List<Rectangle>,
+  frame: Rectangle?,
 }
 
-pub type Fate = visible | hidden
+pub fn Drawing.chart(self) -> Chart {
+  Chart { symbols: @symbols, outline_width: @outline_width, labels: @labels, frame: @frame }
+}
+
+pub type Fate = visible | hidden | cropped
 
 pub fn Drawing.fate_of(self, point: (F64, F64), above: [Int]) -> Fate {
+  if @frame is some(frame) and not is_in_rectangle(point, frame) { return :cropped }
   is_covered = above.any(upper => is_inside(point, with_outline(@symbols[upper], @outline_width)))
     or @labels.any(label => is_in_rectangle(point, label))
   if is_covered { :hidden } else { :visible }
@@ -138,13 +144,24 @@ fn GridRectangle.rectangle(self) -> Rectangle {
 type FewLabels = List<GridRectangle> where it.size <= 3
 type FewSymbols = List<GridSymbol> where it.size <= 5
 type OutlineWidth = Int where 0 <= it <= 2
-pub data GridDrawing { symbols: FewSymbols, outline_width: OutlineWidth, labels: FewLabels }
+
+pub data GridDrawing {
+  symbols: FewSymbols,
+  outline_width: OutlineWidth,
+  labels: FewLabels,
+  frame: GridRectangle?,
+}
 
 pub fn GridDrawing.drawing(self) -> Drawing {
   Drawing {
     symbols: @symbols.map(item => item.symbol()),
     outline_width: F64(@outline_width),
     labels: @labels.map(item => item.rectangle()),
+    // A frame has to have some area.
+    frame: @frame.map(item => {
+      inner = item.rectangle()
+      Rectangle { ..inner, max_x: inner.max_x + 1.0, min_y: inner.min_y - 1.0 }
+    }),
   }
 }
 
@@ -155,5 +172,12 @@ pub fn scattered_drawing(seed: u32, count: Size, width: F64) -> Drawing {
     rectangle((x - 2.0 * rng.float(), x + 0.1), (y - rng.float(), y + 0.1))
   })
 
-  Drawing { symbols: scattered(seed, count, width), outline_width: 0.5 * rng.float(), labels }
+  (low, high) = (0.5 * width * rng.float(), width * (1.0 - 0.4 * rng.float()))
+  frame: Rectangle? = if rng.chance(0.25) { none } else { rectangle((low, width), (0.0, high)) }
+  Drawing {
+    symbols: scattered(seed, count, width),
+    outline_width: 0.5 * rng.float(),
+    labels,
+    frame,
+  }
 }

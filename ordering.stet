@@ -1,8 +1,8 @@
-// Builds the stack from the bottom, each time choosing the symbol that would show the most there.
+// Builds the stack from the bottom, each time choosing the symbol with the largest share there.
 //
 // That's the best that can be done for the worst-off symbol. At any step, every permitted order
 // has to put one of the remaining symbols below all the others. It can't be one that's required to
-// be above another of them, and none of the rest would show more there than the one that's chosen.
+// be above another of them, and none of the rest would do better there than the one that's chosen.
 //
 // A symbol is only looked at again when one that it's watching is placed. While it has to wait, it
 // watches one of those that are required below it. After that, it watches a few that between them
@@ -18,7 +18,8 @@ import ./chart { Chart }
 import ./pile { Pile, is_clear_of, uncovered }
 import ./requirements { Requirement, required_below }
 import ./rules {
-  has_each_once, hides, is_permitted, is_visible, obeys, shows_at_most, shows_just, visible_ticks,
+  has_each_once, hides, is_permitted, is_visible, no_order_beats, obeys, share_for, shows_at_most,
+  shows_just, visible_ticks,
 }
 import ./spans { Showing, ticks_per_edge }
 import ./views { Views }
@@ -36,6 +37,10 @@ type Builder {
 
 spec fn order_of(layers: [Layer]) -> [Int] { layers.map(layer => Int(layer.symbol)) }
 
+pub spec fn has_own_share(chart: Chart, layer: Layer) -> Bool {
+  identical(layer.share, share_for(chart, layer.symbol, layer.showing.ticks()))
+}
+
 // Returns none if no order obeys the requirements.
 pub fn layers_from_bottom(views: Views, required: [Requirement]) -> List<Layer>? {
   require required.all(pair => pair.fits(views.chart.symbols.size))
@@ -46,7 +51,9 @@ pub fn layers_from_bottom(views: Views, required: [Requirement]) -> List<Layer>?
   }
 
   claim if result is some(layers) {
-    every layer in layers { is_unbeaten(chart, required, layer.showing.ticks()) }
+    every layer in layers {
+      has_own_share(chart, layer) and no_order_beats(chart, required, layer.share)
+    }
   }
 
   claim if result is some(layers) {
@@ -88,13 +95,6 @@ pub fn layers_from_bottom(views: Views, required: [Requirement]) -> List<Layer>?
   layers
 }
 
-// Whether every permitted order leaves some symbol with no more than this many ticks showing.
-pub spec fn is_unbeaten(chart: Chart, required: [Requirement], ticks: Int) -> Bool {
-  every rival: List<Int> {
-    if is_permitted(rival, chart.symbols.size, required) { shows_at_most(chart, rival, ticks) }
-  }
-}
-
 fn Builder.new(views: Views, required: [Requirement]) -> Builder {
   require required.all(pair => pair.fits(views.chart.symbols.size))
   claim result.is_sound() and result.tracks_all()
@@ -132,7 +132,8 @@ fn Builder.place_next(edit self) -> Layer? {
       and @tracks_all()
       and (old self).is_ready(layer.symbol)
       and @unplaced.is_present == (old @unplaced.is_present).with_item_at(layer.symbol, false)
-      and is_unbeaten(chart, required, layer.showing.ticks())
+      and has_own_share(chart, layer)
+      and no_order_beats(chart, required, layer.share)
       and @shows_under_unplaced(layer)
   } else {
     every rival: List<Int> { not is_permitted(rival, chart.symbols.size, required) }
@@ -157,7 +158,7 @@ fn Builder.place_next(edit self) -> Layer? {
   layer
 }
 
-// Removes and returns the candidate that would really show the most.
+// Removes and returns the candidate that would really have the largest share.
 fn Builder.take_best(edit self) -> Layer? {
   proved require @is_sound() and @tracks_all() and @unplaced.is_present.has(true)
   spec chart = old @unplaced.chart
@@ -167,7 +168,8 @@ fn Builder.take_best(edit self) -> Layer? {
     @is_sound()
       and @is_ready(layer.symbol)
       and @candidates.showing[layer.symbol] is none
-      and is_unbeaten(chart, required, layer.showing.ticks())
+      and has_own_share(chart, layer)
+      and no_order_beats(chart, required, layer.share)
       and @is_clear(layer.symbol, layer.showing)
       and @watches_blockers(layer.symbol, layer.showing)
       and every other in 0..chart.symbols.size {
@@ -183,8 +185,8 @@ fn Builder.take_best(edit self) -> Layer? {
     // Whatever a rival order does, one of the candidates would show at least as much as its worst.
     prove every rival: List<Int> {
       if is_permitted(rival, chart.symbols.size, required) {
-        any item in @candidates.showing {
-          item is some(showing) and shows_at_most(chart, rival, showing.ticks())
+        any symbol, item in @candidates.showing {
+          item is not none and shows_at_most(chart, rival, @candidates.shares[symbol])
         }
       }
     } by {
@@ -192,7 +194,7 @@ fn Builder.take_best(edit self) -> Layer? {
     }
 
     layer = try @candidates.take_best()
-    prove is_unbeaten(chart, required, layer.showing.ticks())
+    prove no_order_beats(chart, required, layer.share)
     if not @is_estimate[layer.symbol] { return layer }
     @consider(layer.symbol)
   }
@@ -212,7 +214,8 @@ fn Builder.reconsider(edit self, symbol: Size, placed: Size) {
 
   if @candidates.showing[symbol] is some(showing) {
     estimate = uncovered(@unplaced.chart, symbol, placed, showing)
-    @candidates.offer(symbol, @unplaced.chart.symbols[symbol].size, estimate)
+    share = @views.share(symbol, estimate)
+    @candidates.offer(symbol, @unplaced.chart.symbols[symbol].size, estimate, share)
     @is_estimate[symbol] = true
   } else {
     @consider(symbol)
@@ -240,7 +243,8 @@ fn Builder.consider(edit self, symbol: Size) {
 
   (showing, blockers) = @unplaced.measure_at_bottom(symbol, @views.on_top(symbol))
   add_watcher(edit @watchers, symbol, blockers)
-  @candidates.offer(symbol, @unplaced.chart.symbols[symbol].size, showing)
+  share = @views.share(symbol, showing)
+  @candidates.offer(symbol, @unplaced.chart.symbols[symbol].size, showing, share)
   @is_estimate[symbol] = false
 }
 

@@ -1,6 +1,6 @@
 import random
 
-import ./cover { hidden_spans, spans_under_label }
+import ./cover { hidden_spans, spans_in_frame, spans_under_label }
 import ./model { GridSymbol, scattered, scattered_drawing, with_outline }
 
 // The plain version measures every symbol again at each step.
@@ -12,7 +12,7 @@ fn plain_layers(chart: Chart, required: [Requirement]) -> List<Layer>? {
       symbol => not required.any(pair => pair.above == symbol and remaining.has(pair.below))
     )
     choices = ready.map(symbol => lowest_of(chart, remaining, symbol))
-    best = try choices.max_by(layer => (layer.showing.tick_count(), symbols[layer.symbol].size))
+    best = try choices.max_by(layer => (layer.share, symbols[layer.symbol].size))
     remaining.retain(symbol => symbol != best.symbol)
     layers.push(best)
   }
@@ -22,6 +22,12 @@ fn plain_layers(chart: Chart, required: [Requirement]) -> List<Layer>? {
 
 fn lowest_of(chart: Chart, remaining: [Int], symbol: Size) -> Layer {
   var showing = Showing.whole()
+  if chart.frame is some(frame) {
+    for span in spans_in_frame(chart.symbols[symbol], frame) { _ = showing.hide(span) }
+    showing = showing.inverse()
+  }
+
+  in_frame = F64(showing.tick_count())
   for label in chart.labels {
     for span in spans_under_label(chart.symbols[symbol], label) { _ = showing.hide(span) }
   }
@@ -32,7 +38,12 @@ fn lowest_of(chart: Chart, remaining: [Int], symbol: Size) -> Layer {
     for span in hidden_spans(chart.symbols[symbol], cover) { _ = showing.hide(span) }
   }
 
-  Layer { symbol, showing }
+  is_out_of_view = in_frame / F64(ticks_per_edge) < 1e-6
+  Layer {
+    symbol,
+    showing,
+    share: if is_out_of_view { 1.0 } else { F64(showing.tick_count()) / in_frame },
+  }
 }
 
 test "it agrees with the plain version, on a grid" (grid: List<GridSymbol>) {

@@ -85,16 +85,11 @@ fn hide_under(chart: Chart, lower: Size, upper: Size, edit showing: Showing) -> 
 
   claim result or showing == old showing
 
-  spans = hidden_spans(chart.symbols[lower], chart.cover(upper))
-  var hides_more = false
-  for span in spans {
-    if showing.hide(span) { hides_more = true }
-  }
-
-  hides_more
+  showing.hide_all(hidden_spans(chart.symbols[lower], chart.cover(upper)))
 }
 
-// The most that could show of the lower symbol once the upper one is gone.
+// The most that could show of the lower symbol once the upper one is gone. It may take in some
+// edge that's cropped or under a label.
 pub fn uncovered(chart: Chart, lower: Size, upper: Size, showing: Showing) -> Showing {
   claim every tick in 0..ticks_per_edge {
     result.has(tick) == (showing.has(tick) or hides(chart, lower, upper, tick))

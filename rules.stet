@@ -3,7 +3,7 @@
 // An order lists the symbols' indexes, bottom first.
 
 import ./chart { Chart }
-import ./cover { hidden_spans, spans_under_label }
+import ./cover { hidden_spans, spans_in_frame, spans_under_label }
 import ./rectangles { Rectangle }
 import ./requirements { Requirement }
 import ./spans { Showing, any_has, ticks_per_edge }
@@ -46,16 +46,26 @@ pub spec fn label_hides(chart: Chart, symbol: Int, label: Rectangle, tick: Int) 
     and any_has(spans_under_label(chart.symbols[symbol], label), tick)
 }
 
+pub spec fn is_in_frame(chart: Chart, symbol: Int, tick: Int) -> Bool {
+  opaque
+
+  frame = chart.frame else return true
+  0 <= symbol < chart.symbols.size
+    and spans_in_frame(chart.symbols[symbol], frame) returns _
+    and any_has(spans_in_frame(chart.symbols[symbol], frame), tick)
+}
+
 // Whether the tick would show if its symbol were on top.
 pub spec fn is_exposed(chart: Chart, symbol: Int, tick: Int) -> Bool {
-  every label in chart.labels { not label_hides(chart, symbol, label, tick) }
+  is_in_frame(chart, symbol, tick)
+    and every label in chart.labels { not label_hides(chart, symbol, label, tick) }
 }
 
 pub spec fn is_visible(chart: Chart, symbol: Int, above: [Int], tick: Int) -> Bool {
   is_exposed(chart, symbol, tick) and every upper in above { not hides(chart, symbol, upper, tick) }
 }
 
-// Whether these are the very ticks of a symbol that the labels and the ones above it leave visible.
+// Whether these are the very ticks of a symbol that are visible under these others.
 pub spec fn shows_just(chart: Chart, symbol: Int, above: [Int], showing: Showing) -> Bool {
   every tick in 0..ticks_per_edge { showing.has(tick) == is_visible(chart, symbol, above, tick) }
 }
@@ -64,16 +74,19 @@ pub spec fn visible_ticks(chart: Chart, symbol: Int, above: [Int]) -> Int {
   range_list(0, ticks_per_edge).count(tick => is_visible(chart, symbol, above, tick))
 }
 
-// Whether the order leaves some symbol with no more than this many ticks showing.
-pub spec fn shows_at_most(chart: Chart, order: [Int], ticks: Int) -> Bool {
-  any level in 0..order.size {
-    visible_ticks(chart, order[level], order[level + 1..]) <= ticks
-  }
+pub spec fn framed_ticks(chart: Chart, symbol: Int) -> Int {
+  range_list(0, ticks_per_edge).count(tick => is_in_frame(chart, symbol, tick))
 }
 
-// The part of its edge that a symbol shows under these others.
+// A symbol's share when this many of its ticks show.
+pub spec fn share_for(chart: Chart, symbol: Int, ticks: Int) -> F64 {
+  framed = framed_ticks(chart, symbol)
+  is_out_of_view = 1_000_000 * framed < ticks_per_edge
+  if is_out_of_view { 1.0 } else { F64(ticks) / F64(framed) }
+}
+
 pub spec fn share_under(chart: Chart, symbol: Int, above: [Int]) -> F64 {
-  F64(visible_ticks(chart, symbol, above)) / F64(ticks_per_edge)
+  share_for(chart, symbol, visible_ticks(chart, symbol, above))
 }
 
 // The share of the symbol at this level, when the order is drawn.
@@ -82,11 +95,14 @@ pub spec fn share_shown(chart: Chart, order: [Int], level: Int) -> F64 {
   share_under(chart, symbol, order[level + 1..])
 }
 
+// Whether the order leaves some symbol with no more than this share showing.
+pub spec fn shows_at_most(chart: Chart, order: [Int], share: F64) -> Bool {
+  any level in 0..order.size { share_shown(chart, order, level) <= share }
+}
+
 // Whether every permitted order leaves some symbol with no more than this share showing.
 pub spec fn no_order_beats(chart: Chart, required: [Requirement], share: F64) -> Bool {
   every rival: List<Int> {
-    if is_permitted(rival, chart.symbols.size, required) {
-      any level in 0..rival.size { share_shown(chart, rival, level) <= share }
-    }
+    if is_permitted(rival, chart.symbols.size, required) { shows_at_most(chart, rival, share) }
   }
 }

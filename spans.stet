@@ -99,6 +99,22 @@ pub fn Showing.hide(edit self, hidden: Span) -> Bool {
   true
 }
 
+// Returns whether any of the spans was showing.
+pub fn Showing.hide_all(edit self, hidden: [Span]) -> Bool {
+  claim every tick in 0..ticks_per_edge {
+    @has(tick) == ((old self).has(tick) and not any_has(hidden, tick))
+  }
+
+  claim result or self == old self
+
+  var hides_more = false
+  for span in hidden {
+    if @hide(span) { hides_more = true }
+  }
+
+  hides_more
+}
+
 pub fn Showing.inverse(self) -> Showing {
   claim every tick in 0..ticks_per_edge { result.has(tick) == not @has(tick) }
 

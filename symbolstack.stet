@@ -5,14 +5,16 @@
 
 pub module
 
-part proofs/symbolstack
-
+import ./candidates
 import ./chart { Chart }
-import ./ordering { is_unbeaten, layers_from_bottom }
+import ./ordering { layers_from_bottom }
 import ./pieces { pieces_of }
 import ./rectangles
 import ./requirements { find_cycle }
-import ./rules { is_permitted, no_order_beats, share_shown, share_under, shows_just, visible_ticks }
+import ./rules {
+  framed_ticks, is_in_frame, is_permitted, no_order_beats, share_shown, share_under, shows_just,
+  visible_ticks,
+}
 import ./spans { Showing, ticks_per_edge }
 import ./symbols as shapes
 import ./views { Views }
@@ -30,11 +32,15 @@ pub type Point = pieces.Point
 pub data Layer {
   index: Size,
   symbol: Symbol,
-  // The part of the edge's length that shows, from 0 to 1.
+  // Of the edge's length that's in the frame, the part that shows, from 0 to 1. It's 1 for a symbol
+  // that's out of view, with under a millionth of its edge in the frame.
   visible_share: F64,
   // Together, these make up the whole edge.
   visible: List<Piece>,
   hidden: List<Piece>,
+  cropped: List<Piece> = [],
+  // The part of the whole edge that's in the frame, from 0 to 1.
+  part_in_frame: F64 = 1.0,
   // The share that it would have on top of all the other symbols, where only labels hide it.
   share_on_top: F64 = 1.0,
 }
@@ -75,6 +81,8 @@ pub type Problem =
   | invalid_requirement(Int)
   // The width is negative or isn't finite, or a symbol that's grown by it would be invalid.
   | invalid_outline_width
+  // The frame has no area, or has a coordinate that isn't finite.
+  | invalid_frame
   // The label with this index has a coordinate that isn't finite, or a minimum over its maximum.
   | invalid_label(Int)
   // Each of these symbols is required to be below the next, and the last below the first.
@@ -87,6 +95,7 @@ Problem is Shown {
         "symbol {index} has a negative size, or doesn't lie at finite coordinates"
       :invalid_requirement(index) => "requirement {index} names a symbol that isn't in the list"
       :invalid_outline_width => "the outline width is negative, too large or not a number"
+      :invalid_frame => "the frame has no area, or doesn't lie at finite coordinates"
       :invalid_label(index) =>
         "label {index} has a minimum over its maximum, or doesn't lie at finite coordinates"
       :circular(cycle) => {
@@ -100,17 +109,20 @@ Problem is Shown {
 // Of the orders that obey the requirements, finds one that gives the worst-off symbol the largest
 // visible share.
 //
-// Outlines are opaque and centered on the edge. Labels lie above every symbol.
+// Outlines are opaque and centered on the edge. Labels lie above every symbol. Edge that's outside
+// the frame is cropped, and doesn't count for or against its symbol.
 pub fn arrange(
   symbols: [Symbol],
   required: [Requirement] = [],
   outline_width: F64 = 0.0,
   labels: [Rectangle] = [],
+  frame: Rectangle? = none,
 ) -> Stack fails Problem {
-  spec drawn = Chart { symbols, outline_width, labels }
+  spec drawn = Chart { symbols, outline_width, labels, frame }
   spec is_valid = symbols.all(symbol => symbol.is_valid())
     and required.all(pair => pair.fits(symbols.size))
     and drawn.has_valid_width()
+    and drawn.has_valid_frame()
     and labels.all(label => label.is_valid())
 
   // Every symbol appears once, unchanged, and the requirements are obeyed.
@@ -133,6 +145,8 @@ pub fn arrange(
       and required[..index].all(pair => pair.fits(symbols.size))
   } else if not drawn.has_valid_width() {
     fails :invalid_outline_width
+  } else if not drawn.has_valid_frame() {
+    fails :invalid_frame
   } else if not is_valid {
     fails :invalid_label(index)
       and not labels[index].is_valid()
@@ -145,15 +159,6 @@ pub fn arrange(
       and every order: List<Int> { not is_permitted(order, symbols.size, required) }
   }
 
-  // Every permitted order leaves some symbol with no more than the least of these shares.
-  claim if succeeds {
-    every layer in result.layers {
-      any ticks in 0..=ticks_per_edge {
-        identical(layer.visible_share, share_of(ticks)) and is_unbeaten(drawn, required, ticks)
-      }
-    }
-  }
-
   // The order really shows the shares that it reports.
   claim if succeeds {
     every level, layer in result.layers {
@@ -162,22 +167,20 @@ pub fn arrange(
   }
 
   claim if succeeds {
-    every layer in result.layers {
-      identical(layer.share_on_top, share_under(drawn, layer.index, []))
-    }
+    every layer in result.layers { has_view_of(drawn, layer) }
   }
 
-  // So no permitted order does better for its worst-off symbol than this one does for any.
+  // No permitted order does better for its worst-off symbol than this one does for any.
   claim if succeeds {
     every layer in result.layers { no_order_beats(drawn, required, layer.visible_share) }
   }
 
-  // The pieces are made from just the ticks that show, and from just the others.
+  // The pieces are made from just the ticks that show, that are hidden and that are cropped.
   claim if succeeds {
     every level, layer in result.layers {
       any showing: Showing {
         shows_just(drawn, layer.index, result.order()[level + 1..], showing)
-          and has_pieces_of(layer, showing)
+          and has_pieces_of(drawn, layer, showing)
       }
     }
   }
@@ -190,8 +193,9 @@ pub fn arrange(
     fail :invalid_requirement(index)
   }
 
-  chart = Chart { symbols, outline_width, labels }
+  chart = Chart { symbols, outline_width, labels, frame }
   if not chart.has_valid_width() { fail :invalid_outline_width }
+  if not chart.has_valid_frame() { fail :invalid_frame }
   if labels.find_where(label => not label.is_valid()) is some(index) { fail :invalid_label(index) }
 
   views = Views.of(chart)
@@ -199,7 +203,7 @@ pub fn arrange(
     find_cycle(symbols.size, required) else panic("only a cycle rules out every order")
   )
 
-  stack = Stack { layers: stacked.map(layer => layer_of(views, layer.symbol, layer.showing)) }
+  stack = Stack { layers: stacked.map(layer => layer_of(views, layer)) }
 
   // Each layer kept just the ticks that show in this order, so its count of them is the true one.
   spec order = stack.order()
@@ -209,36 +213,53 @@ pub fn arrange(
       and layer.showing.ticks() == visible_ticks(chart, order[level], order[level + 1..])
   }
 
-  prove every level, layer in stack.layers {
-    no_order_beats(chart, required, layer.visible_share)
-  } by {
-    shares_follow_ticks(chart, required, stacked[level].showing.ticks())
-  }
-
   stack
 }
 
-fn layer_of(views: Views, index: Size, showing: Showing) -> Layer {
-  claim result.index == index and identical(result.symbol, views.chart.symbols[index])
-  claim identical(result.visible_share, share_of(showing.ticks()))
-  claim has_pieces_of(result, showing)
+fn layer_of(views: Views, placed: candidates.Layer) -> Layer {
+  claim result.index == placed.symbol
+    and identical(result.symbol, views.chart.symbols[placed.symbol])
+  claim identical(result.visible_share, placed.share)
+  claim has_view_of(views.chart, result)
+  claim has_pieces_of(views.chart, result, placed.showing)
 
-  symbol = views.chart.symbols[index]
+  index = placed.symbol
+  (symbol, cropped) = (views.chart.symbols[index], views.in_frame(index).inverse())
+  var hidden = placed.showing.inverse()
+  _ = hidden.hide_all(cropped.spans)
   Layer {
     index,
     symbol,
-    visible_share: share_of(showing.tick_count()),
-    visible: pieces_of(symbol, showing.spans),
-    hidden: pieces_of(symbol, showing.gaps()),
-    share_on_top: share_of(views.on_top(index).tick_count()),
+    visible_share: placed.share,
+    visible: pieces_of(symbol, placed.showing.spans),
+    hidden: pieces_of(symbol, hidden.spans),
+    cropped: pieces_of(symbol, cropped.spans),
+    part_in_frame: F64(views.ticks_in_frame(index)) / F64(ticks_per_edge),
+    share_on_top: views.share(index, views.on_top(index)),
   }
 }
 
-spec fn has_pieces_of(layer: Layer, showing: Showing) -> Bool {
-  pieces_of(layer.symbol, showing.spans) returns _
-    and pieces_of(layer.symbol, showing.gaps()) returns _
-    and identical(layer.visible, pieces_of(layer.symbol, showing.spans))
-    and identical(layer.hidden, pieces_of(layer.symbol, showing.gaps()))
+spec fn has_view_of(chart: Chart, layer: Layer) -> Bool {
+  identical(layer.part_in_frame, F64(framed_ticks(chart, layer.index)) / F64(ticks_per_edge))
+    and identical(layer.share_on_top, share_under(chart, layer.index, []))
 }
 
-fn share_of(ticks: Int) -> F64 { F64(ticks) / F64(ticks_per_edge) }
+// Whether these ticks make the visible pieces, the rest of those in the frame make the hidden ones,
+// and those outside it make the cropped ones.
+spec fn has_pieces_of(chart: Chart, layer: Layer, visible: Showing) -> Bool {
+  are_made_from(layer.visible, layer.symbol, visible)
+    and (any hidden: Showing {
+      are_made_from(layer.hidden, layer.symbol, hidden) and every tick in 0..ticks_per_edge {
+        hidden.has(tick) == (is_in_frame(chart, layer.index, tick) and not visible.has(tick))
+      }
+    })
+    and any cropped: Showing {
+      are_made_from(layer.cropped, layer.symbol, cropped) and every tick in 0..ticks_per_edge {
+        cropped.has(tick) == not is_in_frame(chart, layer.index, tick)
+      }
+    }
+}
+
+spec fn are_made_from(list: [Piece], symbol: Symbol, ticks: Showing) -> Bool {
+  pieces_of(symbol, ticks.spans) returns _ and identical(list, pieces_of(symbol, ticks.spans))
+}

@@ -1,44 +1,83 @@
-// What the labels leave of each symbol's edge. No order changes that, so it's worked out once.
+// What the frame and the labels leave of each symbol's edge. No order changes that, so it's worked
+// out once.
 
 import ./bounds { Bounds }
 import ./chart { Chart }
-import ./cover { spans_under_label }
+import ./cover { spans_in_frame, spans_under_label }
 import ./nearby { Tree }
-import ./rules { is_exposed, label_hides }
-import ./spans { Showing, ticks_per_edge }
+import ./rules { framed_ticks, is_exposed, is_in_frame, label_hides, share_for }
+import ./shares { Share, share_of }
+import ./spans { Showing, Tick, ticks_per_edge }
 
-// The list is empty if there are no labels, so that a plain chart pays nothing for them.
-pub type Views { pub readonly chart: Chart, exposed: List<Showing> }
-  claim if @exposed.is_empty() {
-    @chart.labels.is_empty() or @chart.symbols.is_empty()
-  } else {
-    @exposed.size == @chart.symbols.size
-  }
-  claim every symbol, showing in @exposed {
-    every tick in 0..ticks_per_edge { showing.has(tick) == is_exposed(@chart, symbol, tick) }
-  }
+// Both lists have an item for each symbol, but `framed` is left empty if there's no frame, and
+// `exposed` if there are no labels. So a plain chart pays nothing for them.
+pub type Views { pub readonly chart: Chart, framed: List<Showing>, exposed: List<Showing> }
+  claim @framed.size == if @chart.frame is none { 0 } else { @chart.symbols.size }
+  claim @exposed.size == if @chart.labels.is_empty() { 0 } else { @chart.symbols.size }
+  claim every symbol, showing in @framed { is_just_the_framed(@chart, symbol, showing) }
+  claim every symbol, showing in @exposed { is_just_the_exposed(@chart, symbol, showing) }
+
+pub spec fn is_just_the_framed(chart: Chart, symbol: Int, showing: Showing) -> Bool {
+  every tick in 0..ticks_per_edge { showing.has(tick) == is_in_frame(chart, symbol, tick) }
+}
+
+pub spec fn is_just_the_exposed(chart: Chart, symbol: Int, showing: Showing) -> Bool {
+  every tick in 0..ticks_per_edge { showing.has(tick) == is_exposed(chart, symbol, tick) }
+}
 
 pub fn Views.of(chart: Chart) -> Views {
   claim identical(result.chart, chart)
 
-  if chart.labels.is_empty() { return Views { chart, exposed: [] } }
-  var exposed = List.filled(chart.symbols.size, Showing.whole())
+  count = chart.symbols.size
+  framed = List.filled_by(
+    if chart.frame is none { 0 } else { count },
+    symbol => framed_part(chart, symbol),
+  )
+  if chart.labels.is_empty() { return Views { chart, framed, exposed: [] } }
+
+  var exposed = List.filled_by(count, symbol => framed_part(chart, symbol))
   tree = Tree.of(chart.symbols)
   for label in chart.labels {
     var search = tree.search(Bounds.of_label(label))
     while tree.next(edit search) is some(symbol) {
       if exposed[symbol].spans.is_empty() { continue }
-      for span in spans_under_label(chart.symbols[symbol], label) { _ = exposed[symbol].hide(span) }
+      _ = exposed[symbol].hide_all(spans_under_label(chart.symbols[symbol], label))
     }
   }
 
-  Views { chart, exposed }
+  Views { chart, framed, exposed }
+}
+
+fn framed_part(chart: Chart, symbol: Size) -> Showing {
+  claim is_just_the_framed(chart, symbol, result)
+
+  frame = chart.frame else return Showing.whole()
+  var cropped = Showing.whole()
+  _ = cropped.hide_all(spans_in_frame(chart.symbols[symbol], frame))
+  cropped.inverse()
+}
+
+pub fn Views.in_frame(self, symbol: Size) -> Showing {
+  claim is_just_the_framed(@chart, symbol, result)
+
+  if @chart.frame is none { Showing.whole() } else { @framed[symbol] }
+}
+
+pub fn Views.ticks_in_frame(self, symbol: Size) -> Tick {
+  claim result == framed_ticks(@chart, symbol)
+
+  if @chart.frame is none { ticks_per_edge } else { @framed[symbol].tick_count() }
 }
 
 // What would show of a symbol on top of all the others.
 pub fn Views.on_top(self, symbol: Size) -> Showing {
-  require symbol < @chart.symbols.size
-  claim every tick in 0..ticks_per_edge { result.has(tick) == is_exposed(@chart, symbol, tick) }
+  claim is_just_the_exposed(@chart, symbol, result)
 
-  if @exposed.is_empty() { Showing.whole() } else { @exposed[symbol] }
+  if @chart.labels.is_empty() { @in_frame(symbol) } else { @exposed[symbol] }
+}
+
+pub fn Views.share(self, symbol: Size, showing: Showing) -> Share {
+  claim identical(result, share_for(@chart, symbol, showing.ticks()))
+
+  share_of(showing.tick_count(), @ticks_in_frame(symbol))
 }

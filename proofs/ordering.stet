@@ -87,8 +87,9 @@ spec fn Builder.tracks_all(self) -> Bool {
 proof fn some_candidate_matches(builder: Builder, rival: [Int]) {
   require builder.is_sound(), builder.tracks_all(), builder.unplaced.is_present.has(true)
   require is_permitted(rival, builder.unplaced.chart.symbols.size, builder.required)
-  claim any item in builder.candidates.showing {
-    item is some(showing) and shows_at_most(builder.unplaced.chart, rival, showing.ticks())
+  claim any symbol, item in builder.candidates.showing {
+    item is not none
+      and shows_at_most(builder.unplaced.chart, rival, builder.candidates.shares[symbol])
   }
 
   chart = builder.unplaced.chart
