@@ -1,9 +1,9 @@
 // Times the package on one kind of chart. Its arguments are the kind and the number of symbols.
 import math { tau }
 import random { Rng }
-import symbolstack { Requirement, Shape, Symbol }
+import symbolstack { Rectangle, Requirement, Shape, Stack, Symbol }
 
-type Chart = sparse | crowded | heap | twins | concentric | row | ring | fringe | chain
+type Chart = sparse | crowded | heap | twins | concentric | row | ring | fringe | chain | drawn
 
 fn symbol_of(chart: Chart, index: Int, count: Int, edit rng: Rng) -> Symbol {
   shape: Shape = if rng.chance(0.5) { :circle } else { :square }
@@ -12,7 +12,7 @@ fn symbol_of(chart: Chart, index: Int, count: Int, edit rng: Rng) -> Symbol {
   (ring_x, ring_y) = ((tau * fraction).cos(), (tau * fraction).sin())
   match chart {
     // Each symbol overlaps about 4 others.
-    :sparse | :chain => Symbol { shape, x: 2.0 * root * x, y: 2.0 * root * y, size }
+    :sparse | :chain | :drawn => Symbol { shape, x: 2.0 * root * x, y: 2.0 * root * y, size }
     // Each overlaps about 100.
     :crowded => Symbol { shape, x: 0.4 * root * x, y: 0.4 * root * y, size }
     // In the next five, all of the symbols overlap each other.
@@ -25,6 +25,19 @@ fn symbol_of(chart: Chart, index: Int, count: Int, edit rng: Rng) -> Symbol {
     :fringe if index == 0 => Symbol.circle(0.0, 0.0, 2.0)
     :fringe => Symbol.circle(ring_x, ring_y, 6.0 / F64(count))
   }
+}
+
+// Adds outlines, a label for every 20 symbols, and a frame that crops a third of the chart.
+fn arrange_as_drawn(symbols: [Symbol], edit rng: Rng) -> Stack {
+  width = 2.0 * F64(symbols.size).sqrt()
+  labels = List.filled_by(symbols.size / 20, _ => {
+    (x, y) = (width * rng.float(), width * rng.float())
+    Rectangle { min_x: x, min_y: y, max_x: x + 6.0, max_y: y + 1.5 }
+  })
+
+  (low, high) = (0.1 * width, 0.9 * width)
+  frame = Rectangle { min_x: low, min_y: low, max_x: high, max_y: high }
+  symbolstack.arrange(symbols, [], 0.2, labels, frame)
 }
 
 fn main() -> u8 {
@@ -41,7 +54,12 @@ fn main() -> u8 {
     }
 
     start = Clock.monotonic()
-    stack = symbolstack.arrange(symbols, required)
+    stack = if chart is :drawn {
+      arrange_as_drawn(symbols, edit rng)
+    } else {
+      symbolstack.arrange(symbols, required)
+    }
+
     time = Clock.monotonic() - start
     Console.print(
       "{chart.name}: {stack.layers.size} symbols, worst share {stack.worst_share().to_fixed(4)}, {time}"
