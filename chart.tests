@@ -188,6 +188,12 @@ test "a label doesn't hide a symbol of size 0" {
   expect layer.visible_share == 1.0 and layer.share_on_top == 1.0 and layer.hidden.is_empty()
 }
 
+test "thousands of labels that each cover the whole chart are measured within the time limit" {
+  row = List.filled_by(50_000, i => Symbol.circle(F64(i), 0.0, 0.5))
+  labels = List.filled(50_000, rectangle((-1.0, 1e5), (-1.0, 1.0)))
+  expect arrange(row, labels: labels).layers.all(layer => layer.share_on_top == 0.0)
+}
+
 test "the first label that can't be drawn is refused" {
   good = (0.0, 1.0)
   inf = F64.infinity()

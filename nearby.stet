@@ -117,15 +117,17 @@ pub spec fn Tree.will_find(self, search: Search, symbol: Int) -> Bool {
     and any node in search.pending { node >= 1 and is_within(@leaf_of[symbol], node) }
 }
 
-pub fn Tree.search(self, target: Bounds) -> Search {
-  // It will find each symbol whose box meets the target.
+pub fn Tree.all_meeting(self, target: Bounds) -> List<Size> {
   claim every symbol: Size {
     every near: Bounds {
-      if @holds(symbol, near) and near.meets(target) { @will_find(result, symbol) }
+      if @holds(symbol, near) and near.meets(target) { result.has(symbol) }
     }
   }
 
-  Search { target, pending: if @bounds[1].meets(target) { [1] } else { [] } }
+  var search = Search { target, pending: if @bounds[1].meets(target) { [1] } else { [] } }
+  var found = List<Size>()
+  while @next(edit search) is some(symbol) { found.push(symbol) }
+  found
 }
 
 // The search starts from a symbol that's near the target, and won't find that symbol itself.

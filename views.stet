@@ -33,19 +33,25 @@ pub fn Views.of(chart: Chart) -> Views {
     if chart.frame is none { 0 } else { count },
     symbol => framed_part(chart, symbol),
   )
-  if chart.labels.is_empty() { return Views { chart, framed, exposed: [] } }
+  Views { chart, framed, exposed: if chart.labels.is_empty() { [] } else { exposed_parts(chart) } }
+}
 
-  var exposed = List.filled_by(count, symbol => framed_part(chart, symbol))
-  tree = Tree.of(chart.symbols)
+fn exposed_parts(chart: Chart) -> List<Showing> {
+  claim result.size == chart.symbols.size
+  claim every symbol, showing in result { is_just_the_exposed(chart, symbol, showing) }
+
+  var exposed = List.filled_by(chart.symbols.size, symbol => framed_part(chart, symbol))
+  var tree = Tree.of(chart.symbols)
   for label in chart.labels {
-    var search = tree.search(Bounds.of_label(label))
-    while tree.next(edit search) is some(symbol) {
-      if exposed[symbol].spans.is_empty() { continue }
+    for symbol in tree.all_meeting(Bounds.of_label(label)) {
       _ = exposed[symbol].hide_all(spans_under_label(chart.symbols[symbol], label))
+
+      // Otherwise a heap of large labels would each be tried on every symbol.
+      if exposed[symbol].spans.is_empty() { tree.remove(symbol) }
     }
   }
 
-  Views { chart, framed, exposed }
+  exposed
 }
 
 fn framed_part(chart: Chart, symbol: Size) -> Showing {
