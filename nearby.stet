@@ -124,9 +124,22 @@ pub fn Tree.all_meeting(self, target: Bounds) -> List<Size> {
     }
   }
 
+  prove every leaf in @leaf_of {
+    if @bounds[leaf].meets(target) { @leads_to(1, leaf, target) }
+  } by {
+    ancestors_meet_too(self, leaf, 1, target)
+  }
+
   var search = Search { target, pending: if @bounds[1].meets(target) { [1] } else { [] } }
   var found = List<Size>()
-  while @next(edit search) is some(symbol) { found.push(symbol) }
+  while @next(edit search) is some(next) {
+    invariant every symbol, leaf in @leaf_of {
+      if @bounds[leaf].meets(target) { found.has(symbol) or @will_find(search, symbol) }
+    }
+
+    found.push(next)
+  }
+
   found
 }
 

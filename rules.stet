@@ -57,6 +57,8 @@ pub spec fn is_in_frame(chart: Chart, symbol: Int, tick: Int) -> Bool {
 
 // Whether the tick would show if its symbol were on top.
 pub spec fn is_exposed(chart: Chart, symbol: Int, tick: Int) -> Bool {
+  opaque
+
   is_in_frame(chart, symbol, tick)
     and every label in chart.labels { not label_hides(chart, symbol, label, tick) }
 }

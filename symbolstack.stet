@@ -5,6 +5,8 @@
 
 pub module
 
+part proofs/symbolstack
+
 import ./candidates
 import ./chart { Chart }
 import ./ordering { layers_from_bottom }
@@ -170,6 +172,11 @@ pub fn arrange(
     every layer in result.layers { has_view_of(drawn, layer) }
   }
 
+  // No share is negative or a NaN, or promises more than the top of the stack or the frame allows.
+  claim if succeeds {
+    every layer in result.layers { 0.0 <= layer.visible_share <= layer.share_on_top <= 1.0 }
+  }
+
   // No permitted order does better for its worst-off symbol than this one does for any.
   claim if succeeds {
     every layer in result.layers { no_order_beats(drawn, required, layer.visible_share) }
@@ -211,6 +218,12 @@ pub fn arrange(
   prove every level, layer in stacked {
     shows_just(chart, order[level], order[level + 1..], layer.showing)
       and layer.showing.ticks() == visible_ticks(chart, order[level], order[level + 1..])
+  }
+
+  prove every level, layer in stack.layers {
+    0.0 <= layer.visible_share <= layer.share_on_top <= 1.0
+  } by {
+    the_top_is_best(chart, order[level], order[level + 1..])
   }
 
   stack

@@ -1,10 +1,13 @@
 // What the frame and the labels leave of each symbol's edge. No order changes that, so it's worked
 // out once.
 
+part proofs/views
+
 import ./bounds { Bounds }
 import ./chart { Chart }
 import ./cover { spans_in_frame, spans_under_label }
 import ./nearby { Tree }
+import ./rectangles { Rectangle }
 import ./rules { framed_ticks, is_exposed, is_in_frame, label_hides, share_for }
 import ./shares { Share, share_of }
 import ./spans { Showing, Tick, ticks_per_edge }
@@ -42,8 +45,30 @@ fn exposed_parts(chart: Chart) -> List<Showing> {
 
   var exposed = List.filled_by(chart.symbols.size, symbol => framed_part(chart, symbol))
   var tree = Tree.of(chart.symbols)
-  for label in chart.labels {
-    for symbol in tree.all_meeting(Bounds.of_label(label)) {
+  for done, label in chart.labels {
+    invariant holds_the_showing(tree, chart, exposed)
+    invariant every symbol, showing in exposed {
+      is_left_by(chart, symbol, chart.labels[..done], showing)
+    }
+
+    spec before = exposed
+    near = tree.all_meeting(Bounds.of_label(label))
+    prove every symbol, showing in before {
+      near.has(symbol) or every tick in 0..ticks_per_edge {
+        not (showing.has(tick) and label_hides(chart, symbol, label, tick))
+      }
+    }
+
+    for at, symbol in near {
+      invariant holds_the_showing(tree, chart, exposed)
+      invariant every other, showing in exposed {
+        every tick in 0..ticks_per_edge {
+          showing.has(tick)
+            == (before[other].has(tick)
+              and not (near[..at].has(other) and label_hides(chart, other, label, tick)))
+        }
+      }
+
       _ = exposed[symbol].hide_all(spans_under_label(chart.symbols[symbol], label))
 
       // Otherwise a heap of large labels would each be tried on every symbol.

@@ -11,11 +11,13 @@ spec fn Builder.is_unplaced(self, symbol: Int) -> Bool {
   0 <= symbol < @unplaced.is_present.size and @unplaced.is_present[symbol]
 }
 
-// The waiting lists match the requirements, and only a symbol that's ready is a candidate. No
-// unplaced symbol hides what a candidate is said to show, unless that's an estimate.
+// The waiting lists match the requirements, and only a symbol that's ready is a candidate. A
+// candidate's share goes with what it's said to show. Unless that's an estimate, it's exposed, and
+// no unplaced symbol hides it.
 spec fn Builder.is_sound(self) -> Bool {
   count = @unplaced.chart.symbols.size
-  @waits_for.size == count
+  identical(@views.chart, @unplaced.chart)
+    and @waits_for.size == count
     and @watchers.size == count
     and @is_estimate.size == count
     and @candidates.showing.size == count
@@ -27,17 +29,25 @@ spec fn Builder.is_sound(self) -> Bool {
     })
     and every symbol, item in @candidates.showing {
       if item is some(showing) {
-        @is_ready(symbol) and (@is_estimate[symbol] or @is_clear(symbol, showing))
+        @is_ready(symbol)
+          and identical(
+            @candidates.shares[symbol],
+            share_for(@unplaced.chart, symbol, showing.ticks()),
+          )
+          and (@is_estimate[symbol] or @is_clear(symbol, showing))
       }
     }
 }
 
 spec fn Builder.is_clear(self, symbol: Int, showing: Showing) -> Bool {
-  every other in 0..@unplaced.chart.symbols.size {
-    if other != symbol and @is_unplaced(other) {
-      is_clear_of(@unplaced.chart, symbol, other, showing)
+  (every tick in 0..ticks_per_edge {
+    if showing.has(tick) { is_exposed(@unplaced.chart, symbol, tick) }
+  })
+    and every other in 0..@unplaced.chart.symbols.size {
+      if other != symbol and @is_unplaced(other) {
+        is_clear_of(@unplaced.chart, symbol, other, showing)
+      }
     }
-  }
 }
 
 spec fn Builder.watches(self, symbol: Size, other: Int) -> Bool {
@@ -51,7 +61,11 @@ spec fn Builder.watches_blocker(self, symbol: Size, tick: Int) -> Bool {
 }
 
 spec fn Builder.watches_blockers(self, symbol: Size, showing: Showing) -> Bool {
-  every tick in 0..ticks_per_edge { showing.has(tick) or @watches_blocker(symbol, tick) }
+  every tick in 0..ticks_per_edge {
+    showing.has(tick)
+      or not is_exposed(@unplaced.chart, symbol, tick)
+      or @watches_blocker(symbol, tick)
+  }
 }
 
 // A symbol is watching one that it waits for, or else the ones that hide what it doesn't show.
@@ -68,6 +82,7 @@ spec fn Builder.tracks_but_for(self, symbol: Size, placed: Size) -> Bool {
   if @candidates.showing.get(symbol) is some(some(showing)) {
     every tick in 0..ticks_per_edge {
       showing.has(tick)
+        or not is_exposed(@unplaced.chart, symbol, tick)
         or @watches_blocker(symbol, tick)
         or hides(@unplaced.chart, symbol, placed, tick)
     }
@@ -107,25 +122,36 @@ proof fn some_candidate_matches(builder: Builder, rival: [Int]) {
 
       // So this is the symbol that keeps the rival from doing better.
       prove visible_ticks(chart, lowest, above) <= showing.ticks()
+      shares_follow_ticks(chart, lowest, visible_ticks(chart, lowest, above), showing.ticks())
+      prove share_shown(chart, rival, level) <= builder.candidates.shares[lowest]
     }
   }
+}
+
+// Dividing keeps one symbol's counts of ticks in order.
+proof fn shares_follow_ticks(chart: Chart, symbol: Int, fewer: Int, more: Int) {
+  require 0 <= fewer <= more <= ticks_per_edge
+  claim share_for(chart, symbol, fewer) <= share_for(chart, symbol, more)
 }
 
 // The next two say that a layer has just the ticks that the symbols still to come leave showing.
 
 spec fn Builder.shows_under_unplaced(self, layer: Layer) -> Bool {
   every tick in 0..ticks_per_edge {
-    layer.showing.has(tick) == every other in 0..@unplaced.chart.symbols.size {
-      not @is_unplaced(other) or not hides(@unplaced.chart, layer.symbol, other, tick)
-    }
+    layer.showing.has(tick)
+      == (is_exposed(@unplaced.chart, layer.symbol, tick)
+        and every other in 0..@unplaced.chart.symbols.size {
+          not @is_unplaced(other) or not hides(@unplaced.chart, layer.symbol, other, tick)
+        })
   }
 }
 
 spec fn shows_under_rest(chart: Chart, layer: Layer, placed: [Int]) -> Bool {
   every tick in 0..ticks_per_edge {
-    layer.showing.has(tick) == every other in 0..chart.symbols.size {
-      placed.has(other) or not hides(chart, layer.symbol, other, tick)
-    }
+    layer.showing.has(tick)
+      == (is_exposed(chart, layer.symbol, tick) and every other in 0..chart.symbols.size {
+        placed.has(other) or not hides(chart, layer.symbol, other, tick)
+      })
   }
 }
 

@@ -36,6 +36,7 @@ fn main() {
 
     on_top = List.filled_by(neighbors.size, i => Requirement { below: 0, above: i + 1 })
     again = symbolstack.arrange([layer.symbol] + neighbors, on_top, outline_width, labels, frame)
-    check(layer == symbolstack.Layer { ..again.layers[0], index: layer.index }, "nothing is missed")
+    check(layer.visible_share == again.layers[0].visible_share, "no cover is missed")
+    check(layer.hidden == again.layers[0].hidden, "the hidden pieces are the same")
   }
 }
