@@ -19,7 +19,7 @@ import ./pile { Pile, is_clear_of, uncovered }
 import ./requirements { Requirement, required_below }
 import ./rules {
   has_each_once, hides, is_exposed, is_permitted, is_visible, no_order_beats, obeys, share_for,
-  share_shown, shows_at_most, shows_just, visible_ticks,
+  shows_at_most, shows_just, visible_ticks,
 }
 import ./spans { Showing, ticks_per_edge }
 import ./views { Views }

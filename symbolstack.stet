@@ -172,7 +172,7 @@ pub fn arrange(
     every layer in result.layers { has_view_of(drawn, layer) }
   }
 
-  // No share is negative or a NaN, or promises more than the top of the stack or the frame allows.
+  // A share is a number from 0 to 1, and no place in the stack is better than the top.
   claim if succeeds {
     every layer in result.layers { 0.0 <= layer.visible_share <= layer.share_on_top <= 1.0 }
   }

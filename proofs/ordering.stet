@@ -123,7 +123,6 @@ proof fn some_candidate_matches(builder: Builder, rival: [Int]) {
       // So this is the symbol that keeps the rival from doing better.
       prove visible_ticks(chart, lowest, above) <= showing.ticks()
       shares_follow_ticks(chart, lowest, visible_ticks(chart, lowest, above), showing.ticks())
-      prove share_shown(chart, rival, level) <= builder.candidates.shares[lowest]
     }
   }
 }
