@@ -1,7 +1,8 @@
 # symbolstack
 
 Chooses the order in which to draw overlapping circles and squares, as on a bubble chart, so that
-the most hidden one shows as much of its edge as it can. Nothing is moved or resized.
+the most hidden one shows as much of its edge as it can. Nothing is moved or resized. It can allow
+for outlines, labels and a frame.
 
 ## Using it
 Add the package to a Stet program with `stet add PATH/TO/THIS/FOLDER charts/symbolstack`.
@@ -33,12 +34,54 @@ draw 1, which shows 1.00
 
 A symbol is named by its index in your list, and the requirements can be left out.
 
+### Outlines, labels and a frame
+Give any of these to arrange the chart as it's drawn.
+
+```stet
+import charts/symbolstack { Rectangle, Symbol }
+
+fn main() {
+  stack = symbolstack.arrange(
+    [Symbol.square(0.0, 0.0, 4.0), Symbol.square(3.0, 0.0, 4.0)],
+    outline_width: 1.0,
+    labels: [Rectangle { min_x: 4.0, min_y: 0.0, max_x: 9.0, max_y: 3.0 }],
+    frame: Rectangle { min_x: 0.0, min_y: -5.0, max_x: 10.0, max_y: 5.0 },
+  )
+
+  for layer in stack.layers {
+    Console.print("draw {layer.index}, with {layer.part_in_frame} in the frame")
+    Console.print("  it shows {layer.visible_share}, and would show {layer.share_on_top} on top")
+  }
+}
+```
+```
+draw 1, with 1 in the frame
+  it shows 0.375, and would show 0.8125 on top
+draw 0, with 0.5 in the frame
+  it shows 1, and would show 1 on top
+```
+
+| Argument | What it does |
+|-|-|
+| `outline_width` | Outlines are opaque and centered on the edge, and a square's has sharp corners. So a symbol hides what's beneath it as though its size were greater by the width. Its own edge keeps its size. It's 0 if you leave it out. |
+| `labels` | These upright rectangles lie above every symbol, and hide an edge as a square would. They have no outline, and aren't in the order. |
+| `frame` | Edge outside this rectangle is cropped, whatever covers it. That doesn't count for or against its symbol. |
+
+### What comes back
 | Of the stack | What it is |
 |-|-|
-| `layers` | The symbols, bottom first. Each layer has its `index`, its `symbol`, its `visible_share` from 0 to 1, and the `visible` and `hidden` pieces of its edge. |
+| `layers` | The symbols, bottom first. |
 | `order()` | Just the indexes, bottom first. |
 | `worst_share()` | The visible share of the worst-off symbol. |
 | `badly_hidden(threshold)` | The layers that show less than the threshold, worst first. It has to be from 0 to 1, and is 0.25 if you leave it out. |
+
+| Of a layer | What it is |
+|-|-|
+| `index`, `symbol` | The symbol, as you gave it. |
+| `visible_share` | Its visible length, divided by the length of its edge that's in the frame. With under a millionth of its edge there, it's out of view, and has a share of 1. |
+| `share_on_top` | The share that it would have on top of all the other symbols. If that's low, move a label. |
+| `part_in_frame` | The part of its whole edge that's in the frame, or 1 if there's no frame. |
+| `visible`, `hidden`, `cropped` | The pieces of its edge. |
 
 A piece is an `:arc`, with a center, a radius and two angles, or a `:line` between two points. Angles
 are in radians, from the x axis toward the y axis.
@@ -47,48 +90,65 @@ are in radians, from the x axis toward the y axis.
 |-|-|
 | `:invalid_symbol(index)` | A size is negative, or a symbol reaches a coordinate that isn't finite. |
 | `:invalid_requirement(index)` | A requirement names a symbol that isn't in the list. |
+| `:invalid_outline_width` | The width is negative or isn't finite, or a symbol that's grown by it would be invalid. |
+| `:invalid_frame` | A coordinate isn't finite, or a minimum isn't under its maximum. |
+| `:invalid_label(index)` | A coordinate isn't finite, or a minimum is over its maximum. |
 | `:circular(symbols)` | Each of these is required to be below the next, and the last below the first. |
 
 demo/main.stet draws one chart as an SVG, both largest first and as arranged here. The worst-off
-symbol's share goes from 5% to 34%. To see it:
+symbol's share goes from 5% to 34%. A second row adds outlines, a legend and a frame, where that
+order leaves 5% again, and arranging the chart as it's drawn gives 26%. To see it:
 
     stet build demo/main.stet -o tmp/demo && tmp/demo > tmp/demo.svg
 
 ## Rounding and speed
 Each place where two edges cross is rounded to one of 2^32 steps around the edge, and all the rest is
-exact. Edges that are within rounding of each other are taken to coincide, as NOTES.md describes.
-Symbols are opaque, and their outlines have no width.
+exact. So a share is coarser if little of the edge is in the frame: with just a millionth there, one
+step is 0.0002 of it. Shares that are equal on paper may be a step apart, and then aren't a tie.
+Edges that are within rounding of each other are taken to coincide, as NOTES.md describes. Symbols
+are opaque.
 
 On one core, bench/main.stet arranges 100,000 symbols in about 1 s if each overlaps a few others, and
 in 12 s if each overlaps a hundred. A million take 13 s and 500 MB. The time grows at least with the
 square of the count if all of them overlap, and so can the memory. Then 1,000 take under 1 s, and
 5,000 up to 25 s and 140 MB. If they all lie along one symbol's edge, the time grows that way too,
-but 5,000 take 0.1 s and 50,000 take 6 s.
+but 5,000 take 0.1 s and 50,000 take 6 s. With outlines, a frame and 5,000 labels, the sparse
+100,000 still take about 1 s.
 
 ## What's proved
 These hold for every call that returns an answer or an error.
-- Every symbol appears once in the order, with its original shape, size and position.
+- Every symbol appears once in the order, even if it's out of view, with its original shape, size
+  and position.
 - Every requirement is obeyed, so circular ones never give a stack.
-- The first invalid symbol is reported, and if there's none, the first invalid requirement.
+- The first thing that's invalid is reported, in the order of the table of errors.
 - Valid input is refused only as `:circular`, and only if no order obeys the requirements.
 - `worst_share` is the least of the layers' shares. `badly_hidden` lists just the layers whose share
   is under the threshold, worst first.
+- Each share is from 0 to 1, and is no more than its layer's `share_on_top`.
 
-The next three take as given the steps that one symbol is measured to hide of another.
-- Each layer's share is exactly what the symbols above it leave showing. None of them is overlooked,
-  however many there are and however little each one hides.
+The next four take as given which steps of an edge are measured to be in the frame, under one label,
+or under one symbol with its outline.
+- Each layer's share is exactly what the labels and the symbols above it leave showing of the steps
+  in the frame, or 1 if it's out of view. None of them is overlooked, however many there are and
+  however little each one hides.
+- `share_on_top` is the same with only the labels, and `part_in_frame` counts just the steps in the
+  frame.
 - No permitted order gives its worst-off symbol a larger share than the returned order does.
-- A layer's `visible` pieces are made from just the steps that show, and its `hidden` pieces from
-  just the others. Turning steps into arcs and lines is only tested.
+- A layer's `visible` pieces are made from just the steps that show, its `hidden` pieces from just
+  the others in the frame, and its `cropped` pieces from just those outside it. So each step is in
+  exactly one list. Turning steps into arcs and lines is only tested.
 
 ## What's only tested
-- The geometry of one symbol over another. It's compared with a model that tests single points, on
-  twins, tangent and flush symbols too. A grid of such pairs is also tried at decimal positions on a
-  map, and has to give the shares that it does at the origin.
-- That nothing shows of a symbol that two overlapping squares cover between them.
+- The geometry of one symbol under another, under a label or in the frame, and how far an outline
+  reaches. It's compared with a model that tests single points, on twins, tangent and flush shapes
+  too. A grid of such pairs is also tried at decimal positions on a map, and has to give the shares
+  that it does at the origin.
+- That nothing shows of a symbol that two overlapping squares cover between them, and that no side
+  shows between the frame's border and a square.
+- What's returned for a symbol of size 0.
 - That the arcs and lines lie where their steps are, by the same model.
-- Which symbols and requirements count as invalid, which symbols a `:circular` error names, how ties
-  are broken, and that the default threshold is 0.25.
+- Which symbols, requirements, widths, frames and labels count as invalid, which symbols a
+  `:circular` error names, how ties are broken, and that the default threshold is 0.25.
 - That a call ends, and doesn't panic.
 
 ## What's checked on every call

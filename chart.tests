@@ -327,6 +327,19 @@ test "after a bad requirement comes the width, the frame, a label and then a cyc
   expect arrange(circle, [], 0.0, labels[..1]).worst_share() == 1.0
 }
 
+test "the README's example of a chart as it's drawn" {
+  stack = arrange(
+    two_squares,
+    outline_width: 1.0,
+    labels: [rectangle((4.0, 9.0), (0.0, 3.0))],
+    frame: rectangle((0.0, 10.0), (-5.0, 5.0)),
+  )
+
+  expect stack.order() == [1, 0]
+  expect stack.layers.map(layer => (layer.part_in_frame, layer.visible_share, layer.share_on_top))
+    == [(1.0, 0.375, 0.8125), (0.5, 1.0, 1.0)]
+}
+
 test "any floats are either refused or drawn" (drawing: Drawing) {
   _ = stack_of(drawing) catch _ {}
 
