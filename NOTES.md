@@ -1,8 +1,9 @@
 # Notes
 
 ## Open questions about the spec
-- **Which symbols can an outline width be too large for?** Here it's just the chart's own, and not
-  those of size 0, since they have no outline to grow by.
+- **What if a highlighted symbol is required to be below one that isn't?** The ticket doesn't say.
+  Here the requirement is obeyed and there's no error, by rules 2 and 3. Only the symbols that it
+  forces out of place give way, as the first of the other rules says.
 
 ## Rules that must always hold
 1. Every symbol, even one that's out of view, appears once in the order, at its original size and
@@ -10,20 +11,31 @@
 2. Every required ordering is obeyed.
 3. A circular requirement is returned as an error, and requirements that can be met never are.
 4. Within rounding, no permitted order gives the worst-off symbol a larger visible share, on the
-   chart as it's drawn.
+   chart as it's drawn and with the same highlights.
 5. The visible, hidden and cropped pieces make up each edge exactly once. Within rounding, the visible
    ones are just what a reader sees in that order.
 6. The badly hidden symbols are all listed, and no others are.
+7. A highlighted symbol is above all that aren't, unless it's required to be below one of them. One
+   that isn't highlighted is below all that are, unless it's required to be above one of them. A
+   chain of requirements counts too.
+8. With nothing highlighted, or everything, highlights change no answer.
 
 ## Other rules
+- The symbols that are rule 7's exceptions lie above the rest of those that aren't highlighted, and
+  below the rest of those that are. Among themselves, they're ordered for the worst-off symbol,
+  whether they're highlighted or not.
+- A highlight counts even if its symbol overlaps nothing, is out of view or has size 0. The order of
+  the highlights doesn't matter, and giving one twice changes nothing.
 - A requirement is obeyed even if its two symbols don't overlap, and giving it twice changes nothing.
 - A symbol that's required to be below itself is a circular requirement.
-- Of the symbols that would have the same share, the larger goes lower, and then the earlier in the
-  list.
+- Of the symbols that could go next and would have the same share, the larger goes lower, and then
+  the earlier in the list.
 - A square's sides are always parallel to the axes.
 - A symbol hides what's beneath it as though its size were greater by the outline width. Its own edge
   is measured and returned at its original size.
-- Labels lie above every symbol, and hide an edge as a square would. One with no area hides nothing.
+- An outline width can be too large only for the chart's own symbols, and not for those of size 0.
+- Labels lie above every symbol, even a highlighted one, and hide an edge as a square would. One with
+  no area hides nothing.
 - Edge outside the frame is cropped, whatever covers it. A share is the visible length divided by the
   length that's in the frame.
 - A symbol with under a millionth of its edge in the frame is out of view. Its share is 1, on top too.
@@ -46,5 +58,5 @@
   hidden one where a corner just touches a circle. It's about as long as the error, but at a glancing
   angle it can be millionths of the edge.
 - With no symbols, the stack is empty and its worst share is 1.
-- Only the first error is reported. The order is an invalid symbol, requirement, outline width, frame
-  and label, and then a circular requirement.
+- Only the first error is reported. The order is an invalid symbol, requirement, outline width, frame,
+  label and highlight, and then a circular requirement.
