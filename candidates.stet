@@ -2,17 +2,19 @@
 
 import ./shares { Share }
 import ./spans { Showing }
+import ./tiers { Tier }
 
 // A symbol's index, and what shows of it under all the later layers.
 pub data Layer { symbol: Size, showing: Showing, share: Share }
 
 // Sizes are ordered as their bits are.
-data Entry { share: Share, size_bits: u64, symbol: Size }
+data Entry { tier: Tier, share: Share, size_bits: u64, symbol: Size }
 
 // The heap also has entries that are out of date, which are skipped when they come up.
 pub type Candidates {
   pub readonly showing: List<Showing?>,
   pub readonly shares: List<Share>,
+  pub readonly tiers: List<Tier>,
   heap: Heap<Entry>,
 }
   claim @shares.size == @showing.size
@@ -27,17 +29,19 @@ spec fn has_entry(entries: [Entry], symbol: Int, share: F64) -> Bool {
 }
 
 fn goes_lower(a: Entry, b: Entry) -> Bool {
+  if a.tier != b.tier { return Int(a.tier) < Int(b.tier) }
   if a.share != b.share { return a.share > b.share }
   if a.size_bits != b.size_bits { return a.size_bits > b.size_bits }
   a.symbol < b.symbol
 }
 
-pub fn Candidates.new(symbol_count: Size) -> Candidates {
-  claim result.showing.size == symbol_count and every item in result.showing { item is none }
+pub fn Candidates.new(take tiers: List<Tier>) -> Candidates {
+  claim result.showing.size == (old tiers).size and every item in result.showing { item is none }
 
   Candidates {
-    showing: List.filled(symbol_count, none),
-    shares: List.filled(symbol_count, 0.0),
+    showing: List.filled(tiers.size, none),
+    shares: List.filled(tiers.size, 0.0),
+    tiers,
     heap: Heap(),
   }
 }
@@ -49,14 +53,15 @@ pub fn Candidates.offer(edit self, symbol: Size, size: F64, take showing: Showin
   claim identical(@shares, (old @shares).with_item_at(symbol, share))
 
   if not @would_have(symbol, share) {
-    @heap.push(Entry { share, size_bits: size.abs().bits(), symbol }, goes_lower)
+    entry = Entry { tier: @tiers[symbol], share, size_bits: size.abs().bits(), symbol }
+    @heap.push(entry, goes_lower)
   }
 
   @showing[symbol] = showing
   @shares[symbol] = share
 }
 
-// Removes and returns the candidate that would have the largest share.
+// Of the candidates in the lowest tier, removes and returns the one with the largest share.
 pub fn Candidates.take_best(edit self) -> Layer? {
   claim identical(@shares, old @shares)
   claim if result is some(best) {

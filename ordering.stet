@@ -3,6 +3,7 @@
 // That's the best that can be done for the worst-off symbol. At any step, every permitted order
 // has to put one of the remaining symbols below all the others. It can't be one that's required to
 // be above another of them, and none of the rest would do better there than the one that's chosen.
+// With highlights, the same goes for each tier in turn.
 //
 // A symbol is only looked at again when one that it's watching is placed. While it has to wait, it
 // watches one of those that are required below it. After that, it watches a few that between them
@@ -22,6 +23,7 @@ import ./rules {
   shows_at_most, shows_just, visible_ticks,
 }
 import ./spans { Showing, ticks_per_edge }
+import ./tiers { tiers_of }
 import ./views { Views }
 
 // Each of the three lists has an item for each symbol.
@@ -42,7 +44,11 @@ pub spec fn has_own_share(chart: Chart, layer: Layer) -> Bool {
 }
 
 // Returns none if no order obeys the requirements.
-pub fn layers_from_bottom(views: Views, required: [Requirement]) -> List<Layer>? {
+pub fn layers_from_bottom(
+  views: Views,
+  required: [Requirement],
+  highlighted: [Int] = [],
+) -> List<Layer>? {
   require required.all(pair => pair.fits(views.chart.symbols.size))
   spec chart = views.chart
   claim if result is some(layers) { is_permitted(order_of(layers), chart.symbols.size, required) }
@@ -62,7 +68,7 @@ pub fn layers_from_bottom(views: Views, required: [Requirement]) -> List<Layer>?
     }
   }
 
-  var builder = Builder.new(views, required), layers = List<Layer>()
+  var builder = Builder.new(views, required, highlighted), layers = List<Layer>()
   for level in 0..views.chart.symbols.size {
     // Each unplaced symbol is watching all that it has to, so what it would show is up to date.
     invariant builder.is_sound() and builder.tracks_all()
@@ -95,7 +101,7 @@ pub fn layers_from_bottom(views: Views, required: [Requirement]) -> List<Layer>?
   layers
 }
 
-fn Builder.new(views: Views, required: [Requirement]) -> Builder {
+fn Builder.new(views: Views, required: [Requirement], highlighted: [Int]) -> Builder {
   require required.all(pair => pair.fits(views.chart.symbols.size))
   claim result.is_sound() and result.tracks_all()
   claim identical(result.unplaced.chart, views.chart) and result.required == required
@@ -109,7 +115,7 @@ fn Builder.new(views: Views, required: [Requirement]) -> Builder {
     waits_for: required_below(chart.symbols.size, required),
     watchers: List.filled(chart.symbols.size, Set<Size>()),
     is_estimate: List.filled(chart.symbols.size, false),
-    candidates: Candidates.new(chart.symbols.size),
+    candidates: Candidates.new(tiers_of(chart.symbols.size, highlighted)),
   }
 
   for symbol in 0..chart.symbols.size {
@@ -158,7 +164,7 @@ fn Builder.place_next(edit self) -> Layer? {
   layer
 }
 
-// Removes and returns the candidate that would really have the largest share.
+// Removes and returns the candidate that would really have the largest share in the lowest tier.
 fn Builder.take_best(edit self) -> Layer? {
   proved require @is_sound() and @tracks_all() and @unplaced.is_present.has(true)
   spec chart = old @unplaced.chart

@@ -87,6 +87,8 @@ pub type Problem =
   | invalid_frame
   // The label with this index has a coordinate that isn't finite, or a minimum over its maximum.
   | invalid_label(Int)
+  // The entry at this position among the highlights names a symbol that isn't in the list.
+  | invalid_highlight(Int)
   // Each of these symbols is required to be below the next, and the last below the first.
   | circular(List<Int>)
 
@@ -100,6 +102,7 @@ Problem is Shown {
       :invalid_frame => "the frame has no area, or doesn't lie at finite coordinates"
       :invalid_label(index) =>
         "label {index} has a minimum over its maximum, or doesn't lie at finite coordinates"
+      :invalid_highlight(position) => "highlight {position} names a symbol that isn't in the list"
       :circular(cycle) => {
         chain = (cycle + cycle.first_items(1)).map(index => "{index}").join(" below ")
         "the required order is circular: {chain}"
@@ -113,12 +116,15 @@ Problem is Shown {
 //
 // Outlines are opaque and centered on the edge. Labels lie above every symbol. Edge that's outside
 // the frame is cropped, and doesn't count for or against its symbol.
+//
+// The highlighted symbols are stacked above the others.
 pub fn arrange(
   symbols: [Symbol],
   required: [Requirement] = [],
   outline_width: F64 = 0.0,
   labels: [Rectangle] = [],
   frame: Rectangle? = none,
+  highlighted: [Int] = [],
 ) -> Stack fails Problem {
   spec drawn = Chart { symbols, outline_width, labels, frame }
   spec is_valid = symbols.all(symbol => symbol.is_valid())
@@ -126,6 +132,7 @@ pub fn arrange(
     and drawn.has_valid_width()
     and drawn.has_valid_frame()
     and labels.all(label => label.is_valid())
+    and highlighted.all(index => 0 <= index < symbols.size)
 
   // Every symbol appears once, unchanged, and the requirements are obeyed.
   claim if succeeds {
@@ -149,10 +156,14 @@ pub fn arrange(
     fails :invalid_outline_width
   } else if not drawn.has_valid_frame() {
     fails :invalid_frame
-  } else if not is_valid {
+  } else if not labels.all(label => label.is_valid()) {
     fails :invalid_label(index)
       and not labels[index].is_valid()
       and labels[..index].all(label => label.is_valid())
+  } else if not is_valid {
+    fails :invalid_highlight(position)
+      and not (0 <= highlighted[position] < symbols.size)
+      and highlighted[..position].all(index => 0 <= index < symbols.size)
   }
 
   // Valid input is only refused if no order is permitted.
@@ -204,9 +215,12 @@ pub fn arrange(
   if not chart.has_valid_width() { fail :invalid_outline_width }
   if not chart.has_valid_frame() { fail :invalid_frame }
   if labels.find_where(label => not label.is_valid()) is some(index) { fail :invalid_label(index) }
+  if highlighted.find_where(index => not (0 <= index < symbols.size)) is some(position) {
+    fail :invalid_highlight(position)
+  }
 
   views = Views.of(chart)
-  stacked = layers_from_bottom(views, required) else fail :circular(
+  stacked = layers_from_bottom(views, required, highlighted) else fail :circular(
     find_cycle(symbols.size, required) else panic("only a cycle rules out every order")
   )
 

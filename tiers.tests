@@ -1,0 +1,136 @@
+// Tests of highlights, through the package's own interface.
+import ./model { Drawing, GridDrawing, all_orders, rectangle, scattered_drawing }
+import ./symbols { Symbol }
+import ./symbolstack { Problem, Requirement, Stack, arrange }
+
+const three_squares = [
+  Symbol.square(0.0, 0.0, 4.0),
+  Symbol.square(3.0, 0.0, 4.0),
+  Symbol.square(6.0, 0.0, 4.0),
+]
+
+// The shares by level, bottom first.
+fn shares(stack: Stack) -> List<F64> { stack.layers.map(layer => layer.visible_share) }
+
+test "a highlight goes in front, even if it buries another symbol" {
+  circles = [Symbol.circle(0.0, 0.0, 10.0), Symbol.circle(0.0, 0.0, 4.0)]
+  plain = arrange(circles)
+  expect plain.order() == [0, 1] and shares(plain) == [1.0, 1.0]
+
+  stack = arrange(circles, highlighted: [0])
+  expect stack.order() == [1, 0] and shares(stack) == [0.0, 1.0]
+  expect stack.badly_hidden().map(layer => layer.index) == [1]
+
+  buried = stack.layers[0]
+  expect buried.visible.is_empty() and buried.cropped.is_empty() and buried.hidden.size == 1
+  expect buried.share_on_top == 1.0
+}
+
+test "the others are ordered to suit a highlight" {
+  stack = arrange(three_squares, highlighted: [0])
+  expect stack.order() == [2, 1, 0] and shares(stack) == [10.0 / 16.0, 10.0 / 16.0, 1.0]
+  expect arrange(three_squares, highlighted: [2, 0, 1]).order() == [0, 1, 2]
+  expect arrange(three_squares).order() == [0, 1, 2]
+}
+
+test "highlights are ordered for the worst-off, and go above symbols that they don't overlap" {
+  circles = [
+    Symbol.circle(0.0, 0.0, 4.0),
+    Symbol.circle(0.0, 0.0, 10.0),
+    Symbol.circle(20.0, 0.0, 2.0),
+  ]
+  expect arrange(circles).order() == [1, 0, 2]
+
+  stack = arrange(circles, highlighted: [0, 1, 0])
+  expect stack.order() == [2, 1, 0] and shares(stack) == [1.0, 1.0, 1.0]
+}
+
+test "a label lies above a highlight, and a highlight's outline hides what's beneath it" {
+  (squares, labels) = (three_squares[..2], [rectangle((-3.0, -1.0), (-3.0, 3.0))])
+  first = arrange(squares, labels: labels, highlighted: [0])
+  expect first.order() == [1, 0] and shares(first) == [10.0 / 16.0, 10.0 / 16.0]
+
+  second = arrange(squares, labels: labels, highlighted: [1])
+  expect second.order() == [0, 1] and shares(second) == [0.25, 1.0]
+
+  outlined = arrange(squares, outline_width: 1.0, labels: labels, highlighted: [1])
+  expect outlined.order() == [0, 1] and shares(outlined) == [3.0 / 16.0, 1.0]
+  expect outlined.badly_hidden().map(layer => layer.index) == [0]
+}
+
+test "a highlight goes in front even if it's out of view or has size 0" {
+  circles = [
+    Symbol.circle(0.0, 0.0, 0.0),
+    Symbol.circle(50.0, 50.0, 4.0),
+    Symbol.circle(0.0, 0.0, 2.0),
+  ]
+  frame = rectangle((-5.0, 5.0), (-5.0, 5.0))
+  expect arrange(circles, frame: frame).order() == [1, 2, 0]
+
+  stack = arrange(circles, frame: frame, highlighted: [0, 1])
+  expect stack.order() == [2, 1, 0] and shares(stack) == [1.0, 1.0, 1.0]
+}
+
+test "the first highlight that isn't a symbol is refused, after a label and before a cycle" {
+  circles = [Symbol.circle(0.0, 0.0, 2.0), Symbol.circle(5.0, 0.0, 2.0)]
+  labels = [rectangle((2.0, 1.0), (0.0, 1.0))]
+  expect arrange(circles, labels: labels, highlighted: [0, 2, -1]) fails :invalid_label(0)
+  expect arrange(circles, highlighted: [0, 2, -1]) fails :invalid_highlight(1)
+  expect arrange(circles, highlighted: [0, -1]) fails :invalid_highlight(1)
+  expect arrange(circles, highlighted: [0]).order() == [1, 0]
+
+  cycle = [Requirement { below: 0, above: 0 }]
+  expect arrange(circles, cycle, highlighted: [1, 1, Int.max_value()]) fails :invalid_highlight(2)
+  expect arrange(circles, cycle, highlighted: [each(0, 1)]) fails :circular([0])
+  expect arrange([], highlighted: [0]) fails :invalid_highlight(0)
+  expect "{Problem.invalid_highlight(1)}" == "highlight 1 names a symbol that isn't in the list"
+}
+
+fn stack_of(drawing: Drawing, required: [Requirement], highlighted: [Int]) -> Stack {
+  (width, labels, frame) = (drawing.outline_width, drawing.labels, drawing.frame)
+  arrange(drawing.symbols, required, width, labels, frame, highlighted)
+}
+
+test "highlighting everything is the same as highlighting nothing" (seed: u32) {
+  drawing = scattered_drawing(seed, 20, 6.0)
+  required = [Requirement { below: 7, above: 3 }, Requirement { below: 3, above: 12 }]
+  expect stack_of(drawing, required, List.filled_by(20, i => i)) == stack_of(drawing, required, [])
+}
+
+test "the order of the highlights doesn't matter, and nor do repeats" (seed: u32, picks: List<u8>) {
+  drawing = scattered_drawing(seed, 20, 6.0)
+  highlighted = picks.map(pick => Int(pick % 20))
+  expect stack_of(drawing, [], highlighted + highlighted)
+    == stack_of(drawing, [], Set.of(highlighted).keys().sorted())
+}
+
+// Requirements that leave only one order measure that order.
+fn measured(drawing: Drawing, order: [Int]) -> Stack {
+  chain = List.filled_by(max(order.size - 1, 0), i => {
+    Requirement { below: order[i], above: order[i + 1] }
+  })
+
+  stack_of(drawing, chain, [])
+}
+
+fn expect_best_of_all_orders(drawing: Drawing, highlighted: [Int]) {
+  orders = all_orders(drawing.symbols.size)
+    .filter(order => order.last_items(highlighted.size).all(symbol => highlighted.has(symbol)))
+  stack = stack_of(drawing, [], highlighted)
+  expect orders.has(stack.order())
+  expect stack == measured(drawing, stack.order())
+  expect orders.map(order => measured(drawing, order).worst_share()).max() == stack.worst_share()
+}
+
+// The numbers below count whose bits are set.
+fn chosen_by(bits: u8, count: Size) -> List<Int> {
+  List.filled_by(count, i => i).filter(i => ((bits >> i) & 1) == 1)
+}
+
+test "no order with those highlights is better, on a grid" (grid: GridDrawing, bits: u8) {
+  expect_best_of_all_orders(grid.drawing(), chosen_by(bits, grid.symbols.size))
+}
+
+test "no order with those highlights is better, in a random heap" (seed: u32, bits: u8) {
+  expect_best_of_all_orders(scattered_drawing(seed, 5, 3.0), chosen_by(bits, 5))
+}
