@@ -115,7 +115,7 @@ fn Builder.new(views: Views, required: [Requirement], highlighted: [Int]) -> Bui
     waits_for: required_below(chart.symbols.size, required),
     watchers: List.filled(chart.symbols.size, Set<Size>()),
     is_estimate: List.filled(chart.symbols.size, false),
-    candidates: Candidates.new(tiers_of(chart.symbols.size, highlighted)),
+    candidates: Candidates.new(tiers_of(chart.symbols.size, required, highlighted)),
   }
 
   for symbol in 0..chart.symbols.size {

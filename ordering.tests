@@ -4,20 +4,36 @@ import ./cover { hidden_spans, spans_in_frame, spans_under_label }
 import ./model { GridSymbol, scattered, scattered_drawing, with_outline }
 
 // The plain version measures every symbol again at each step.
-fn plain_layers(chart: Chart, required: [Requirement]) -> List<Layer>? {
+fn plain_layers(chart: Chart, required: [Requirement], highlighted: [Int] = []) -> List<Layer>? {
   symbols = chart.symbols
   var layers = List<Layer>(), remaining = List.filled_by(symbols.size, i => i)
+  depths = remaining.map(symbol => plain_depth(required, highlighted, symbol))
   while remaining.size > 0 {
     ready = remaining.filter(
       symbol => not required.any(pair => pair.above == symbol and remaining.has(pair.below))
     )
     choices = ready.map(symbol => lowest_of(chart, remaining, symbol))
-    best = try choices.max_by(layer => (layer.share, symbols[layer.symbol].size))
+    best =
+      try choices.max_by(layer => (depths[layer.symbol], layer.share, symbols[layer.symbol].size))
     remaining.retain(symbol => symbol != best.symbol)
     layers.push(best)
   }
 
   layers
+}
+
+// It's 0 for a highlighted symbol and 2 for another, but 1 if requirements force it out of place.
+fn plain_depth(required: [Requirement], highlighted: [Int], symbol: Int) -> Int {
+  var above = Set.of([symbol]), below = Set.of([symbol])
+  for _ in required {
+    for pair in required {
+      if above.has(pair.below) { above.add(pair.above) }
+      if below.has(pair.above) { below.add(pair.below) }
+    }
+  }
+
+  if above.all(other => highlighted.has(other)) { return 0 }
+  if below.any(other => highlighted.has(other)) { 1 } else { 2 }
 }
 
 fn lowest_of(chart: Chart, remaining: [Int], symbol: Size) -> Layer {
@@ -64,4 +80,14 @@ test "it agrees with the plain version, from crowded to sparse" (seed: u32, pair
 test "it agrees with the plain version, as a chart is drawn" (seed: u32, width: u8) {
   drawing = scattered_drawing(seed, 30, 1.0 + F64(width % 15))
   expect layers_from_bottom(Views.of(drawing.chart()), []) == plain_layers(drawing.chart(), [])
+}
+
+test "it agrees with the plain version, with highlights" (seed: u32, picks: u8, pairs: u8) {
+  var rng = random.new(seed)
+  drawing = scattered_drawing(seed, 30, 1.0 + 15.0 * rng.float())
+  highlighted = List.filled_by(picks % 40, _ => rng.below(30))
+  required =
+    List.filled_by(pairs % 20, _ => Requirement { below: rng.below(30), above: rng.below(30) })
+  expect layers_from_bottom(Views.of(drawing.chart()), required, highlighted)
+    == plain_layers(drawing.chart(), required, highlighted)
 }

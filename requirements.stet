@@ -23,6 +23,12 @@ pub fn required_below(symbol_count: Size, required: [Requirement]) -> List<List<
   below
 }
 
+// Returns these symbols, and all that a chain of requirements puts below one of them.
+pub fn all_below(symbol_count: Size, required: [Requirement], symbols: [Int]) -> Set<Int> {
+  below = required_below(symbol_count, required)
+  graph.reachable(symbols, symbol => below[symbol].map(other => Int(other)))
+}
+
 // Returns symbols that are each required to be below the next, and the last below the first.
 pub fn find_cycle(symbol_count: Size, required: [Requirement]) -> List<Int>? {
   symbols = List.filled_by(symbol_count, i => i)

@@ -117,7 +117,7 @@ Problem is Shown {
 // Outlines are opaque and centered on the edge. Labels lie above every symbol. Edge that's outside
 // the frame is cropped, and doesn't count for or against its symbol.
 //
-// The highlighted symbols are stacked above the others.
+// The highlighted symbols are stacked above the others, except where a requirement rules that out.
 pub fn arrange(
   symbols: [Symbol],
   required: [Requirement] = [],

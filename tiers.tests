@@ -1,4 +1,6 @@
 // Tests of highlights, through the package's own interface.
+import random
+
 import ./model { Drawing, GridDrawing, all_orders, rectangle, scattered_drawing }
 import ./symbols { Symbol }
 import ./symbolstack { Problem, Requirement, Stack, arrange }
@@ -113,10 +115,32 @@ fn measured(drawing: Drawing, order: [Int]) -> Stack {
   stack_of(drawing, chain, [])
 }
 
-fn expect_best_of_all_orders(drawing: Drawing, highlighted: [Int]) {
-  orders = all_orders(drawing.symbols.size)
-    .filter(order => order.last_items(highlighted.size).all(symbol => highlighted.has(symbol)))
-  stack = stack_of(drawing, [], highlighted)
+// Whether a highlighted symbol is above all that aren't, or another is below all that are.
+fn is_in_place(order: [Int], highlighted: [Int], symbol: Int) -> Bool {
+  level = order.find(symbol) else panic("every symbol is in the order")
+  if highlighted.has(symbol) {
+    order[level..].all(other => highlighted.has(other))
+  } else {
+    not order[..level].any(other => highlighted.has(other))
+  }
+}
+
+// This follows no chains of requirements. It tries every order to find what can be in place.
+fn expect_best_of_all_orders(drawing: Drawing, highlighted: [Int], required: [Requirement] = []) {
+  permitted = all_orders(drawing.symbols.size).filter(order => required.all(pair => {
+    order.find(pair.below) is some(level) and order[level + 1..].has(pair.above)
+  }))
+
+  if permitted.is_empty() {
+    expect stack_of(drawing, required, highlighted) fails :circular(_)
+    return
+  }
+
+  free = List
+    .filled_by(drawing.symbols.size, i => i)
+    .filter(symbol => permitted.any(order => is_in_place(order, highlighted, symbol)))
+  orders = permitted.filter(order => free.all(symbol => is_in_place(order, highlighted, symbol)))
+  stack = stack_of(drawing, required, highlighted)
   expect orders.has(stack.order())
   expect stack == measured(drawing, stack.order())
   expect orders.map(order => measured(drawing, order).worst_share()).max() == stack.worst_share()
@@ -133,4 +157,29 @@ test "no order with those highlights is better, on a grid" (grid: GridDrawing, b
 
 test "no order with those highlights is better, in a random heap" (seed: u32, bits: u8) {
   expect_best_of_all_orders(scattered_drawing(seed, 5, 3.0), chosen_by(bits, 5))
+}
+
+test "no permitted order is better, and a highlight gives way only if it must" (
+  seed: u32,
+  bits: u8,
+) {
+  var rng = random.new(seed), required = List<Requirement>()
+  for _ in 0..5 {
+    below = rng.below(5)
+    required.push(Requirement { below, above: (below + rng.between(1, 4)) % 5 })
+    expect_best_of_all_orders(scattered_drawing(seed, 5, 3.0), chosen_by(bits, 5), required)
+  }
+}
+
+test "a requirement outranks a highlight, and isn't taken for a cycle" {
+  stack = arrange(three_squares, [Requirement { below: 0, above: 1 }], highlighted: [0])
+  expect stack.order() == [2, 0, 1] and shares(stack) == [10.0 / 16.0, 10.0 / 16.0, 1.0]
+}
+
+test "only the symbols that a chain of requirements forces out of place give way" {
+  // With no highlights or requirements, these would be stacked from the last to the first.
+  apart = List.filled_by(8, i => Symbol.circle(10.0 * F64(i), 0.0, 1.0 + F64(i)))
+  required =
+    [(0, 2), (2, 3), (3, 4), (4, 5), (5, 6)].map(((below, above)) => Requirement { below, above })
+  expect arrange(apart, required, highlighted: [2, 3, 6, 7]).order() == [1, 0, 2, 3, 4, 5, 7, 6]
 }
