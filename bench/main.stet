@@ -3,7 +3,18 @@ import math { tau }
 import random { Rng }
 import symbolstack { Rectangle, Requirement, Shape, Stack, Symbol }
 
-type Chart = sparse | crowded | heap | twins | concentric | row | ring | fringe | chain | drawn
+type Chart =
+  | sparse
+  | crowded
+  | heap
+  | twins
+  | concentric
+  | row
+  | ring
+  | fringe
+  | chain
+  | drawn
+  | highlighted
 
 fn symbol_of(chart: Chart, index: Int, count: Int, edit rng: Rng) -> Symbol {
   shape: Shape = if rng.chance(0.5) { :circle } else { :square }
@@ -12,7 +23,12 @@ fn symbol_of(chart: Chart, index: Int, count: Int, edit rng: Rng) -> Symbol {
   (ring_x, ring_y) = ((tau * fraction).cos(), (tau * fraction).sin())
   match chart {
     // Each symbol overlaps about 4 others.
-    :sparse | :chain | :drawn => Symbol { shape, x: 2.0 * root * x, y: 2.0 * root * y, size }
+    :sparse | :chain | :drawn | :highlighted => Symbol {
+      shape,
+      x: 2.0 * root * x,
+      y: 2.0 * root * y,
+      size,
+    }
     // Each overlaps about 100.
     :crowded => Symbol { shape, x: 0.4 * root * x, y: 0.4 * root * y, size }
     // In the next five, all of the symbols overlap each other.
@@ -56,6 +72,8 @@ fn main() -> u8 {
     start = Clock.monotonic()
     stack = if chart is :drawn {
       arrange_as_drawn(symbols, edit rng)
+    } else if chart is :highlighted {
+      symbolstack.arrange(symbols, highlighted: List.filled_by(count / 2, i => 2 * i))
     } else {
       symbolstack.arrange(symbols, required)
     }
