@@ -17,9 +17,11 @@ pub type Candidates {
   pub readonly tiers: List<Tier>,
   heap: Heap<Entry>,
 }
-  claim @shares.size == @showing.size
+  claim @shares.size == @showing.size and @tiers.size == @showing.size
   claim is_heap(@heap.items(), goes_lower)
-  claim every entry in @heap.items() { entry.symbol < @showing.size }
+  claim every entry in @heap.items() {
+    entry.symbol < @showing.size and entry.tier == @tiers[entry.symbol]
+  }
   claim every symbol, item in @showing {
     if item is not none { has_entry(@heap.items(), symbol, @shares[symbol]) }
   }
@@ -36,7 +38,7 @@ fn goes_lower(a: Entry, b: Entry) -> Bool {
 }
 
 pub fn Candidates.new(take tiers: List<Tier>) -> Candidates {
-  claim result.showing.size == (old tiers).size and every item in result.showing { item is none }
+  claim result.tiers == old tiers and every item in result.showing { item is none }
 
   Candidates {
     showing: List.filled(tiers.size, none),
@@ -50,7 +52,7 @@ pub fn Candidates.new(take tiers: List<Tier>) -> Candidates {
 pub fn Candidates.offer(edit self, symbol: Size, size: F64, take showing: Showing, share: Share) {
   require symbol < @showing.size
   claim @showing == (old @showing).with_item_at(symbol, some(old showing))
-  claim identical(@shares, (old @shares).with_item_at(symbol, share))
+  claim identical(@shares, (old @shares).with_item_at(symbol, share)) and @tiers == old @tiers
 
   if not @would_have(symbol, share) {
     entry = Entry { tier: @tiers[symbol], share, size_bits: size.abs().bits(), symbol }
@@ -63,7 +65,7 @@ pub fn Candidates.offer(edit self, symbol: Size, size: F64, take showing: Showin
 
 // Of the candidates in the lowest tier, removes and returns the one with the largest share.
 pub fn Candidates.take_best(edit self) -> Layer? {
-  claim identical(@shares, old @shares)
+  claim identical(@shares, old @shares) and @tiers == old @tiers
   claim if result is some(best) {
     best.symbol < @showing.size
       and (old @showing)[best.symbol] == some(best.showing)
@@ -72,7 +74,11 @@ pub fn Candidates.take_best(edit self) -> Layer? {
   }
 
   claim every other, item in old @showing {
-    if item is not none { result is some(best) and @shares[other] <= best.share }
+    if item is not none {
+      result is some(best)
+        and Int(@tiers[best.symbol]) <= Int(@tiers[other])
+        and (@tiers[other] != @tiers[best.symbol] or @shares[other] <= best.share)
+    }
   }
 
   while @heap.pop(goes_lower) is some(entry) {

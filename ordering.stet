@@ -19,11 +19,11 @@ import ./chart { Chart }
 import ./pile { Pile, is_clear_of, uncovered }
 import ./requirements { Requirement, required_below }
 import ./rules {
-  has_each_once, hides, is_exposed, is_permitted, is_visible, no_order_beats, obeys, share_for,
-  shows_at_most, shows_just, visible_ticks,
+  has_each_once, has_no_clash, hides, highlights_best, is_exposed, is_in_place, is_permitted,
+  is_visible, no_order_beats, obeys, share_for, shows_at_most, shows_just, visible_ticks,
 }
 import ./spans { Showing, ticks_per_edge }
-import ./tiers { tiers_of }
+import ./tiers { Tier, are_true_tiers, can_obey, follows, rank, tiers_are_best, tiers_of }
 import ./views { Views }
 
 // Each of the three lists has an item for each symbol.
@@ -58,8 +58,14 @@ pub fn layers_from_bottom(
 
   claim if result is some(layers) {
     every layer in layers {
-      has_own_share(chart, layer) and no_order_beats(chart, required, layer.share)
+      has_own_share(chart, layer)
+        and no_order_beats(chart, required, highlighted, order_of(layers), layer.share)
     }
+  }
+
+  claim if result is some(layers) { highlights_best(order_of(layers), required, highlighted) }
+  claim if result is some(layers) and has_no_clash(required, highlighted) {
+    every symbol in 0..chart.symbols.size { is_in_place(order_of(layers), highlighted, symbol) }
   }
 
   claim if result is some(layers) {
@@ -68,11 +74,12 @@ pub fn layers_from_bottom(
     }
   }
 
-  var builder = Builder.new(views, required, highlighted), layers = List<Layer>()
+  tiers = tiers_of(views.chart.symbols.size, required, highlighted)
+  var builder = Builder.new(views, required, tiers), layers = List<Layer>()
   for level in 0..views.chart.symbols.size {
     // Each unplaced symbol is watching all that it has to, so what it would show is up to date.
     invariant builder.is_sound() and builder.tracks_all()
-    invariant layers.size == level
+    invariant layers.size == level and builder.candidates.tiers == tiers
     invariant builder.unplaced.is_present.count(flag => flag) == chart.symbols.size - level
     invariant every symbol in 0..chart.symbols.size {
       order_of(layers).has(symbol) == not builder.unplaced.has(symbol)
@@ -83,6 +90,15 @@ pub fn layers_from_bottom(
     }
 
     invariant obeys(order_of(layers), required)
+    invariant if can_be_met(chart, required) {
+      follows(order_of(layers), tiers)
+        and every symbol in order_of(layers) { builder.has_no_tier_below(symbol) }
+    }
+
+    invariant every layer in layers {
+      has_own_share(chart, layer) and no_tiered_order_beats(chart, required, tiers, layer.share)
+    }
+
     invariant every at, layer in layers {
       shows_under_rest(chart, layer, order_of(layers)[..at + 1])
     }
@@ -92,6 +108,7 @@ pub fn layers_from_bottom(
     layers.push(layer)
   }
 
+  proof tiers_are_best(order_of(layers), tiers, required, highlighted)
   prove every level, layer in layers {
     shows_just(chart, layer.symbol, order_of(layers)[level + 1..], layer.showing)
   } by {
@@ -101,9 +118,10 @@ pub fn layers_from_bottom(
   layers
 }
 
-fn Builder.new(views: Views, required: [Requirement], highlighted: [Int]) -> Builder {
+fn Builder.new(views: Views, required: [Requirement], tiers: [Tier]) -> Builder {
   require required.all(pair => pair.fits(views.chart.symbols.size))
-  claim result.is_sound() and result.tracks_all()
+  proved require tiers.size == views.chart.symbols.size and can_obey(tiers, required)
+  claim result.is_sound() and result.tracks_all() and result.candidates.tiers == tiers
   claim identical(result.unplaced.chart, views.chart) and result.required == required
   claim every flag in result.unplaced.is_present { flag }
 
@@ -115,11 +133,12 @@ fn Builder.new(views: Views, required: [Requirement], highlighted: [Int]) -> Bui
     waits_for: required_below(chart.symbols.size, required),
     watchers: List.filled(chart.symbols.size, Set<Size>()),
     is_estimate: List.filled(chart.symbols.size, false),
-    candidates: Candidates.new(tiers_of(chart.symbols.size, required, highlighted)),
+    candidates: Candidates.new(tiers),
   }
 
   for symbol in 0..chart.symbols.size {
     invariant builder.is_sound() and every done in 0..symbol { builder.tracks(done) }
+    invariant builder.candidates.tiers == tiers
 
     builder.consider(symbol)
   }
@@ -132,14 +151,16 @@ fn Builder.place_next(edit self) -> Layer? {
   proved require @is_sound() and @tracks_all() and @unplaced.is_present.has(true)
   spec chart = old @unplaced.chart
   spec required = old @required
-  claim identical(@unplaced.chart, chart) and @required == required
+  spec tiers = old @candidates.tiers
+  claim identical(@unplaced.chart, chart) and @required == required and @candidates.tiers == tiers
   claim if result is some(layer) {
     @is_sound()
       and @tracks_all()
       and (old self).is_ready(layer.symbol)
       and @unplaced.is_present == (old @unplaced.is_present).with_item_at(layer.symbol, false)
       and has_own_share(chart, layer)
-      and no_order_beats(chart, required, layer.share)
+      and no_tiered_order_beats(chart, required, tiers, layer.share)
+      and (not can_be_met(chart, required) or @has_no_tier_below(layer.symbol))
       and @shows_under_unplaced(layer)
   } else {
     every rival: List<Int> { not is_permitted(rival, chart.symbols.size, required) }
@@ -151,7 +172,10 @@ fn Builder.place_next(edit self) -> Layer? {
 
   spec placed = @unplaced
   for watcher in watchers {
-    invariant @is_sound() and identical(@unplaced, placed) and @required == required
+    invariant @is_sound()
+      and identical(@unplaced, placed)
+      and @required == required
+      and @candidates.tiers == tiers
     invariant every symbol in 0..chart.symbols.size {
       if @unplaced.has(symbol) and not _rest.has(symbol) { @tracks(symbol) }
     }
@@ -169,13 +193,15 @@ fn Builder.take_best(edit self) -> Layer? {
   proved require @is_sound() and @tracks_all() and @unplaced.is_present.has(true)
   spec chart = old @unplaced.chart
   spec required = old @required
-  claim identical(@unplaced, old @unplaced) and @required == required
+  spec tiers = old @candidates.tiers
+  claim identical(@unplaced, old @unplaced) and @required == required and @candidates.tiers == tiers
   claim if result is some(layer) {
     @is_sound()
       and @is_ready(layer.symbol)
       and @candidates.showing[layer.symbol] is none
       and has_own_share(chart, layer)
-      and no_order_beats(chart, required, layer.share)
+      and no_tiered_order_beats(chart, required, tiers, layer.share)
+      and (not can_be_met(chart, required) or @has_no_tier_below(layer.symbol))
       and @is_clear(layer.symbol, layer.showing)
       and @watches_blockers(layer.symbol, layer.showing)
       and every other in 0..chart.symbols.size {
@@ -186,13 +212,24 @@ fn Builder.take_best(edit self) -> Layer? {
   }
 
   loop {
-    invariant @is_sound() and @tracks_all()
+    invariant @is_sound() and @tracks_all() and @candidates.tiers == tiers
 
-    // Whatever a rival order does, one of the candidates would show at least as much as its worst.
+    // Unless there's a cycle, the lowest tier that's left has a candidate.
     prove every rival: List<Int> {
       if is_permitted(rival, chart.symbols.size, required) {
+        any symbol, item in @candidates.showing { item is not none and @has_no_tier_below(symbol) }
+      }
+    } by {
+      the_lowest_tier_is_ready(self, rival)
+    }
+
+    // Whatever a rival order does, one of those would show at least as much as its worst.
+    prove every rival: List<Int> {
+      if is_permitted(rival, chart.symbols.size, required) and follows(rival, tiers) {
         any symbol, item in @candidates.showing {
-          item is not none and shows_at_most(chart, rival, @candidates.shares[symbol])
+          item is not none
+            and @has_no_tier_below(symbol)
+            and shows_at_most(chart, rival, @candidates.shares[symbol])
         }
       }
     } by {
@@ -200,7 +237,7 @@ fn Builder.take_best(edit self) -> Layer? {
     }
 
     layer = try @candidates.take_best()
-    prove no_order_beats(chart, required, layer.share)
+    prove no_tiered_order_beats(chart, required, tiers, layer.share)
     if not @is_estimate[layer.symbol] { return layer }
     @consider(layer.symbol)
   }
@@ -209,6 +246,7 @@ fn Builder.take_best(edit self) -> Layer? {
 fn Builder.reconsider(edit self, symbol: Size, placed: Size) {
   proved require @is_sound() and @unplaced.has(symbol) and @tracks_but_for(symbol, placed)
   claim identical(@unplaced, old @unplaced) and @required == old @required
+  claim @candidates.tiers == old @candidates.tiers
   claim @is_sound() and @tracks(symbol)
   claim every other in 0..@watchers.size {
     if (old self).tracks(other) { @tracks(other) }
@@ -231,6 +269,7 @@ fn Builder.reconsider(edit self, symbol: Size, placed: Size) {
 fn Builder.consider(edit self, symbol: Size) {
   proved require @is_sound() and @unplaced.has(symbol)
   claim identical(@unplaced, old @unplaced) and @required == old @required
+  claim @candidates.tiers == old @candidates.tiers
   claim @is_sound() and @tracks(symbol)
   claim every other in 0..@watchers.size {
     if (old self).tracks(other) { @tracks(other) }

@@ -25,8 +25,51 @@ pub fn required_below(symbol_count: Size, required: [Requirement]) -> List<List<
 
 // Returns these symbols, and all that a chain of requirements puts below one of them.
 pub fn all_below(symbol_count: Size, required: [Requirement], symbols: [Int]) -> Set<Int> {
+  claim every symbol in symbols { result.has(symbol) }
+  claim every pair in required {
+    if result.has(pair.above) { result.has(pair.below) }
+  }
+
+  // It has no others.
+  claim is_within_every_group(result, required, symbols)
+
   below = required_below(symbol_count, required)
-  graph.reachable(symbols, symbol => below[symbol].map(other => Int(other)))
+  var found = Set.of(symbols), pending = copy symbols
+  while pending.pop() is some(above) {
+    invariant is_within_every_group(found, required, symbols)
+    invariant every symbol in symbols + pending { found.has(symbol) }
+    invariant every pair in required {
+      if found.has(pair.above) { pending.has(pair.above) or found.has(pair.below) }
+    }
+
+    for at, symbol in below[above] {
+      invariant every done in below[above][..at] { found.has(done) }
+      invariant every pair in required {
+        if found.has(pair.above) and pair.above != above {
+          pending.has(pair.above) or found.has(pair.below)
+        }
+      }
+
+      if found.add(symbol) { pending.push(symbol) }
+    }
+  }
+
+  found
+}
+
+// Whether the group has these symbols, and all that are required below any of its members.
+pub spec fn has_all_below(group: [Int], required: [Requirement], symbols: [Int]) -> Bool {
+  (every symbol in symbols { group.has(symbol) }) and every pair in required {
+    if group.has(pair.above) { group.has(pair.below) }
+  }
+}
+
+spec fn is_within_every_group(found: Set<Int>, required: [Requirement], symbols: [Int]) -> Bool {
+  every group: List<Int> {
+    if has_all_below(group, required, symbols) {
+      every symbol in found { group.has(symbol) }
+    }
+  }
 }
 
 // Returns symbols that are each required to be below the next, and the last below the first.

@@ -29,6 +29,44 @@ pub spec fn is_permitted(order: [Int], symbol_count: Int, required: [Requirement
   has_each_once(order, symbol_count) and obeys(order, required)
 }
 
+// Whether a highlighted symbol is above all that aren't, or another is below all that are.
+pub spec fn is_in_place(order: [Int], highlighted: [Int], symbol: Int) -> Bool {
+  opaque
+
+  every high in 0..order.size {
+    every low in 0..high {
+      if highlighted.has(order[low]) and not highlighted.has(order[high]) {
+        order[low] != symbol and order[high] != symbol
+      }
+    }
+  }
+}
+
+// Whether this order has in place each symbol that the other does.
+pub spec fn highlights_as_well(order: [Int], other: [Int], highlighted: [Int]) -> Bool {
+  every symbol in other {
+    if is_in_place(other, highlighted, symbol) { is_in_place(order, highlighted, symbol) }
+  }
+}
+
+// Whether each symbol is in place, if any permitted order has it in place.
+pub spec fn highlights_best(order: [Int], required: [Requirement], highlighted: [Int]) -> Bool {
+  opaque
+
+  every rival: List<Int> {
+    if is_permitted(rival, order.size, required) { highlights_as_well(order, rival, highlighted) }
+  }
+}
+
+// Whether no highlighted symbol is required to be below one that isn't.
+pub spec fn has_no_clash(required: [Requirement], highlighted: [Int]) -> Bool {
+  opaque
+
+  every pair in required {
+    if highlighted.has(pair.below) { highlighted.has(pair.above) }
+  }
+}
+
 pub spec fn hides(chart: Chart, lower: Int, upper: Int, tick: Int) -> Bool {
   opaque
 
@@ -102,9 +140,21 @@ pub spec fn shows_at_most(chart: Chart, order: [Int], share: F64) -> Bool {
   any level in 0..order.size { share_shown(chart, order, level) <= share }
 }
 
-// Whether every permitted order leaves some symbol with no more than this share showing.
-pub spec fn no_order_beats(chart: Chart, required: [Requirement], share: F64) -> Bool {
+// Whether every permitted order that does as well by the highlights as this one leaves some symbol
+// with no more than this share showing.
+pub spec fn no_order_beats(
+  chart: Chart,
+  required: [Requirement],
+  highlighted: [Int],
+  order: [Int],
+  share: F64,
+) -> Bool {
+  opaque
+
   every rival: List<Int> {
-    if is_permitted(rival, chart.symbols.size, required) { shows_at_most(chart, rival, share) }
+    if is_permitted(rival, chart.symbols.size, required)
+        and highlights_as_well(rival, order, highlighted) {
+      shows_at_most(chart, rival, share)
+    }
   }
 }

@@ -14,8 +14,8 @@ import ./pieces { pieces_of }
 import ./rectangles
 import ./requirements { find_cycle }
 import ./rules {
-  framed_ticks, is_in_frame, is_permitted, no_order_beats, share_shown, share_under, shows_just,
-  visible_ticks,
+  framed_ticks, has_no_clash, highlights_best, is_in_frame, is_in_place, is_permitted,
+  no_order_beats, share_shown, share_under, shows_just, visible_ticks,
 }
 import ./spans { Showing, ticks_per_edge }
 import ./symbols as shapes
@@ -143,6 +143,14 @@ pub fn arrange(
     every layer in result.layers { identical(layer.symbol, symbols[layer.index]) }
   }
 
+  // The highlighted symbols are above the others. If a requirement rules that out, a symbol is only
+  // out of place if it would be in every permitted order.
+  claim if succeeds and has_no_clash(required, highlighted) {
+    every symbol in 0..symbols.size { is_in_place(result.order(), highlighted, symbol) }
+  }
+
+  claim if succeeds { highlights_best(result.order(), required, highlighted) }
+
   // The first thing that's invalid is reported, in this order.
   claim if not symbols.all(symbol => symbol.is_valid()) {
     fails :invalid_symbol(index)
@@ -188,9 +196,12 @@ pub fn arrange(
     every layer in result.layers { 0.0 <= layer.visible_share <= layer.share_on_top <= 1.0 }
   }
 
-  // No permitted order does better for its worst-off symbol than this one does for any.
+  // With these highlights, no permitted order does better for its worst-off symbol than this one
+  // does for any.
   claim if succeeds {
-    every layer in result.layers { no_order_beats(drawn, required, layer.visible_share) }
+    every layer in result.layers {
+      no_order_beats(drawn, required, highlighted, result.order(), layer.visible_share)
+    }
   }
 
   // The pieces are made from just the ticks that show, that are hidden and that are cropped.

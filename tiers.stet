@@ -1,6 +1,9 @@
 // Splits the stack into tiers, so that the highlighted symbols come to the front.
 
-import ./requirements { Requirement, all_below }
+part proofs/tiers
+
+import ./requirements { Requirement, all_below, has_all_below }
+import ./rules { has_no_clash, highlights_as_well, highlights_best, is_in_place, is_permitted }
 
 // Each tier lies wholly above the one before it.
 //
@@ -10,8 +13,19 @@ pub type Tier = back | middle | front
 
 // Returns each symbol's tier.
 pub fn tiers_of(symbol_count: Size, required: [Requirement], highlighted: [Int]) -> List<Tier> {
+  require required.all(pair => pair.fits(symbol_count))
+  claim result.size == symbol_count and can_obey(result, required)
+  claim are_true_tiers(result, required, highlighted)
+  claim if has_no_clash(required, highlighted) { not result.has(:middle) }
+
   var tiers = List.filled(symbol_count, Tier.back)
-  for symbol in highlighted { tiers[symbol] = :front }
+  for at, symbol in highlighted {
+    invariant every other, tier in tiers {
+      tier == if highlighted[..at].has(other) { Tier.front } else { Tier.back }
+    }
+
+    tiers[symbol] = :front
+  }
 
   clashes = required.filter(pair => tiers[pair.below] is :front and tiers[pair.above] is :back)
   if clashes.is_empty() { return tiers }
@@ -19,6 +33,30 @@ pub fn tiers_of(symbol_count: Size, required: [Requirement], highlighted: [Int])
   upside_down = required.map(pair => Requirement { below: pair.above, above: pair.below })
   lowered = all_below(symbol_count, required, clashes.map(pair => pair.below))
   raised = all_below(symbol_count, upside_down, clashes.map(pair => pair.above))
+  prove every order: List<Int> {
+    if is_permitted(order, symbol_count, required) {
+      every symbol in lowered {
+        if highlighted.has(symbol) { not is_in_place(order, highlighted, symbol) }
+      }
+    }
+  } by {
+    spec group = held_down(order, highlighted)
+    held_down_is_closed(order, symbol_count, required, highlighted)
+    prove has_all_below(group, required, clashes.map(pair => pair.below))
+  }
+
+  prove every order: List<Int> {
+    if is_permitted(order, symbol_count, required) {
+      every symbol in raised {
+        if not highlighted.has(symbol) { not is_in_place(order, highlighted, symbol) }
+      }
+    }
+  } by {
+    spec group = held_up(order, highlighted)
+    held_up_is_closed(order, symbol_count, required, highlighted)
+    prove has_all_below(group, upside_down, clashes.map(pair => pair.above))
+  }
+
   List.filled_by(symbol_count, symbol => {
     is_forced = if tiers[symbol] is :front { lowered.has(symbol) } else { raised.has(symbol) }
     if is_forced { :middle } else { tiers[symbol] }

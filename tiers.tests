@@ -116,7 +116,7 @@ fn measured(drawing: Drawing, order: [Int]) -> Stack {
 }
 
 // Whether a highlighted symbol is above all that aren't, or another is below all that are.
-fn is_in_place(order: [Int], highlighted: [Int], symbol: Int) -> Bool {
+fn is_on_its_side(order: [Int], highlighted: [Int], symbol: Int) -> Bool {
   level = order.find(symbol) else panic("every symbol is in the order")
   if highlighted.has(symbol) {
     order[level..].all(other => highlighted.has(other))
@@ -138,8 +138,8 @@ fn expect_best_of_all_orders(drawing: Drawing, highlighted: [Int], required: [Re
 
   free = List
     .filled_by(drawing.symbols.size, i => i)
-    .filter(symbol => permitted.any(order => is_in_place(order, highlighted, symbol)))
-  orders = permitted.filter(order => free.all(symbol => is_in_place(order, highlighted, symbol)))
+    .filter(symbol => permitted.any(order => is_on_its_side(order, highlighted, symbol)))
+  orders = permitted.filter(order => free.all(symbol => is_on_its_side(order, highlighted, symbol)))
   stack = stack_of(drawing, required, highlighted)
   expect orders.has(stack.order())
   expect stack == measured(drawing, stack.order())

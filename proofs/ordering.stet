@@ -11,9 +11,39 @@ spec fn Builder.is_unplaced(self, symbol: Int) -> Bool {
   0 <= symbol < @unplaced.is_present.size and @unplaced.is_present[symbol]
 }
 
-// The waiting lists match the requirements, and only a symbol that's ready is a candidate. A
-// candidate's share goes with what it's said to show. Unless that's an estimate, it's exposed, and
-// no unplaced symbol hides it.
+// Whether no unplaced symbol is in a lower tier than this one.
+spec fn Builder.has_no_tier_below(self, symbol: Int) -> Bool {
+  every other in 0..@unplaced.is_present.size {
+    if @is_unplaced(other) {
+      rank(@candidates.tiers, symbol) <= rank(@candidates.tiers, other)
+    }
+  }
+}
+
+spec fn can_be_met(chart: Chart, required: [Requirement]) -> Bool {
+  opaque
+
+  any order: List<Int> { is_permitted(order, chart.symbols.size, required) }
+}
+
+spec fn no_tiered_order_beats(
+  chart: Chart,
+  required: [Requirement],
+  tiers: [Tier],
+  share: F64,
+) -> Bool {
+  opaque
+
+  every rival: List<Int> {
+    if is_permitted(rival, chart.symbols.size, required) and follows(rival, tiers) {
+      shows_at_most(chart, rival, share)
+    }
+  }
+}
+
+// The tiers and waiting lists match the requirements, and only a symbol that's ready is a
+// candidate. A candidate's share goes with what it's said to show. Unless that's an estimate, it's
+// exposed, and no unplaced symbol hides it.
 spec fn Builder.is_sound(self) -> Bool {
   count = @unplaced.chart.symbols.size
   identical(@views.chart, @unplaced.chart)
@@ -21,6 +51,7 @@ spec fn Builder.is_sound(self) -> Bool {
     and @watchers.size == count
     and @is_estimate.size == count
     and @candidates.showing.size == count
+    and can_obey(@candidates.tiers, @required)
     and (every pair in @required {
       pair.fits(count) and (not @is_unplaced(pair.below) or @waits_for[pair.above].has(pair.below))
     })
@@ -97,20 +128,51 @@ spec fn Builder.tracks_all(self) -> Bool {
   }
 }
 
+// Of the unplaced symbols in the lowest tier, the one that's lowest in a permitted order is ready.
+proof fn the_lowest_tier_is_ready(builder: Builder, order: [Int]) {
+  require builder.is_sound(), builder.tracks_all(), builder.unplaced.is_present.has(true)
+  require is_permitted(order, builder.unplaced.chart.symbols.size, builder.required)
+  claim any symbol, item in builder.candidates.showing {
+    item is not none and builder.has_no_tier_below(symbol)
+  }
+
+  spec tiers = builder.candidates.tiers
+  spec left = order.filter(symbol => builder.is_unplaced(symbol))
+  prove every symbol in 0..order.size {
+    if builder.is_unplaced(symbol) { left.has(symbol) }
+  }
+
+  prove left.min_by(symbol => rank(tiers, symbol)) is some(lowest)
+    and order.has(lowest)
+    and builder.is_unplaced(lowest)
+    and builder.has_no_tier_below(lowest)
+  prove any symbol in order {
+    builder.is_unplaced(symbol) and builder.has_no_tier_below(symbol)
+  }
+
+  if order.find_where(symbol => builder.is_unplaced(symbol) and builder.has_no_tier_below(symbol))
+      is some(level) {
+    prove builder.tracks(order[level])
+    prove builder.is_ready(order[level])
+  }
+}
+
 // Of the unplaced symbols, take the one that's lowest in a rival order. It's a candidate, and all
 // of its blockers are above it there too, so it shows no more in that order than it would here.
 proof fn some_candidate_matches(builder: Builder, rival: [Int]) {
   require builder.is_sound(), builder.tracks_all(), builder.unplaced.is_present.has(true)
   require is_permitted(rival, builder.unplaced.chart.symbols.size, builder.required)
+  require follows(rival, builder.candidates.tiers)
   claim any symbol, item in builder.candidates.showing {
     item is not none
+      and builder.has_no_tier_below(symbol)
       and shows_at_most(builder.unplaced.chart, rival, builder.candidates.shares[symbol])
   }
 
   chart = builder.unplaced.chart
   if rival.find_where(symbol => builder.is_unplaced(symbol)) is some(level) {
     (lowest, above) = (rival[level], rival[level + 1..])
-    prove builder.tracks(lowest)
+    prove builder.tracks(lowest) and builder.has_no_tier_below(lowest)
 
     // The rival obeys the requirements, so nothing that's unplaced is required below this symbol.
     prove builder.is_ready(lowest)

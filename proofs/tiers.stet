@@ -1,0 +1,139 @@
+part of tiers
+
+pub spec fn rank(tiers: [Tier], symbol: Int) -> Int {
+  if 0 <= symbol < tiers.size { Int(tiers[symbol]) } else { 0 }
+}
+
+// Whether no symbol is required to be below one in a lower tier.
+pub spec fn can_obey(tiers: [Tier], required: [Requirement]) -> Bool {
+  opaque
+
+  every pair in required { rank(tiers, pair.below) <= rank(tiers, pair.above) }
+}
+
+pub spec fn follows(order: [Int], tiers: [Tier]) -> Bool {
+  opaque
+
+  every high in 0..order.size {
+    every low in 0..high { rank(tiers, order[low]) <= rank(tiers, order[high]) }
+  }
+}
+
+pub spec fn are_true_tiers(tiers: [Tier], required: [Requirement], highlighted: [Int]) -> Bool {
+  opaque
+
+  every symbol, tier in tiers {
+    match tier {
+      :back => not highlighted.has(symbol)
+      :front => highlighted.has(symbol)
+      :middle => every order: List<Int> {
+        if is_permitted(order, tiers.size, required) { not is_in_place(order, highlighted, symbol) }
+      }
+    }
+  }
+}
+
+// The symbols below the highest one that isn't highlighted.
+spec fn held_down(order: [Int], highlighted: [Int]) -> [Int] {
+  opaque
+
+  order[..order.find_last_where(symbol => not highlighted.has(symbol)) else 0]
+}
+
+// The symbols above the lowest one that's highlighted.
+spec fn held_up(order: [Int], highlighted: [Int]) -> [Int] {
+  opaque
+
+  level = order.find_where(symbol => highlighted.has(symbol)) else return []
+  order[level + 1..]
+}
+
+proof fn held_down_is_closed(
+  order: [Int],
+  count: Int,
+  required: [Requirement],
+  highlighted: [Int],
+) {
+  require is_permitted(order, count, required)
+  require every pair in required { 0 <= pair.above < count }
+
+  spec group = held_down(order, highlighted)
+  claim every pair in required {
+    if group.has(pair.above) or not highlighted.has(pair.above) { group.has(pair.below) }
+  }
+
+  claim every symbol in group {
+    if highlighted.has(symbol) { not is_in_place(order, highlighted, symbol) }
+  }
+}
+
+proof fn held_up_is_closed(order: [Int], count: Int, required: [Requirement], highlighted: [Int]) {
+  require is_permitted(order, count, required)
+  require every pair in required { 0 <= pair.above < count }
+
+  spec group = held_up(order, highlighted)
+  claim every pair in required {
+    if group.has(pair.below) or highlighted.has(pair.below) { group.has(pair.above) }
+  }
+
+  claim every symbol in group {
+    if not highlighted.has(symbol) { not is_in_place(order, highlighted, symbol) }
+  }
+}
+
+// A symbol in the middle is out of place with some other, which is then in the middle too.
+proof fn only_the_tiers_do_as_well(
+  order: [Int],
+  tiers: [Tier],
+  required: [Requirement],
+  highlighted: [Int],
+) {
+  require are_true_tiers(tiers, required, highlighted), is_permitted(order, tiers.size, required)
+  require every symbol, tier in tiers { tier is :middle or is_in_place(order, highlighted, symbol) }
+  claim follows(order, tiers)
+
+  prove every symbol, tier in tiers {
+    if tier is :middle { not is_in_place(order, highlighted, symbol) }
+  }
+
+  prove every level, symbol in order {
+    if tiers[symbol] is :back {
+      every low in 0..level + 1 { not highlighted.has(order[low]) }
+    }
+  }
+
+  prove every level, symbol in order {
+    if tiers[symbol] is :front {
+      every high in level..order.size { highlighted.has(order[high]) }
+    }
+  }
+
+  prove every level, symbol in order {
+    if tiers[symbol] is :middle {
+      (any low in 0..level + 1 { highlighted.has(order[low]) })
+        and any high in level..order.size { not highlighted.has(order[high]) }
+    }
+  }
+}
+
+// An order that follows the tiers has all but the middle in place, which is the best that can be
+// done. No other order does as well.
+pub proof fn tiers_are_best(
+  order: [Int],
+  tiers: [Tier],
+  required: [Requirement],
+  highlighted: [Int],
+) {
+  require are_true_tiers(tiers, required, highlighted)
+  require is_permitted(order, tiers.size, required), follows(order, tiers)
+  claim every symbol, tier in tiers { tier is :middle or is_in_place(order, highlighted, symbol) }
+  claim highlights_best(order, required, highlighted)
+  claim every rival: List<Int> {
+    if is_permitted(rival, tiers.size, required) and highlights_as_well(rival, order, highlighted) {
+      follows(rival, tiers)
+    }
+  } by {
+    prove every symbol, tier in tiers { tier is :middle or is_in_place(order, highlighted, symbol) }
+    only_the_tiers_do_as_well(rival, tiers, required, highlighted)
+  }
+}
