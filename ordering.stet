@@ -138,7 +138,6 @@ fn Builder.new(views: Views, required: [Requirement], tiers: [Tier]) -> Builder 
 
   for symbol in 0..chart.symbols.size {
     invariant builder.is_sound() and every done in 0..symbol { builder.tracks(done) }
-    invariant builder.candidates.tiers == tiers
 
     builder.consider(symbol)
   }

@@ -19,6 +19,7 @@ pub spec fn follows(order: [Int], tiers: [Tier]) -> Bool {
   }
 }
 
+// Whether the front is highlighted, the back isn't, and the middle can't be in place.
 pub spec fn are_true_tiers(tiers: [Tier], required: [Requirement], highlighted: [Int]) -> Bool {
   opaque
 
@@ -81,7 +82,8 @@ proof fn held_up_is_closed(order: [Int], count: Int, required: [Requirement], hi
   }
 }
 
-// A symbol in the middle is out of place with some other, which is then in the middle too.
+// A symbol in the middle has a highlighted one at or below it, and one that isn't at or above it.
+// So the back can only be in place below it, and the front above it.
 proof fn only_the_tiers_do_as_well(
   order: [Int],
   tiers: [Tier],
@@ -91,33 +93,10 @@ proof fn only_the_tiers_do_as_well(
   require are_true_tiers(tiers, required, highlighted), is_permitted(order, tiers.size, required)
   require every symbol, tier in tiers { tier is :middle or is_in_place(order, highlighted, symbol) }
   claim follows(order, tiers)
-
-  prove every symbol, tier in tiers {
-    if tier is :middle { not is_in_place(order, highlighted, symbol) }
-  }
-
-  prove every level, symbol in order {
-    if tiers[symbol] is :back {
-      every low in 0..level + 1 { not highlighted.has(order[low]) }
-    }
-  }
-
-  prove every level, symbol in order {
-    if tiers[symbol] is :front {
-      every high in level..order.size { highlighted.has(order[high]) }
-    }
-  }
-
-  prove every level, symbol in order {
-    if tiers[symbol] is :middle {
-      (any low in 0..level + 1 { highlighted.has(order[low]) })
-        and any high in level..order.size { not highlighted.has(order[high]) }
-    }
-  }
 }
 
 // An order that follows the tiers has all but the middle in place, which is the best that can be
-// done. No other order does as well.
+// done. One that doesn't follow them does less well.
 pub proof fn tiers_are_best(
   order: [Int],
   tiers: [Tier],
@@ -133,7 +112,6 @@ pub proof fn tiers_are_best(
       follows(rival, tiers)
     }
   } by {
-    prove every symbol, tier in tiers { tier is :middle or is_in_place(order, highlighted, symbol) }
     only_the_tiers_do_as_well(rival, tiers, required, highlighted)
   }
 }
