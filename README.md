@@ -2,7 +2,7 @@
 
 Chooses the order in which to draw overlapping circles and squares, as on a bubble chart, so that
 the most hidden one shows as much of its edge as it can. Nothing is moved or resized. It can allow
-for outlines, labels and a frame.
+for outlines, labels and a frame, and bring highlighted symbols to the front.
 
 ## Using it
 Add the package to a Stet program with `stet add PATH/TO/THIS/FOLDER charts/symbolstack`.
@@ -67,6 +67,37 @@ draw 0, with 0.5 in the frame
 | `labels` | These upright rectangles lie above every symbol, and hide an edge as a square would. They have no outline, and aren't in the order. |
 | `frame` | Edge outside this rectangle is cropped, whatever covers it. That doesn't count for or against its symbol. |
 
+### Highlights
+List the symbols that should be in front, such as the towns that a reader has selected.
+
+```stet
+import charts/symbolstack { Symbol }
+
+fn main() {
+  squares = [0.0, 3.0, 6.0].map(x => Symbol.square(x, 0.0, 4.0))
+  for layer in symbolstack.arrange(squares, highlighted: [0]).layers {
+    Console.print("draw {layer.index}, which shows {layer.visible_share}")
+  }
+}
+```
+```
+draw 2, which shows 0.625
+draw 1, which shows 0.625
+draw 0, which shows 1
+```
+
+Without the highlight, the order is 0, 1, 2. Just moving 0 to the end of that would leave 1 with a
+share of 0.25.
+
+Highlighted symbols go above the others, and below the labels. Each group is still ordered for the
+worst-off symbol, though a highlight may leave another badly hidden. The order of your list doesn't
+matter, and nor do repeats.
+
+A requirement outranks a highlight. If you require a highlighted symbol to be below one that isn't,
+directly or by a chain, both go in the middle: above the rest of the others, and below the rest of
+the highlights. Symbols in the middle are ordered for the worst-off, whether they're highlighted or
+not.
+
 ### What comes back
 | Of the stack | What it is |
 |-|-|
@@ -93,6 +124,7 @@ are in radians, from the x axis toward the y axis.
 | `:invalid_outline_width` | The width is negative or isn't finite, or a symbol that's grown by it would be invalid. |
 | `:invalid_frame` | A coordinate isn't finite, or a minimum isn't under its maximum. |
 | `:invalid_label(index)` | A coordinate isn't finite, or a minimum is over its maximum. |
+| `:invalid_highlight(position)` | The entry at this position in `highlighted` names a symbol that isn't in the list. |
 | `:circular(symbols)` | Each of these is required to be below the next, and the last below the first. |
 
 demo/main.stet draws one chart as an SVG, both largest first and as arranged here. The worst-off
@@ -113,13 +145,16 @@ in 12 s if each overlaps a hundred. A million take 13 s and 500 MB. The time gro
 square of the count if all of them overlap, and so can the memory. Then 1,000 take under 1 s, and
 5,000 up to 25 s and 140 MB. If they all lie along one symbol's edge, the time grows that way too,
 but 5,000 take 0.1 s and 50,000 take 6 s. With outlines, a frame and 5,000 labels, the sparse
-100,000 still take about 1 s.
+100,000 still take about 1 s, as they do with half of them highlighted.
 
 ## What's proved
 These hold for every call that returns an answer or an error.
 - Every symbol appears once in the order, even if it's out of view, with its original shape, size
   and position.
 - Every requirement is obeyed, so circular ones never give a stack.
+- Every highlighted symbol is above all that aren't, unless one is required to be below a symbol that
+  isn't. Even then, a highlighted symbol is above all that aren't if any permitted order has it
+  there, and another is below all the highlights if any permitted order has it there.
 - The first thing that's invalid is reported, in the order of the table of errors.
 - Valid input is refused only as `:circular`, and only if no order obeys the requirements.
 - `worst_share` is the least of the layers' shares. `badly_hidden` lists just the layers whose share
@@ -133,7 +168,8 @@ or under one symbol with its outline.
   however little each one hides.
 - `share_on_top` is the same with only the labels, and `part_in_frame` counts just the steps in the
   frame.
-- No permitted order gives its worst-off symbol a larger share than the returned order does.
+- No permitted order that keeps that rule about highlights gives its worst-off symbol a larger share
+  than the returned order does. With nothing highlighted, or everything, every order keeps it.
 - A layer's `visible` pieces are made from just the steps that show, its `hidden` pieces from just
   the others in the frame, and its `cropped` pieces from just those outside it. So each step is in
   exactly one list. Turning steps into arcs and lines is only tested.
@@ -149,6 +185,8 @@ or under one symbol with its outline.
 - That the arcs and lines lie where their steps are, by the same model.
 - Which symbols, requirements, widths, frames and labels count as invalid, which symbols a
   `:circular` error names, how ties are broken, and that the default threshold is 0.25.
+- That highlighting everything gives the very same answer as highlighting nothing, and that the order
+  of the highlights and repeats change nothing.
 - That a call ends, and doesn't panic.
 
 ## What's checked on every call

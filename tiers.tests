@@ -33,6 +33,10 @@ test "the others are ordered to suit a highlight" {
   expect stack.order() == [2, 1, 0] and shares(stack) == [10.0 / 16.0, 10.0 / 16.0, 1.0]
   expect arrange(three_squares, highlighted: [2, 0, 1]).order() == [0, 1, 2]
   expect arrange(three_squares).order() == [0, 1, 2]
+
+  // The README compares that with moving the highlight to the end by hand.
+  by_hand = [Requirement { below: 1, above: 2 }, Requirement { below: 2, above: 0 }]
+  expect shares(arrange(three_squares, by_hand))[0] == 0.25
 }
 
 test "highlights are ordered for the worst-off, and go above symbols that they don't overlap" {
