@@ -148,28 +148,31 @@ but 5,000 take 0.1 s and 50,000 take 6 s. With outlines, a frame and 5,000 label
 100,000 still take about 1 s, as they do with half of them highlighted.
 
 ## What's proved
-These hold for every call that returns an answer or an error.
+These hold for every call that returns an answer or an error. An order is *permitted* if it obeys
+the requirements.
 - Every symbol appears once in the order, even if it's out of view, with its original shape, size
   and position.
 - Every requirement is obeyed, so circular ones never give a stack.
-- Every highlighted symbol is above all that aren't, unless one is required to be below a symbol that
-  isn't. Even then, a highlighted symbol is above all that aren't if any permitted order has it
-  there, and another is below all the highlights if any permitted order has it there.
+- The highlights are above all the other symbols, as long as no requirement puts a highlight below
+  one of those.
+- If one does, only the symbols that the requirements force out of place go in the middle, as
+  [Highlights](#highlights) describes. There a highlight may be under a symbol that isn't
+  highlighted, even if nothing requires that.
 - The first thing that's invalid is reported, in the order of the table of errors.
-- Valid input is refused only as `:circular`, and only if no order obeys the requirements.
+- Valid input is refused only as `:circular`, and only if no order is permitted.
 - `worst_share` is the least of the layers' shares. `badly_hidden` lists just the layers whose share
   is under the threshold, worst first.
 - Each share is from 0 to 1, and is no more than its layer's `share_on_top`.
 
-The next four take as given which steps of an edge are measured to be in the frame, under one label,
-or under one symbol with its outline.
+An edge is measured in 2^32 steps. Finding which of them are in the frame, under one label, or under
+one symbol with its outline is only tested. Given those measurements, these are proved too.
 - Each layer's share is exactly what the labels and the symbols above it leave showing of the steps
-  in the frame, or 1 if it's out of view. None of them is overlooked, however many there are and
-  however little each one hides.
+  in the frame, or 1 if it's out of view. No label or symbol is overlooked, even if it hides just
+  one step.
 - `share_on_top` is the same with only the labels, and `part_in_frame` counts just the steps in the
   frame.
-- No permitted order that keeps that rule about highlights gives its worst-off symbol a larger share
-  than the returned order does. With nothing highlighted, or everything, every order keeps it.
+- No permitted order gives the worst-off symbol a larger share. With highlights, the comparison is
+  only with orders that keep the two rules about them above.
 - A layer's `visible` pieces are made from just the steps that show, its `hidden` pieces from just
   the others in the frame, and its `cropped` pieces from just those outside it. So each step is in
   exactly one list. Turning steps into arcs and lines is only tested.
