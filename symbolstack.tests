@@ -162,6 +162,39 @@ test "on a map, a block of squares that stand side by side shows every edge" {
   expect arrange(block).layers.all(layer => layer.visible_share == 1.0 and layer.hidden.is_empty())
 }
 
+test "squares on a grid that's worked out across the origin show every edge" {
+  grid = List.filled_by(101 * 101, i => {
+    Symbol.square(-5.0 + 0.1 * F64(i % 101), -5.0 + 0.1 * F64(i / 101), 0.1)
+  })
+
+  row = List.filled_by(3601, i => Symbol.square(-180.0 + 0.1 * F64(i), 0.0, 0.1))
+  stack = arrange(each(grid, row))
+  expect stack.layers.count(layer => layer.visible_share < 1.0 or layer.hidden.size > 0) == 0
+}
+
+test "a square from that grid is flush with its neighbor, a label and the frame" {
+  square = Symbol.square(0.10000000000000053, 0.0, 0.1)
+  pair = arrange([square, Symbol.square(0.2, 0.0, 0.1)])
+  expect pair.order() == [0, 1] and pair.worst_share() == 1.0
+
+  label = Rectangle { min_x: 0.15, min_y: -0.05, max_x: 0.25, max_y: 0.05 }
+  expect arrange([square], labels: [label]).worst_share() == 1.0
+
+  frame = Rectangle { min_x: 0.05, min_y: -0.05, max_x: 0.15, max_y: 0.05 }
+  expect arrange([square], frame: frame).layers[0].part_in_frame == 1.0
+}
+
+test "a circle from that grid is hidden by its twin" {
+  stack = arrange([Symbol.circle(0.10000000000000053, 0.0, 0.1), Symbol.circle(0.1, 0.0, 0.1)])
+  expect stack.order() == [0, 1] and stack.layers.map(layer => layer.visible_share) == [0.0, 1.0]
+  expect stack.badly_hidden().map(layer => layer.index) == [0]
+}
+
+test "squares that overlap by a millionth hide a side" {
+  layer = bottom_layer([Symbol.square(0.0, 0.0, 1.0), Symbol.square(0.999999, 0.0, 1.0)])
+  expect layer.visible_share.is_near(0.7499995, 1e-9)
+}
+
 test "on a map, no more than rounding shows through the seam between two covers" {
   on_top = [Requirement { below: 0, above: 1 }, Requirement { below: 0, above: 2 }]
   shape = each(Shape.all)
