@@ -350,3 +350,84 @@ test "no side shows between the frame's border and a cover, wherever they meet" 
     }
   }
 }
+
+// Each is a step of 1 in x, in y, in both or in the radius.
+const nudges = [
+  (1.0, 0.0, 0.0),
+  (-1.0, 0.0, 0.0),
+  (0.0, 1.0, 0.0),
+  (0.0, -1.0, 0.0),
+  (0.6, -0.8, 0.0),
+  (0.0, 0.0, 1.0),
+  (0.0, 0.0, -1.0),
+]
+
+fn nudged(symbol: Symbol, nudge: (F64, F64, F64), by: F64) -> Symbol {
+  (x, y) = (symbol.x + nudge.0 * by, symbol.y + nudge.1 * by)
+  Symbol { ..symbol, x, y, size: symbol.size + 2.0 * nudge.2 * by }
+}
+
+test "a cover that's out by a billionth of the smaller size hides what it would if it weren't" {
+  lower = Symbol { shape: each(Shape.all), x: 0.0, y: 0.0, size: each(1.0, 2.0, 10.0) }
+  (shape, nudge) = (each(Shape.all), each(nudges))
+  for x in -6..=6 {
+    for y in -6..=6 {
+      for size in [1.0, 2.0, 4.0, 6.0, 10.0] {
+        upper = Symbol { shape, x: F64(x), y: F64(y), size }
+        exact = hidden_share(lower, upper)
+        edges_meet = 0.0 < exact < 1.0
+          or has_corner_on_circle(upper, lower)
+          or has_corner_on_circle(lower, upper)
+        expect hidden_share(lower, nudged(upper, nudge, 1e-9 * min(lower.size, size)))
+          .is_near(exact, if edges_meet { 1e-8 } else { 0.0 })
+      }
+    }
+  }
+}
+
+test "so does a label, and a frame has what it would, to a billionth of the symbol's size" {
+  symbol = Symbol { shape: each(Shape.all), x: 0.0, y: 0.0, size: each(2.0, 10.0) }
+  moved = nudged(symbol, each(nudges), 0.99e-9 * symbol.size)
+  for box in rectangles_on(grid_places).filter(box => box.has_area()) {
+    expect share_in(spans_under_label(moved, box))
+      .is_near(share_in(spans_under_label(symbol, box)), 1e-8)
+    expect share_in(spans_in_frame(moved, box)).is_near(share_in(spans_in_frame(symbol, box)), 1e-8)
+  }
+}
+
+test "squares stand side by side to a billionth of the smaller size, and no further" (seed: u32) {
+  var rng = random.new(seed)
+  size = 10.0.pow(200.0 * rng.float() - 100.0)
+  small = Symbol.square(size * (100.0 * rng.float() - 50.0), size * rng.float(), size)
+  large_size = size * 1000.0.pow(rng.float())
+  way = each(1.0, -1.0)
+  (x, y) = (small.x + way * (size + large_size) / 2.0, small.y + size * (rng.float() - 0.5))
+  flush = Symbol.square(x - way * size * each(1e-9, 1e-9 * rng.float()), y, large_size)
+  expect hidden_share(small, flush) == 0.0 and hidden_share(flush, small) == 0.0
+
+  overlapping = Symbol.square(x - way * size * 1.01e-9, y, large_size)
+  expect hidden_share(small, overlapping) > 0.1 and hidden_share(overlapping, small) > 0.0
+}
+
+// The seam goes from far closer to the symbol's side or its middle than any rounding to far
+// further. Each cover has a different allowance, since that goes by its size.
+test "nothing shows through the seam between a small cover and a large one" {
+  lower = Symbol { shape: each(Shape.all), x: 0.0, y: 0.0, size: 2.0 }
+  (left_size, right_size) = (each(0.001, 0.5, 8.0), each(0.001, 0.5, 8.0))
+  smallest = min(left_size, right_size)
+  overlap = 8.0 * F64.epsilon()
+
+  // A gap shows where it crosses an edge, so there's only one where it runs along a square's side.
+  gap = if lower.shape is :square { each(0.0, 0.99e-9 * min(smallest, lower.size)) } else { 0.0 }
+  for power in -400..-100 {
+    rim = 1.1.powi(power)
+    for (x, y, left_end) in [(1.0 - rim, 0.0, 1.0 - rim - gap), (rim, 1.0, rim)] {
+      left = Symbol.square(left_end + overlap - left_size / 2.0, y, left_size)
+      right = Symbol.square(x + right_size / 2.0, y, right_size)
+      var showing = Showing.whole()
+      for cover in [left, right] { _ = showing.hide_all(hidden_spans(lower, cover)) }
+      around_seam = hidden_spans(lower, Symbol.square(x, y, 0.9 * smallest))
+      expect not showing.hide_all(around_seam)
+    }
+  }
+}
