@@ -19,6 +19,8 @@
    that isn't highlighted is below all that are, unless it's required to be above one of them. A
    chain of requirements counts too.
 8. With nothing highlighted, or everything, highlights change no answer.
+9. Squares that stand side by side, within a billionth of the smaller one's size, hide nothing of each
+   other.
 
 ## Other rules
 - The symbols that are rule 7's exceptions lie above the rest of those that aren't highlighted, and
@@ -45,13 +47,15 @@
 - An edge that lies exactly on another's is hidden only if the two overlap there. So a symbol hides
   its twin, and squares that stand side by side hide nothing. In the same way, an edge on the frame's
   border is in the frame only if its symbol is inside the frame there.
-- A symbol's edge is taken to coincide with that of one above it if they're apart by no more than the
-  rounding of their coordinates, as long as that's under a millionth of the smaller symbol's size.
-  That goes for a label or the frame too, but there it's a millionth of the symbol's size, and their
-  coordinates count for no more than a thousand times that size.
+- README.md gives the billionth by which edges may be apart and still coincide. The rounding of their
+  coordinates is allowed on top of that, as long as it's under a millionth of the smaller symbol's
+  size. That goes for a label or the frame too, but there it's a millionth of the symbol's size, and
+  their coordinates count for no more than a thousand times that size. The upper symbol's size takes
+  in its outline.
 - A square or a label also hides an edge that it falls short of, from the inside, by up to twice that
-  and a billionth of the lower symbol's size. So an edge that runs along the seam between two of them
-  is hidden, as long as neither is a square over a million times as large as the lower symbol.
+  rounding and about three billionths of the lower symbol's size. So an edge that runs along the seam
+  between two of them is hidden, as long as neither is a square over a million times as large as the
+  lower symbol, and any gap between them is within a billionth of the lower symbol's size.
 - A square's side is cropped if the frame reaches past it, from the outside, by no more than that. So
   it doesn't show along the seam between the border and a cover.
 - Very short pieces are kept. Rounding can leave a visible one where a seam crosses an edge, or a

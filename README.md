@@ -137,8 +137,12 @@ order leaves 5% again, and arranging the chart as it's drawn gives 26%. To see i
 Each place where two edges cross is rounded to one of 2^32 steps around the edge, and all the rest is
 exact. So a share is coarser if little of the edge is in the frame: with just a millionth there, one
 step is 0.0002 of it. Shares that are equal on paper may be a step apart, and then aren't a tie.
-Edges that are within rounding of each other are taken to coincide, as NOTES.md describes. Symbols
-are opaque.
+Symbols are opaque.
+
+Edges are taken to coincide if they're apart by no more than a billionth of the smaller symbol's
+size, wherever they lie. For a label or the frame, it's a billionth of the symbol's size. So squares
+that stand side by side to within that hide nothing, and a symbol hides a twin that's out by that
+much. The rounding of their own coordinates is allowed for as well, as NOTES.md describes.
 
 On one core, bench/main.stet arranges 100,000 symbols in about 1 s if each overlaps a few others, and
 in 12 s if each overlaps a hundred. A million take 13 s and 500 MB. The time grows at least with the
@@ -181,7 +185,8 @@ one symbol with its outline is only tested. Given those measurements, these are 
 - The geometry of one symbol under another, under a label or in the frame, and how far an outline
   reaches. It's compared with a model that tests single points, on twins, tangent and flush shapes
   too. A grid of such pairs is also tried at decimal positions on a map, and has to give the shares
-  that it does at the origin.
+  that it does at the origin. So does one in which each cover is out by a billionth.
+- That squares that stand side by side hide nothing of each other.
 - That nothing shows of a symbol that two overlapping squares cover between them, and that no side
   shows between the frame's border and a square.
 - What's returned for a symbol of size 0.

@@ -176,6 +176,7 @@ test "a label has no outline, and one with no area hides nothing" {
     rectangle((2.0, 2.0), (-9.0, 9.0)),
     rectangle((-9.0, 9.0), (-2.0, -2.0)),
     rectangle((2.0 - 1e-10, 2.0 - 1e-10), (-9.0, 9.0)),
+    rectangle((2.0 - 6e-9, 2.0 - 6e-9), (-9.0, 9.0)),
   )
 
   stack = arrange(two_squares[..1], [], 1.0, [label])
@@ -285,7 +286,7 @@ test "a symbol is out of view just when under a millionth of its edge is in the 
   (part, share) = each((0.999e-6, 1.0), (1.001e-6, 0.0))
   (shape, far) = (each(Shape.all), each(9.0, F64.max_value()))
   frame = match shape {
-    :circle => rectangle(((pi * part).cos(), far), (-far, far))
+    :circle => rectangle((0.0, far), (-(pi * part).sin(), (pi * part).sin()))
     :square => rectangle((1.0 - 4.0 * part, far), (1.0 - 4.0 * part, far))
   }
 

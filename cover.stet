@@ -16,10 +16,11 @@ import ./spans { Span, Tick, empty_span, ticks_per_edge, whole_span }
 import ./symbols { Shape, Symbol }
 
 // Two symbols, with the lower one's center as the origin. A radius is half of a size.
-data Pair { radius: F64, cover_x: F64, cover_y: F64, cover_radius: F64, slack: F64 }
+data Pair { radius: F64, cover_x: F64, cover_y: F64, cover_radius: F64, rounding: F64 }
 
-// The lower symbol's edge, with its center as the origin.
-data Edge { radius: F64, slack: F64 }
+// The lower symbol's edge, with its center as the origin. Another that's within the slack of it is
+// taken to coincide with it.
+data Edge { radius: F64, rounding: F64, slack: F64 }
 
 const no_spans = [empty_span; 4]
 
@@ -35,7 +36,7 @@ pub fn hidden_spans(lower: Symbol, upper: Symbol) -> [Span; 4] {
     cover_x: upper.x - lower.x,
     cover_y: upper.y - lower.y,
     cover_radius: upper.size / 2.0,
-    slack: slack(lower, upper),
+    rounding: rounding(lower, upper),
   }
 
   if pair.cannot_overlap() { return no_spans }
@@ -52,13 +53,13 @@ pub fn spans_under_label(symbol: Symbol, label: Rectangle) -> [Span; 4] {
     or every span in result { span == empty_span }
 
   if not Bounds.of(symbol).meets(Bounds.of_label(label)) { return no_spans }
-  edge = Edge { radius: symbol.size / 2.0, slack: rectangle_slack(symbol, label) }
+  edge = edge_against(symbol, label)
   if edge.radius == 0.0 { return no_spans }
   edge.under_box(symbol.shape, box_from_center(symbol, label))
 }
 
 pub fn spans_in_frame(symbol: Symbol, frame: Rectangle) -> [Span; 4] {
-  edge = Edge { radius: symbol.size / 2.0, slack: rectangle_slack(symbol, frame) }
+  edge = edge_against(symbol, frame)
   if edge.radius == 0.0 {
     if not frame.has(symbol.x, symbol.y) { return no_spans }
     return [whole_span, empty_span, empty_span, empty_span]
@@ -80,23 +81,36 @@ fn box_from_center(symbol: Symbol, rectangle: Rectangle) -> Bounds {
 }
 
 // Edges that are this close are taken to coincide. Without that, the error in 0.3 - 0.2 would
-// decide whether a whole side is hidden. It's kept far below either size, since a small symbol
-// that's far from the origin may still have been placed exactly.
-fn slack(a: Symbol, b: Symbol) -> F64 {
+// decide whether a whole side is hidden. A coordinate may also carry the error of larger numbers
+// that it was worked out from, so a billionth of the size is allowed wherever the edges lie.
+fn slack(rounding: F64, radius: F64) -> F64 { rounding + 2e-9 * radius }
+
+// How far rounding their own numbers may have moved two edges. It's kept far below either size,
+// since a small symbol that's far from the origin may still have been placed exactly.
+fn rounding(a: Symbol, b: Symbol) -> F64 {
   largest = max(max(max(a.x.abs(), a.y.abs()), a.size), max(max(b.x.abs(), b.y.abs()), b.size))
   min(4.0 * F64.epsilon() * largest, 1e-6 * min(a.size, b.size))
 }
 
 // A rectangle's far sides may have been rounded into its near ones, as a square's size is. But they
 // count only up to a point, so that one that stands for half of the plane blurs nothing.
-fn rectangle_slack(symbol: Symbol, rectangle: Rectangle) -> F64 {
+fn rectangle_rounding(symbol: Symbol, rectangle: Rectangle) -> F64 {
   farthest = max(max(-rectangle.min_x, rectangle.max_x), max(-rectangle.min_y, rectangle.max_y))
   largest =
     max(max(symbol.x.abs(), symbol.y.abs()), max(symbol.size, min(farthest, 1e3 * symbol.size)))
   min(4.0 * F64.epsilon() * largest, 1e-6 * symbol.size)
 }
 
-fn Pair.edge(self) -> Edge { Edge { radius: @radius, slack: @slack } }
+fn edge_against(symbol: Symbol, rectangle: Rectangle) -> Edge {
+  (radius, error) = (symbol.size / 2.0, rectangle_rounding(symbol, rectangle))
+  Edge { radius, rounding: error, slack: slack(error, radius) }
+}
+
+fn Pair.slack(self) -> F64 { slack(@rounding, min(@radius, @cover_radius)) }
+
+fn Pair.edge(self) -> Edge {
+  Edge { radius: @radius, rounding: @rounding, slack: @slack() }
+}
 
 fn Pair.cover_box(self) -> Bounds {
   Bounds {
@@ -118,9 +132,9 @@ fn Pair.circle_under_circle(self) -> [Span; 4] {
   overlap = (@radius + @cover_radius) - distance
   sticks_out = distance + (@radius - @cover_radius)
   cover_sticks_out = distance - (@radius - @cover_radius)
-  if sticks_out <= @slack {
+  if sticks_out <= @slack() {
     spans[0] = whole_span
-  } else if overlap > @slack and cover_sticks_out > @slack {
+  } else if overlap > @slack() and cover_sticks_out > @slack() {
     // This is the half-angle formula for the triangle between the centers and a crossing. Unlike
     // the law of cosines, it stays accurate when that triangle is very thin.
     root_of_perimeter = distance.sqrt().hypot((@radius + @cover_radius).sqrt())
@@ -150,9 +164,11 @@ fn Pair.square_under_circle(self) -> [Span; 4] {
 
 // A cover that comes within this of the edge from the inside is stretched to it. That has to be
 // more than the slack of any second cover that comes from the outside, or an edge under the seam
-// between them would be hidden by neither. A tick's length is the slack of one that's a million
-// times as large as the lower symbol.
-fn Edge.seam_width(self) -> F64 { 2.0 * @slack + @radius * (8.0 / F64(ticks_per_edge)) }
+// between them would be hidden by neither. So it goes by the lower symbol's size, however small
+// this cover is. A tick's length is the rounding of one that's a million times as large as that.
+fn Edge.seam_width(self) -> F64 {
+  2.0 * slack(@rounding, @radius) + @radius * (8.0 / F64(ticks_per_edge))
+}
 
 fn Edge.under_box(self, shape: Shape, box: Bounds) -> [Span; 4] {
   @in_box(shape, @stretched(box, @seam_width()), least_overlap: @slack)
@@ -209,12 +225,17 @@ fn Edge.side_under_circle(self, cover_x: F64, cover_y: F64, cover_radius: F64) -
 // A box that's flush with the side has it from the inside, but only touches it from the outside.
 fn Edge.side_in_box(self, box: Bounds, least_overlap: F64) -> (F64, F64) {
   if box.low_x >= @radius - least_overlap or box.high_x < @radius { return (0.0, 0.0) }
+
+  // Nor does one that only touches the next side have a stub of this one.
+  if max(box.low_y, -box.high_y) >= @radius - least_overlap { return (0.0, 0.0) }
   (@side_at_height(box.low_y), @side_at_height(box.high_y))
 }
 
 // How much of the first quadrant has a y below this one.
 fn Edge.quadrant_at_height(self, y: F64) -> F64 {
-  if y <= @slack { return 0.0 }
+  // Here the edges cross, and don't coincide. Two covers that meet have to agree on the place, and
+  // their slacks may be over a tick apart.
+  if y <= @rounding { return 0.0 }
   if y >= @radius - @slack { return 1.0 }
   (y / @radius).asin() / (tau / 4.0)
 }

@@ -78,8 +78,8 @@ test "symbols that only touch hide nothing, even at positions that were rounded"
   }
 }
 
-test "a circle that's moved by a hair hides half of the original" {
-  share = hidden_share(Symbol.circle(0.0, 0.0, 2.0), Symbol.circle(1e-13, 0.0, 2.0))
+test "a circle that's moved by just over a billionth of its size hides half of the original" {
+  share = hidden_share(Symbol.circle(0.0, 0.0, 2.0), Symbol.circle(2.1e-9, 0.0, 2.0))
   expect share.is_near(0.5, 1e-9)
 }
 
@@ -237,11 +237,11 @@ test "a side doesn't show through a seam that rounding has opened along it" {
   }
 }
 
-test "a side shows if a square falls short of it by two ticks" {
-  short = 2.0 * 8.0 / F64(ticks_per_edge)
+test "a side shows if a square falls short of it by three billionths of its size" {
+  short = 3e-9 * 2.0
   (x, y) = each((1.0, 0.0), (0.0, 1.0), (-1.0, 0.0), (0.0, -1.0))
   cover = Symbol.square(x * (1.0 + short), y * (1.0 + short), 4.0)
-  expect hidden_share(Symbol.square(0.0, 0.0, 2.0), cover).is_near(0.75, 1e-9)
+  expect hidden_share(Symbol.square(0.0, 0.0, 2.0), cover).is_near(0.75 - short / 4.0, 1e-9)
 }
 
 // Every rectangle with its sides at these places, even with no area.
@@ -296,10 +296,13 @@ test "a small square is flush with a large label, whose sides were worked out fr
 
 test "a label that reaches the largest floats is measured as finely as any" {
   most = F64.max_value()
-  label = rectangle((1.0 - 1e-10, most), (-most, most))
-  expect share_in(spans_under_label(Symbol.square(0.0, 0.0, 2.0), label)) == 0.25
+  label = rectangle((1.0 - 2.1e-9, most), (-most, most))
+
+  // It has a side of the square, and a tick at each end of that.
+  expect share_in(spans_under_label(Symbol.square(0.0, 0.0, 2.0), label))
+    == 0.25 + 2.0 / F64(ticks_per_edge)
   expect share_in(spans_under_label(Symbol.circle(0.0, 0.0, 2.0), label))
-    .is_near((1.0 - 1e-10).acos() / (tau / 2.0), 1e-9)
+    .is_near((1.0 - 2.1e-9).acos() / (tau / 2.0), 1e-9)
 
   far = Symbol { shape: each(Shape.all), x: 0.7 * most, y: -0.7 * most, size: 0.5 * most }
   expect share_in(spans_under_label(far, label)) == 1.0
@@ -426,7 +429,7 @@ test "nothing shows through the seam between a small cover and a large one" {
       right = Symbol.square(x + right_size / 2.0, y, right_size)
       var showing = Showing.whole()
       for cover in [left, right] { _ = showing.hide_all(hidden_spans(lower, cover)) }
-      around_seam = hidden_spans(lower, Symbol.square(x, y, 0.9 * smallest))
+      around_seam = hidden_spans(lower, Symbol.square(x, y, 0.9 * min(smallest, 1.0)))
       expect not showing.hide_all(around_seam)
     }
   }
