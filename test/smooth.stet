@@ -1,7 +1,7 @@
 // Arranges charts whose symbols change smoothly from each to the next, and checks the time.
 import math { tau }
-import random
-import symbolstack { Requirement, Stack, Symbol }
+import random { Rng }
+import symbolstack { Requirement, Shape, Stack, Symbol }
 
 const count = 1000
 
@@ -35,6 +35,22 @@ fn arrange_in_time(name: Str, symbols: [Symbol]) -> Stack {
   panic("{name} takes {measurings.round()} times as long as measuring each symbol once")
 }
 
+// A ring, an arc, an ellipse or a spiral, with sizes that grow along it, and any mix of shapes.
+fn drawn_curve(edit rng: Rng) -> List<Symbol> {
+  (turn, laps) = (rng.float(), [0.5, 1.0, 1.0, 2.0][rng.below(4)])
+  (flattening, shrinking) = (rng.float().powi(4), rng.float().powi(4))
+  (least_size, growth) = (1.0 + 2.0 * rng.float(), 3.0 * rng.float())
+  squares = [0.0, 0.0, 0.0, 0.02, 0.5, 1.0][rng.below(6)]
+  is_even = rng.chance(0.7)
+  List.filled_by(count, i => {
+    t = if is_even { F64(i) / F64(count) } else { rng.float() }
+    (angle, reach) = (tau * (turn + laps * t), 1.0 - shrinking * t)
+    shape: Shape = if rng.chance(squares) { :square } else { :circle }
+    (x, y) = (reach * angle.cos(), reach * (1.0 - flattening) * angle.sin())
+    Symbol { shape, x, y, size: least_size + growth * t }
+  })
+}
+
 fn main() {
   var rng = random.new(1)
   for turn in [0.5, 0.0, 0.25, 0.87] {
@@ -49,4 +65,6 @@ fn main() {
       rng.shuffle(edit ring)
     }
   }
+
+  for curve in 0..24 { _ = arrange_in_time("curve {curve}", drawn_curve(edit rng)) }
 }
