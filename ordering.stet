@@ -9,14 +9,16 @@
 // watches one of those that are required below it. After that, it watches a few that between them
 // hide all that other symbols hide of it. So a crowd needs no record of each pair that overlaps.
 //
-// When one of those few is placed, all that it hid is taken to show. That's an estimate, which is
-// never too low, so the symbol needn't be measured again until it seems to be the best.
+// When one of those few is placed, all that it hid is taken to show, except what's still hidden by
+// some of its neighbors, which stand in for it. That's an estimate, which is never too low, so the
+// symbol needn't be measured again until it seems to be the best. Without the stand-ins, a whole
+// crowd could seem to be the best at every step.
 
 part proofs/ordering
 
 import ./candidates { Candidates, Layer }
 import ./chart { Chart }
-import ./pile { Pile, is_clear_of, uncovered }
+import ./pile { Pile, is_clear_of }
 import ./requirements { Requirement, required_below }
 import ./rules {
   has_each_once, has_no_clash, hides, highlights_best, is_exposed, is_in_place, is_permitted,
@@ -25,6 +27,9 @@ import ./rules {
 import ./spans { Showing, ticks_per_edge }
 import ./tiers { Tier, are_true_tiers, can_obey, follows, rank, tiers_are_best, tiers_of }
 import ./views { Views }
+
+// With fewer watchers than this, looking for stand-ins costs more than it saves.
+const least_crowd = 16
 
 // Each of the three lists has an item for each symbol.
 type Builder {
@@ -168,6 +173,7 @@ fn Builder.place_next(edit self) -> Layer? {
   layer = try @take_best()
   @unplaced.remove(layer.symbol)
   watchers = replace(edit @watchers[layer.symbol], Set<Size>())
+  stand_ins = if watchers.size >= least_crowd { @unplaced.stand_ins(layer.symbol) } else { [] }
 
   spec placed = @unplaced
   for watcher in watchers {
@@ -181,7 +187,7 @@ fn Builder.place_next(edit self) -> Layer? {
 
     invariant every symbol in 0..chart.symbols.size { @tracks_but_for(symbol, layer.symbol) }
 
-    if @unplaced.has(watcher) { @reconsider(watcher, layer.symbol) }
+    if @unplaced.has(watcher) { @reconsider(watcher, layer.symbol, stand_ins) }
   }
 
   layer
@@ -242,7 +248,8 @@ fn Builder.take_best(edit self) -> Layer? {
   }
 }
 
-fn Builder.reconsider(edit self, symbol: Size, placed: Size) {
+fn Builder.reconsider(edit self, symbol: Size, placed: Size, stand_ins: [Size]) {
+  proved require every other in stand_ins { @unplaced.has(other) }
   proved require @is_sound() and @unplaced.has(symbol) and @tracks_but_for(symbol, placed)
   claim identical(@unplaced, old @unplaced) and @required == old @required
   claim @candidates.tiers == old @candidates.tiers
@@ -256,7 +263,8 @@ fn Builder.reconsider(edit self, symbol: Size, placed: Size) {
   }
 
   if @candidates.showing[symbol] is some(showing) {
-    estimate = uncovered(@unplaced.chart, symbol, placed, showing)
+    (estimate, blockers) = @unplaced.estimate_without(symbol, placed, stand_ins, showing)
+    add_watcher(edit @watchers, symbol, blockers)
     share = @views.share(symbol, estimate)
     @candidates.offer(symbol, @unplaced.chart.symbols[symbol].size, estimate, share)
     @is_estimate[symbol] = true

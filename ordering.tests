@@ -1,7 +1,9 @@
+import math { tau }
 import random
 
 import ./cover { hidden_spans, spans_in_frame, spans_under_label }
-import ./model { GridSymbol, scattered, scattered_drawing, with_outline }
+import ./model { Drawing, GridSymbol, scattered, scattered_drawing, with_outline }
+import ./symbols { Symbol }
 
 // The plain version measures every symbol again at each step.
 fn plain_layers(chart: Chart, required: [Requirement], highlighted: [Int] = []) -> List<Layer>? {
@@ -90,4 +92,19 @@ test "it agrees with the plain version, with highlights" (seed: u32, picks: u8, 
     List.filled_by(pairs % 20, _ => Requirement { below: rng.below(30), above: rng.below(30) })
   expect layers_from_bottom(Views.of(drawing.chart()), required, highlighted)
     == plain_layers(drawing.chart(), required, highlighted)
+}
+
+// Here a symbol has enough watchers for others to stand in for it.
+test "it agrees with the plain version, on a ring of growing symbols" (seed: u32, is_drawn: Bool) {
+  var rng = random.new(seed)
+  (turn, squares) = (rng.float(), rng.float().powi(4))
+  ring = List.filled_by(40, i => {
+    t = F64(i) / 40.0
+    (x, y) = (2.0 + (tau * (t + turn)).cos(), 2.0 + (tau * (t + turn)).sin())
+    Symbol { shape: if rng.chance(squares) { :square } else { :circle }, x, y, size: 1.0 + 2.0 * t }
+  })
+
+  drawing = Drawing { ..scattered_drawing(seed, 0, 4.0), symbols: ring }
+  chart = if is_drawn { drawing.chart() } else { Chart { symbols: ring } }
+  expect layers_from_bottom(Views.of(chart), []) == plain_layers(chart, [])
 }

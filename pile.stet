@@ -7,6 +7,9 @@ import ./nearby { Tree }
 import ./rules { hides }
 import ./spans { Showing, ticks_per_edge }
 
+// The search only gives them roughly nearest first, so it takes a few to have one on each side.
+const most_stand_ins = 4
+
 pub type Pile { pub readonly chart: Chart, pub readonly is_present: List<Bool>, tree: Tree }
   claim @is_present.size == @chart.symbols.size
   claim every symbol in 0..@chart.symbols.size {
@@ -77,6 +80,46 @@ pub fn Pile.measure_at_bottom(self, symbol: Size, take on_top: Showing) -> (Show
   (showing, blockers)
 }
 
+// A few of the remaining symbols that have this one's shape, and are near it in place and size. In
+// a crowd, they hide nearly all that it does.
+pub fn Pile.stand_ins(self, symbol: Size) -> List<Size> {
+  claim every other in result { @has(other) }
+
+  var found = List<Size>(), search = @tree.search_near(symbol, Bounds.of(@chart.cover(symbol)))
+  while found.size < most_stand_ins and @tree.next(edit search) is some(other) {
+    if not @has(other) { panic("a search only finds the remaining symbols") }
+    if @chart.symbols[other].shape == @chart.symbols[symbol].shape { found.push(other) }
+  }
+
+  found
+}
+
+// Returns the most that could show of a symbol once another is gone, and the stand-ins that keep it
+// from being more. It may take in some edge that's cropped or under a label.
+pub fn Pile.estimate_without(
+  self,
+  symbol: Size,
+  gone: Size,
+  stand_ins: [Size],
+  showing: Showing,
+) -> (Showing, List<Size>) {
+  claim every blocker in result.1 { blocker != symbol and stand_ins.has(blocker) }
+  claim every tick in 0..ticks_per_edge {
+    result.0.has(tick)
+      == ((showing.has(tick) or hides(@chart, symbol, gone, tick))
+        and every blocker in result.1 { not hides(@chart, symbol, blocker, tick) })
+  }
+
+  var hidden = showing.inverse()
+  _ = hide_under(@chart, symbol, gone, edit hidden)
+  var estimate = hidden.inverse(), blockers = List<Size>()
+  for other in stand_ins {
+    if other != symbol and hide_under(@chart, symbol, other, edit estimate) { blockers.push(other) }
+  }
+
+  (estimate, blockers)
+}
+
 // Returns whether the upper symbol hid anything that was showing.
 fn hide_under(chart: Chart, lower: Size, upper: Size, edit showing: Showing) -> Bool {
   claim every tick in 0..ticks_per_edge {
@@ -86,16 +129,4 @@ fn hide_under(chart: Chart, lower: Size, upper: Size, edit showing: Showing) -> 
   claim result or showing == old showing
 
   showing.hide_all(hidden_spans(chart.symbols[lower], chart.cover(upper)))
-}
-
-// The most that could show of the lower symbol once the upper one is gone. It may take in some
-// edge that's cropped or under a label.
-pub fn uncovered(chart: Chart, lower: Size, upper: Size, showing: Showing) -> Showing {
-  claim every tick in 0..ticks_per_edge {
-    result.has(tick) == (showing.has(tick) or hides(chart, lower, upper, tick))
-  }
-
-  var hidden = showing.inverse()
-  _ = hide_under(chart, lower, upper, edit hidden)
-  hidden.inverse()
 }

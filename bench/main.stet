@@ -11,6 +11,7 @@ type Chart =
   | concentric
   | row
   | ring
+  | growing
   | fringe
   | chain
   | drawn
@@ -37,6 +38,8 @@ fn symbol_of(chart: Chart, index: Int, count: Int, edit rng: Rng) -> Symbol {
     :concentric => Symbol.circle(0.0, 0.0, size)
     :row => Symbol.circle(fraction, 0.0, 2.0)
     :ring => Symbol.circle(ring_x, ring_y, 3.0)
+    // Each overlaps most of the others, and is a little larger than the last.
+    :growing => Symbol.circle(-ring_x, -ring_y, 1.0 + 2.0 * fraction)
     // One large circle has all the others along its edge.
     :fringe if index == 0 => Symbol.circle(0.0, 0.0, 2.0)
     :fringe => Symbol.circle(ring_x, ring_y, 6.0 / F64(count))
