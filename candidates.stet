@@ -16,6 +16,8 @@ pub type Candidates {
   pub readonly shares: List<Share>,
   pub readonly tiers: List<Tier>,
   heap: Heap<Entry>,
+  // When the heap grows past this size, those entries are swept out.
+  heap_limit: Int,
 }
   claim @shares.size == @showing.size and @tiers.size == @showing.size
   claim is_heap(@heap.items(), goes_lower)
@@ -43,6 +45,7 @@ pub fn Candidates.new(take tiers: List<Tier>) -> Candidates {
   Candidates {
     showing: List.filled(tiers.size, none),
     shares: List.filled(tiers.size, 0.0),
+    heap_limit: 2 * tiers.size,
     tiers,
     heap: Heap(),
   }
@@ -61,6 +64,12 @@ pub fn Candidates.offer(edit self, symbol: Size, size: F64, take showing: Showin
 
   @showing[symbol] = showing
   @shares[symbol] = share
+
+  // In a crowd, each step may change every estimate a little.
+  if @heap.size > @heap_limit {
+    @heap.retain(entry => @shares[entry.symbol] == entry.share, goes_lower)
+    @heap_limit = 2 * max(@heap.size, @shares.size)
+  }
 }
 
 // Of the candidates in the lowest tier, removes and returns the one with the largest share.
