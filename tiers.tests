@@ -187,3 +187,34 @@ test "only the symbols that a chain of requirements forces out of place give way
     [(0, 2), (2, 3), (3, 4), (4, 5), (5, 6)].map(((below, above)) => Requirement { below, above })
   expect arrange(apart, required, highlighted: [2, 3, 6, 7]).order() == [1, 0, 2, 3, 4, 5, 7, 6]
 }
+
+// With 0 and 3 highlighted, these put all four symbols in the middle.
+const two_clashes = [Requirement { below: 0, above: 2 }, Requirement { below: 3, above: 1 }]
+
+test "in the middle, a highlight goes above a twin that isn't highlighted, if it can" {
+  var circles = [(0.0, 4.0), (0.0, 4.0), (20.0, 2.0), (40.0, 2.0)].map(
+    ((x, size)) => Symbol.circle(x, 0.0, size)
+  )
+
+  stack = arrange(circles, two_clashes, highlighted: [0, 3])
+  expect stack.order() == [3, 1, 0, 2] and shares(stack) == [1.0, 0.0, 1.0, 1.0]
+  expect stack.badly_hidden().map(layer => layer.index) == [1]
+
+  // Now every permitted order hides one of the highlights.
+  circles[3].x = 20.0
+  stuck = arrange(circles, two_clashes, highlighted: [0, 3])
+  expect stuck.order() == [0, 2, 3, 1] and shares(stuck) == [0.0, 0.0, 1.0, 1.0]
+}
+
+test "in a tie a highlight goes higher, even if it's larger" {
+  apart = [(0.0, 4.0), (10.0, 2.0), (20.0, 2.0), (40.0, 6.0)].map(
+    ((x, size)) => Symbol.circle(x, 0.0, size)
+  )
+
+  stack = arrange(apart, two_clashes, highlighted: [0, 3])
+  expect stack.order() == [3, 1, 0, 2] and stack.worst_share() == 1.0
+  for highlighted in [List<Int>(), [0, 1, 2, 3]] {
+    plain = arrange(apart, two_clashes, highlighted: highlighted)
+    expect plain.order() == [3, 0, 1, 2] and plain.worst_share() == 1.0
+  }
+}
