@@ -15,8 +15,11 @@ fn plain_layers(chart: Chart, required: [Requirement], highlighted: [Int] = []) 
       symbol => not required.any(pair => pair.above == symbol and remaining.has(pair.below))
     )
     choices = ready.map(symbol => lowest_of(chart, remaining, symbol))
-    best =
-      try choices.max_by(layer => (depths[layer.symbol], layer.share, symbols[layer.symbol].size))
+    best = try choices.max_by(layer => {
+      symbol = layer.symbol
+      (depths[symbol], layer.share, not highlighted.has(symbol), symbols[symbol].size)
+    })
+
     remaining.retain(symbol => symbol != best.symbol)
     layers.push(best)
   }
@@ -92,6 +95,21 @@ test "it agrees with the plain version, with highlights" (seed: u32, picks: u8, 
     List.filled_by(pairs % 20, _ => Requirement { below: rng.below(30), above: rng.below(30) })
   expect layers_from_bottom(Views.of(drawing.chart()), required, highlighted)
     == plain_layers(drawing.chart(), required, highlighted)
+}
+
+// Twins and symbols that stand apart make ties, and the requirements fill the middle.
+test "it agrees with the plain version, where highlights tie with other symbols" (seed: u32) {
+  var rng = random.new(seed)
+  symbols = List.filled_by(12, _ => Symbol.circle(F64(3 * rng.below(6)), 0.0, F64(rng.below(5))))
+  highlighted = List.filled_by(8, _ => rng.below(12))
+  required = List.filled_by(8, _ => {
+    below = rng.below(11)
+    Requirement { below, above: rng.between(below + 1, 11) }
+  })
+
+  chart = Chart { symbols }
+  expect layers_from_bottom(Views.of(chart), required, highlighted)
+    == plain_layers(chart, required, highlighted)
 }
 
 // Here a symbol has enough watchers for others to stand in for it.
