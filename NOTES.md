@@ -1,9 +1,7 @@
 # Notes
 
 ## Open questions about the spec
-- **What if a highlighted symbol is required to be below one that isn't?** The ticket doesn't say.
-  Here the requirement is obeyed and there's no error, by rules 2 and 3. Only the symbols that it
-  forces out of place give way, as the first of the other rules says.
+None.
 
 ## Rules that must always hold
 1. Every symbol, even one that's out of view, appears once in the order, at its original size and
@@ -25,13 +23,13 @@
 ## Other rules
 - The symbols that are rule 7's exceptions lie above the rest of those that aren't highlighted, and
   below the rest of those that are. Among themselves, they're ordered for the worst-off symbol,
-  whether they're highlighted or not.
+  and a highlight only breaks a tie.
 - A highlight counts even if its symbol overlaps nothing, is out of view or has size 0. The order of
   the highlights doesn't matter, and giving one twice changes nothing.
 - A requirement is obeyed even if its two symbols don't overlap, and giving it twice changes nothing.
 - A symbol that's required to be below itself is a circular requirement.
-- Of the symbols that could go next and would have the same share, the larger goes lower, and then
-  the earlier in the list.
+- Of the symbols that could go next and would have the same share, one that isn't highlighted goes
+  lower than one that is. After that the larger goes lower, and then the earlier in the list.
 - A square's sides are always parallel to the axes.
 - A symbol hides what's beneath it as though its size were greater by the outline width. Its own edge
   is measured and returned at its original size.

@@ -95,8 +95,9 @@ matter, and nor do repeats.
 
 A requirement outranks a highlight. If you require a highlighted symbol to be below one that isn't,
 directly or by a chain, both go in the middle: above the rest of the others, and below the rest of
-the highlights. Symbols in the middle are ordered for the worst-off, whether they're highlighted or
-not.
+the highlights. That isn't an error. Symbols in the middle are ordered for the worst-off. Of those
+that could go next and would have the same share, one that isn't highlighted goes lower than one that
+is. A highlight in the middle can still be hidden, even wholly.
 
 ### What comes back
 | Of the stack | What it is |

@@ -8,13 +8,14 @@ import ./tiers { Tier }
 pub data Layer { symbol: Size, showing: Showing, share: Share }
 
 // Sizes are ordered as their bits are.
-data Entry { tier: Tier, share: Share, size_bits: u64, symbol: Size }
+data Entry { tier: Tier, share: Share, is_highlighted: Bool, size_bits: u64, symbol: Size }
 
 // The heap also has entries that are out of date, which are skipped when they come up.
 pub type Candidates {
   pub readonly showing: List<Showing?>,
   pub readonly shares: List<Share>,
   pub readonly tiers: List<Tier>,
+  is_highlighted: List<Bool>,
   heap: Heap<Entry>,
   // When the heap grows past this size, those entries are swept out.
   heap_limit: Int,
@@ -35,18 +36,23 @@ spec fn has_entry(entries: [Entry], symbol: Int, share: F64) -> Bool {
 fn goes_lower(a: Entry, b: Entry) -> Bool {
   if a.tier != b.tier { return Int(a.tier) < Int(b.tier) }
   if a.share != b.share { return a.share > b.share }
+  if a.is_highlighted != b.is_highlighted { return b.is_highlighted }
   if a.size_bits != b.size_bits { return a.size_bits > b.size_bits }
   a.symbol < b.symbol
 }
 
-pub fn Candidates.new(take tiers: List<Tier>) -> Candidates {
+// Highlights only break ties here, since the tiers do the rest.
+pub fn Candidates.new(take tiers: List<Tier>, highlighted: [Int]) -> Candidates {
   claim result.tiers == old tiers and every item in result.showing { item is none }
 
+  var is_highlighted = List.filled(tiers.size, false)
+  for symbol in highlighted { is_highlighted[symbol] = true }
   Candidates {
     showing: List.filled(tiers.size, none),
     shares: List.filled(tiers.size, 0.0),
     heap_limit: 2 * tiers.size,
     tiers,
+    is_highlighted,
     heap: Heap(),
   }
 }
@@ -58,7 +64,8 @@ pub fn Candidates.offer(edit self, symbol: Size, size: F64, take showing: Showin
   claim identical(@shares, (old @shares).with_item_at(symbol, share)) and @tiers == old @tiers
 
   if not @would_have(symbol, share) {
-    entry = Entry { tier: @tiers[symbol], share, size_bits: size.abs().bits(), symbol }
+    (tier, is_highlighted) = (@tiers[symbol], @is_highlighted[symbol])
+    entry = Entry { tier, share, is_highlighted, size_bits: size.abs().bits(), symbol }
     @heap.push(entry, goes_lower)
   }
 

@@ -80,7 +80,7 @@ pub fn layers_from_bottom(
   }
 
   tiers = tiers_of(views.chart.symbols.size, required, highlighted)
-  var builder = Builder.new(views, required, tiers), layers = List<Layer>()
+  var builder = Builder.new(views, required, tiers, highlighted), layers = List<Layer>()
   for level in 0..views.chart.symbols.size {
     // Each unplaced symbol is watching all that it has to, so what it would show is up to date.
     invariant builder.is_sound() and builder.tracks_all()
@@ -123,7 +123,12 @@ pub fn layers_from_bottom(
   layers
 }
 
-fn Builder.new(views: Views, required: [Requirement], tiers: [Tier]) -> Builder {
+fn Builder.new(
+  views: Views,
+  required: [Requirement],
+  tiers: [Tier],
+  highlighted: [Int],
+) -> Builder {
   require required.all(pair => pair.fits(views.chart.symbols.size))
   proved require tiers.size == views.chart.symbols.size and can_obey(tiers, required)
   claim result.is_sound() and result.tracks_all() and result.candidates.tiers == tiers
@@ -138,7 +143,7 @@ fn Builder.new(views: Views, required: [Requirement], tiers: [Tier]) -> Builder 
     waits_for: required_below(chart.symbols.size, required),
     watchers: List.filled(chart.symbols.size, Set<Size>()),
     is_estimate: List.filled(chart.symbols.size, false),
-    candidates: Candidates.new(tiers),
+    candidates: Candidates.new(tiers, highlighted),
   }
 
   for symbol in 0..chart.symbols.size {
