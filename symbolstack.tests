@@ -296,6 +296,21 @@ test "no symbols make an empty stack" {
   expect stack.layers.is_empty() and stack.worst_share() == 1.0
 }
 
+test "the smallest circle is hidden by its cover" {
+  stack = arrange(
+    [Symbol.circle(0.0, 0.0, 5e-324), Symbol.circle(0.0, 0.0, 1.0)],
+    [Requirement { below: 0, above: 1 }],
+  )
+
+  expect stack.layers[0].visible_share == 0.0
+  expect stack.badly_hidden().map(layer => layer.index) == [0]
+}
+
+test "a very small square on its cover's side is half hidden" {
+  speck = Symbol.square(1.0, 0.0, each(1e-15, 1e-17))
+  expect bottom_layer([speck, Symbol.square(0.0, 0.0, 2.0)]).visible_share == 0.5
+}
+
 test "a symbol of size 0 neither hides nor is hidden" {
   dot = Symbol { shape: each(Shape.all), x: each(0.0, 1.0), y: 0.0, size: 0.0 }
   expect arrange([dot, dot, Symbol.circle(0.0, 0.0, 2.0)]).worst_share() == 1.0
