@@ -434,3 +434,49 @@ test "nothing shows through the seam between a small cover and a large one" {
     }
   }
 }
+
+const least_float = 5e-324
+const axes = [(1.0, 0.0), (0.0, 1.0), (-1.0, 0.0), (0.0, -1.0)]
+
+// From the least float up to about a trillionth.
+fn speck_sizes() -> List<F64> {
+  var sizes: List<F64> = [least_float]
+  while sizes.last() is some(last) and last < 1e-12 { sizes.push(3.0 * last) }
+  sizes
+}
+
+test "however small a speck is, a cover has all of it inside, half on its edge and none outside" {
+  (shape, (right, up)) = (each(Shape.all), each(axes))
+  cover = Symbol { shape: each(Shape.all), x: 0.0, y: 0.0, size: each(2.0, 6.0, 1e300) }
+  for size in speck_sizes() {
+    for (reach, share) in [(0.0, 1.0), (0.25, 1.0), (0.5, 0.5), (0.75, 0.0)] {
+      speck = Symbol { shape, x: right * reach * cover.size, y: up * reach * cover.size, size }
+      expect hidden_share(speck, cover).is_near(share, 1e-9)
+      expect hidden_share(cover, speck) == 0.0
+      expect share_in(spans_under_label(speck, sides_of(cover))) == share
+      expect share_in(spans_in_frame(speck, sides_of(cover))) == share
+    }
+  }
+}
+
+test "however small a square is, it can be flush with a large one, inside or out" {
+  (right, up) = each(axes)
+  large = Symbol.square(-right, -up, 2.0)
+  for radius in speck_sizes() {
+    outside = Symbol.square(right * radius, up * radius, 2.0 * radius)
+    expect hidden_share(outside, large) == 0.0 and hidden_share(large, outside) == 0.0
+    expect hidden_share(Symbol { ..outside, x: -outside.x, y: -outside.y }, large) == 1.0
+  }
+}
+
+test "a unit of the least float works as well as any" (lower: GridSymbol, upper: GridSymbol) {
+  (a, b) = (lower.symbol(), upper.symbol())
+  speck = scaled(a, least_float)
+  expect hidden_share(speck, scaled(b, least_float)).is_near(hidden_share(a, b), 1e-8)
+
+  // The sides of this are whole numbers.
+  square = Symbol.square(b.x, b.y, 2.0 * b.size)
+  (box, small_box) = (sides_of(square), sides_of(scaled(square, least_float)))
+  expect spans_under_label(speck, small_box) == spans_under_label(a, box)
+  expect spans_in_frame(speck, small_box) == spans_in_frame(a, box)
+}
