@@ -145,6 +145,12 @@ size, wherever they lie. For a label or the frame, it's a billionth of the symbo
 that stand side by side to within that hide nothing, and a symbol hides a twin that's out by that
 much. The rounding of their own coordinates is allowed for as well, as NOTES.md describes.
 
+A symbol of any size above 0 is hidden if it's well inside a cover. But where a cover's edge crosses
+it, compare its size with the largest of its own coordinates and the cover's size. At a billionth of
+that, its share is right to about a millionth, and at a trillionth to about a thousandth, unless the
+edges meet at a glancing angle. Below about 1e-15 of it, rounding decides the share, unless the
+numbers happen to be exact.
+
 On one core, bench/main.stet arranges 100,000 symbols in about 1 s if each overlaps a few others, and
 in 12 s if each overlaps a hundred. A million take 13 s and 500 MB. The time grows at least with the
 square of the count if all of them overlap, and so can the memory. Then 1,000 take under 1 s, and
@@ -190,7 +196,7 @@ one symbol with its outline is only tested. Given those measurements, these are 
 - That squares that stand side by side hide nothing of each other.
 - That nothing shows of a symbol that two overlapping squares cover between them, and that no side
   shows between the frame's border and a square.
-- What's returned for a symbol of size 0.
+- What's returned for a symbol of size 0, and how well a very small one is measured.
 - That the arcs and lines lie where their steps are, by the same model.
 - Which symbols, requirements, widths, frames and labels count as invalid, which symbols a
   `:circular` error names, how ties are broken, and that the default threshold is 0.25.

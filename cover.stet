@@ -6,7 +6,8 @@
 // side. Only the first quarter is solved, and the cover is turned to bring each of the others
 // there.
 //
-// No length is squared, so that the largest and smallest floats work as well as any.
+// No length is squared, so that the largest and smallest floats work as well as any. And a
+// small length is added only after large ones have canceled, so that a speck isn't lost in a sum.
 
 import math { tau }
 
@@ -16,13 +17,23 @@ import ./spans { Span, Tick, empty_span, ticks_per_edge, whole_span }
 import ./symbols { Shape, Symbol }
 
 // Two symbols, with the lower one's center as the origin. A radius is half of a size.
-data Pair { radius: F64, cover_x: F64, cover_y: F64, cover_radius: F64, rounding: F64 }
+data Pair {
+  radius: F64,
+  cover_x: F64,
+  cover_y: F64,
+  cover_radius: F64,
+  rounding: F64,
+  // What was rounded off cover_x and cover_y, which may be more than a speck's whole size.
+  lost_x: F64,
+  lost_y: F64,
+}
 
 // The lower symbol's edge, with its center as the origin. Another that's within the slack of it is
 // taken to coincide with it.
 data Edge { radius: F64, rounding: F64, slack: F64 }
 
 const no_spans = [empty_span; 4]
+const least_float = 5e-324
 
 // Some of the spans may be empty.
 pub fn hidden_spans(lower: Symbol, upper: Symbol) -> [Span; 4] {
@@ -31,15 +42,7 @@ pub fn hidden_spans(lower: Symbol, upper: Symbol) -> [Span; 4] {
 
   if not Bounds.of(upper).meets(Bounds.of(lower)) { return no_spans }
 
-  pair = Pair {
-    radius: lower.size / 2.0,
-    cover_x: upper.x - lower.x,
-    cover_y: upper.y - lower.y,
-    cover_radius: upper.size / 2.0,
-    rounding: rounding(lower, upper),
-  }
-
-  if pair.cannot_overlap() { return no_spans }
+  pair = Pair.of(lower, upper)
   match (lower.shape, upper.shape) {
     (:circle, :circle) => pair.circle_under_circle()
     (:square, :circle) => pair.square_under_circle()
@@ -53,31 +56,36 @@ pub fn spans_under_label(symbol: Symbol, label: Rectangle) -> [Span; 4] {
     or every span in result { span == empty_span }
 
   if not Bounds.of(symbol).meets(Bounds.of_label(label)) { return no_spans }
-  edge = edge_against(symbol, label)
-  if edge.radius == 0.0 { return no_spans }
-  edge.under_box(symbol.shape, box_from_center(symbol, label))
+  edge_against(symbol, label).under_box(symbol.shape, box_from_center(symbol, label))
 }
 
 pub fn spans_in_frame(symbol: Symbol, frame: Rectangle) -> [Span; 4] {
-  edge = edge_against(symbol, frame)
-  if edge.radius == 0.0 {
+  if symbol.size == 0.0 {
     if not frame.has(symbol.x, symbol.y) { return no_spans }
     return [whole_span, empty_span, empty_span, empty_span]
   }
 
   // Here it's the outside of the box that acts as a cover, so the two margins change places.
+  edge = edge_against(symbol, frame)
   box = edge.stretched(box_from_center(symbol, frame), edge.slack)
   edge.in_box(symbol.shape, box, least_overlap: edge.seam_width())
 }
 
 // A side that's very far away may come out as infinite, which still compares as it should.
 fn box_from_center(symbol: Symbol, rectangle: Rectangle) -> Bounds {
+  zoom = zoom_for(symbol.size)
   Bounds {
-    low_x: rectangle.min_x - symbol.x,
-    low_y: rectangle.min_y - symbol.y,
-    high_x: rectangle.max_x - symbol.x,
-    high_y: rectangle.max_y - symbol.y,
+    low_x: zoom * (rectangle.min_x - symbol.x),
+    low_y: zoom * (rectangle.min_y - symbol.y),
+    high_x: zoom * (rectangle.max_x - symbol.x),
+    high_y: zoom * (rectangle.max_y - symbol.y),
   }
+}
+
+// The smallest floats have too few digits even to be halved, so lengths of about that size are
+// magnified. It's by a power of two, which rounds nothing.
+fn zoom_for(size: F64) -> F64 {
+  if size < 1e-200 { F64(1 << 62) } else { 1.0 }
 }
 
 // Edges that are this close are taken to coincide. Without that, the error in 0.3 - 0.2 would
@@ -102,8 +110,29 @@ fn rectangle_rounding(symbol: Symbol, rectangle: Rectangle) -> F64 {
 }
 
 fn edge_against(symbol: Symbol, rectangle: Rectangle) -> Edge {
-  (radius, error) = (symbol.size / 2.0, rectangle_rounding(symbol, rectangle))
+  zoom = zoom_for(symbol.size)
+  (radius, error) = (zoom * symbol.size / 2.0, zoom * rectangle_rounding(symbol, rectangle))
   Edge { radius, rounding: error, slack: slack(error, radius) }
+}
+
+// Neither symbol has a size of 0.
+fn Pair.of(lower: Symbol, upper: Symbol) -> Pair {
+  zoom = zoom_for(max(lower.size, upper.size))
+  Pair {
+    // Beside a large cover the least float can't be magnified, so its half is rounded up.
+    radius: max(zoom * lower.size / 2.0, least_float),
+    cover_x: zoom * (upper.x - lower.x),
+    cover_y: zoom * (upper.y - lower.y),
+    cover_radius: zoom * upper.size / 2.0,
+    rounding: zoom * rounding(lower, upper),
+    lost_x: zoom * lost_from_sum(upper.x, -lower.x),
+    lost_y: zoom * lost_from_sum(upper.y, -lower.y),
+  }
+}
+
+// Exactly what rounding takes off a + b.
+fn lost_from_sum(a: F64, b: F64) -> F64 {
+  if a.abs() >= b.abs() { b - ((a + b) - a) } else { a - ((a + b) - b) }
 }
 
 fn Pair.slack(self) -> F64 { slack(@rounding, min(@radius, @cover_radius)) }
@@ -114,24 +143,22 @@ fn Pair.edge(self) -> Edge {
 
 fn Pair.cover_box(self) -> Bounds {
   Bounds {
-    low_x: @cover_x - @cover_radius,
-    low_y: @cover_y - @cover_radius,
-    high_x: @cover_x + @cover_radius,
-    high_y: @cover_y + @cover_radius,
+    low_x: (@cover_x - @cover_radius) + @lost_x,
+    low_y: (@cover_y - @cover_radius) + @lost_y,
+    high_x: (@cover_x + @cover_radius) + @lost_x,
+    high_y: (@cover_y + @cover_radius) + @lost_y,
   }
 }
 
-fn Pair.cannot_overlap(self) -> Bool {
-  if @radius == 0.0 or @cover_radius == 0.0 { return true }
-  max(@cover_x.abs(), @cover_y.abs()) >= @radius + @cover_radius
-}
+// How much longer two sides of a triangle are than the third.
+fn excess(a: F64, b: F64, third: F64) -> F64 { (max(a, b) - third) + min(a, b) }
 
 fn Pair.circle_under_circle(self) -> [Span; 4] {
   var spans = no_spans
   distance = @cover_x.hypot(@cover_y)
-  overlap = (@radius + @cover_radius) - distance
-  sticks_out = distance + (@radius - @cover_radius)
-  cover_sticks_out = distance - (@radius - @cover_radius)
+  overlap = excess(@radius, @cover_radius, distance)
+  sticks_out = excess(distance, @radius, @cover_radius)
+  cover_sticks_out = excess(distance, @cover_radius, @radius)
   if sticks_out <= @slack() {
     spans[0] = whole_span
   } else if overlap > @slack() and cover_sticks_out > @slack() {
@@ -216,10 +243,19 @@ fn Edge.quadrant_in_box(self, box: Bounds) -> (F64, F64) {
 }
 
 fn Edge.side_under_circle(self, cover_x: F64, cover_y: F64, cover_radius: F64) -> (F64, F64) {
+  depth = min((cover_radius - cover_x) + @radius, (cover_radius + cover_x) - @radius)
+  if depth <= @slack { return (0.0, 0.0) }
   distance = (cover_x - @radius).abs()
-  if distance >= cover_radius - @slack { return (0.0, 0.0) }
-  half_chord = (cover_radius - distance).sqrt() * (cover_radius + distance).sqrt()
-  (@side_at_height(cover_y - half_chord), @side_at_height(cover_y + half_chord))
+  half_chord = depth.sqrt() * (cover_radius + distance).sqrt()
+
+  // A long chord is measured by how far it falls short of the diameter.
+  (reach, shortfall) = if half_chord > distance {
+    (cover_radius, distance * (distance / (cover_radius + half_chord)))
+  } else {
+    (half_chord, 0.0)
+  }
+
+  (@side_at_height((cover_y - reach) + shortfall), @side_at_height((cover_y + reach) - shortfall))
 }
 
 // A box that's flush with the side has it from the inside, but only touches it from the outside.

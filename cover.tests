@@ -435,7 +435,6 @@ test "nothing shows through the seam between a small cover and a large one" {
   }
 }
 
-const least_float = 5e-324
 const axes = [(1.0, 0.0), (0.0, 1.0), (-1.0, 0.0), (0.0, -1.0)]
 
 // From the least float up to about a trillionth.
@@ -477,6 +476,25 @@ test "a unit of the least float works as well as any" (lower: GridSymbol, upper:
   // The sides of this are whole numbers.
   square = Symbol.square(b.x, b.y, 2.0 * b.size)
   (box, small_box) = (sides_of(square), sides_of(scaled(square, least_float)))
-  expect spans_under_label(speck, small_box) == spans_under_label(a, box)
-  expect spans_in_frame(speck, small_box) == spans_in_frame(a, box)
+  expect share_in(spans_under_label(speck, small_box)) == share_in(spans_under_label(a, box))
+  expect share_in(spans_in_frame(speck, small_box)) == share_in(spans_in_frame(a, box))
+}
+
+test "a speck anywhere on an edge is half hidden, as closely as the README says" (seed: u32) {
+  var rng = random.new(seed)
+  size = 10.0.pow(12.0 * rng.float() - 6.0)
+  cover = Symbol { shape: each(Shape.all), x: rng.float() - 0.5, y: rng.float() - 0.5, size }
+  (angle, radius) = (tau * rng.float(), size / 2.0)
+  (x, y) = match cover.shape {
+    :circle => (cover.x + radius * angle.cos(), cover.y + radius * angle.sin())
+    :square => (cover.x + radius, cover.y + 0.9 * radius * angle.sin())
+  }
+
+  largest = max(max(x.abs(), y.abs()), size)
+  (part, error) = each((1e-9, 1e-6), (1e-12, 1e-3))
+  speck = Symbol { shape: each(Shape.all), x, y, size: part * largest }
+
+  // A small cover's edge curves away under the speck.
+  curve = speck.size / size
+  expect hidden_share(speck, cover).is_near(0.5, error + curve)
 }
