@@ -158,6 +158,11 @@ square of the count if all of them overlap, and so can the memory. Then 1,000 ta
 but 5,000 take 0.1 s and 50,000 take 6 s. With outlines, a frame and 5,000 labels, the sparse
 100,000 still take about 1 s, as they do with half of them highlighted.
 
+Labels are costly where many of them and many symbols lie in one place. Each label is tried on every
+symbol that it overlaps, unless labels already hide all of that symbol, so the time grows with the
+number of those pairs. A label for each of the sparse 100,000 adds under 1 s. But 200,000 circles in
+100 piles take under 1 s without labels, and about 2 minutes with a label each.
+
 ## What's proved
 These hold for every call that returns an answer or an error. An order is *permitted* if it obeys
 the requirements.

@@ -16,6 +16,9 @@ type Chart =
   | chain
   | drawn
   | highlighted
+  | piles
+  | labeled_piles
+  | labeled
 
 fn symbol_of(chart: Chart, index: Int, count: Int, edit rng: Rng) -> Symbol {
   shape: Shape = if rng.chance(0.5) { :circle } else { :square }
@@ -24,7 +27,7 @@ fn symbol_of(chart: Chart, index: Int, count: Int, edit rng: Rng) -> Symbol {
   (ring_x, ring_y) = ((tau * fraction).cos(), (tau * fraction).sin())
   match chart {
     // Each symbol overlaps about 4 others.
-    :sparse | :chain | :drawn | :highlighted => Symbol {
+    :sparse | :chain | :drawn | :highlighted | :labeled => Symbol {
       shape,
       x: 2.0 * root * x,
       y: 2.0 * root * y,
@@ -40,6 +43,8 @@ fn symbol_of(chart: Chart, index: Int, count: Int, edit rng: Rng) -> Symbol {
     :ring => Symbol.circle(ring_x, ring_y, 3.0)
     // Each overlaps most of the others, and is a little larger than the last.
     :growing => Symbol.circle(-ring_x, -ring_y, 1.0 + 2.0 * fraction)
+    // These lie in 100 piles of twins.
+    :piles | :labeled_piles => Symbol.circle((10.0 * x).floor(), (10.0 * y).floor(), 0.5)
     // One large circle has all the others along its edge.
     :fringe if index == 0 => Symbol.circle(0.0, 0.0, 2.0)
     :fringe => Symbol.circle(ring_x, ring_y, 6.0 / F64(count))
@@ -57,6 +62,12 @@ fn arrange_as_drawn(symbols: [Symbol], edit rng: Rng) -> Stack {
   (low, high) = (0.1 * width, 0.9 * width)
   frame = Rectangle { min_x: low, min_y: low, max_x: high, max_y: high }
   symbolstack.arrange(symbols, [], 0.2, labels, frame)
+}
+
+// It has a corner at the symbol's center.
+fn label_for(symbol: Symbol) -> Rectangle {
+  (x, y) = (symbol.x, symbol.y)
+  Rectangle { min_x: x, min_y: y, max_x: x + symbol.size, max_y: y + symbol.size / 4.0 }
 }
 
 fn main() -> u8 {
@@ -77,6 +88,8 @@ fn main() -> u8 {
       arrange_as_drawn(symbols, edit rng)
     } else if chart is :highlighted {
       symbolstack.arrange(symbols, highlighted: List.filled_by(count / 2, i => 2 * i))
+    } else if chart is :labeled or chart is :labeled_piles {
+      symbolstack.arrange(symbols, labels: symbols.map(label_for))
     } else {
       symbolstack.arrange(symbols, required)
     }
