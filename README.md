@@ -148,15 +148,15 @@ much. The rounding of their own coordinates is allowed for as well, as NOTES.md 
 A symbol of any size above 0 is hidden if it's well inside a cover. But where a cover's edge crosses
 it, compare its size with the largest of its own coordinates and the cover's size. At a billionth of
 that, its share is right to about a millionth, and at a trillionth to about a thousandth, unless the
-edges meet at a glancing angle. Below about 1e-15 of it, rounding decides the share, unless the
-numbers happen to be exact.
+edges meet at a glancing angle. Below about 1e-15 of it, rounding can decide the share.
 
 On one core, bench/main.stet arranges 100,000 symbols in about 1 s if each overlaps a few others, and
 in 12 s if each overlaps a hundred. A million take 13 s and 500 MB. The time grows at least with the
 square of the count if all of them overlap, and so can the memory. Then 1,000 take under 1 s, and
-5,000 up to 25 s and 140 MB. If they all lie along one symbol's edge, the time grows that way too,
-but 5,000 take 0.1 s and 50,000 take 6 s. With outlines, a frame and 5,000 labels, the sparse
-100,000 still take about 1 s, as they do with half of them highlighted.
+5,000 up to 25 s. That goes for smooth data too, such as a ring of growing circles. 5,000 in a ring
+need about 140 MB, and along a short arc up to 400 MB. If they all lie along one symbol's edge, the
+time grows that way too, but 5,000 take 0.1 s and 50,000 take 6 s. With outlines, a frame and 5,000
+labels, the sparse 100,000 still take about 1 s, as they do with half of them highlighted.
 
 Labels are costly where many of them and many symbols lie in one place. Each label is tried on every
 symbol that it overlaps, unless labels already hide all of that symbol, so the time grows with the
@@ -204,10 +204,11 @@ one symbol with its outline is only tested. Given those measurements, these are 
 - What's returned for a symbol of size 0, and how well a very small one is measured.
 - That the arcs and lines lie where their steps are, by the same model.
 - Which symbols, requirements, widths, frames and labels count as invalid, which symbols a
-  `:circular` error names, how ties are broken, and that the default threshold is 0.25.
+  `:circular` error names, how ties are broken, with highlights too, and that the default threshold
+  is 0.25.
 - That highlighting everything gives the very same answer as highlighting nothing, and that the order
   of the highlights and repeats change nothing.
-- That a call ends, and doesn't panic.
+- That a call ends, and doesn't panic. The times are measured, and no limit on them is proved.
 
 ## What's checked on every call
 A call panics if one of these is false.
