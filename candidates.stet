@@ -17,7 +17,7 @@ pub type Candidates {
   pub readonly tiers: List<Tier>,
   is_highlighted: List<Bool>,
   heap: Heap<Entry>,
-  // When the heap grows past this size, those entries are swept out.
+  // When the heap grows past this size, the entries that are out of date are swept out.
   heap_limit: Int,
 }
   claim @shares.size == @showing.size and @tiers.size == @showing.size
