@@ -32,7 +32,8 @@ draw 1, which shows 1.00
 2 is badly hidden
 ```
 
-A symbol is named by its index in your list, and the requirements can be left out.
+A symbol is named by its index in your list, and the requirements can be left out. A square's sides
+are always parallel to the axes.
 
 ### Outlines, labels and a frame
 Give any of these to arrange the chart as it's drawn.
@@ -134,16 +135,26 @@ order leaves 5% again, and arranging the chart as it's drawn gives 26%. To see i
 
     stet build demo/main.stet -o tmp/demo && tmp/demo > tmp/demo.svg
 
+## When edges coincide
+An edge that lies on another's is hidden only if the two overlap there. So a symbol hides its twin,
+and squares that stand side by side hide nothing. In the same way, an edge on the frame's border is in
+the frame only if its symbol is inside the frame there.
+
+Numbers such as 0.3 - 0.2 aren't exact, so two edges are taken to coincide if they're apart by no more
+than these two allowances together.
+
+| Allowance | Between two symbols | Against a label or the frame |
+|-|-|-|
+| Wherever the edges lie | A billionth of the smaller size. | A billionth of the symbol's size. |
+| For the rounding of their coordinates | Up to a millionth of the smaller size. | Up to a millionth of the symbol's size. The rectangle's coordinates count for no more than a thousand times that size. |
+
+The upper symbol's size takes in its outline.
+
 ## Rounding and speed
 Each place where two edges cross is rounded to one of 2^32 steps around the edge, and all the rest is
 exact. So a share is coarser if little of the edge is in the frame: with just a millionth there, one
 step is 0.0002 of it. Shares that are equal on paper may be a step apart, and then aren't a tie.
 Symbols are opaque.
-
-Edges are taken to coincide if they're apart by no more than a billionth of the smaller symbol's
-size, wherever they lie. For a label or the frame, it's a billionth of the symbol's size. So squares
-that stand side by side to within that hide nothing, and a symbol hides a twin that's out by that
-much. The rounding of their own coordinates is allowed for as well, as NOTES.md describes.
 
 A symbol of any size above 0 is hidden if it's well inside a cover. But where a cover's edge crosses
 it, compare its size with the largest of its own coordinates and the cover's size. At a billionth of
