@@ -1,11 +1,12 @@
 // Tests of charts as they're drawn, through the package's own interface.
 import math { pi }
 
-import ./model {
-  Drawing, Fate, GridDrawing, all_orders, point_along, point_on, rectangle, sample_fractions,
-  scattered_drawing, total_length,
-}
 import ./symbolstack { Layer, Line, Piece, Point, Problem, Requirement, Shape, Stack, arrange }
+import ./tests/helpers/charts { GridDrawing, rectangle, scattered_drawing }
+import ./tests/helpers/model {
+  Drawing, Fate, point_along, point_on, sample_fractions, total_length,
+}
+import ./tests/helpers/orders { all_orders }
 
 const two_squares = [Symbol.square(0.0, 0.0, 4.0), Symbol.square(3.0, 0.0, 4.0)]
 const first_below_second = [Requirement { below: 0, above: 1 }]

@@ -1,7 +1,8 @@
 import random
 
-import ./model { GridSymbol, is_in_rectangle, is_inside, point_on, rectangle, sample_fractions }
 import ./spans { Showing }
+import ./tests/helpers/charts { GridSymbol, rectangle }
+import ./tests/helpers/model { is_in_rectangle, is_inside, point_on, sample_fractions }
 
 fn share_in(spans: [Span]) -> F64 {
   F64(spans.sum(span => max(span.end - span.start, 0))) / F64(ticks_per_edge)

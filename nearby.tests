@@ -1,6 +1,6 @@
 import random
 
-import ./model { GridSymbol, scattered }
+import ./tests/helpers/charts { GridSymbol, scattered }
 
 fn Tree.all_near(self, symbol: Size) -> List<Int> {
   var search = @search_near(symbol, @bounds[@leaf_of[symbol]]), found = List<Int>()

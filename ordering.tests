@@ -2,8 +2,9 @@ import math { tau }
 import random
 
 import ./cover { hidden_spans, spans_in_frame, spans_under_label }
-import ./model { Drawing, GridSymbol, scattered, scattered_drawing, with_outline }
 import ./symbols { Symbol }
+import ./tests/helpers/charts { GridSymbol, scattered, scattered_drawing }
+import ./tests/helpers/model { Drawing, with_outline }
 
 // The plain version measures every symbol again at each step.
 fn plain_layers(chart: Chart, required: [Requirement], highlighted: [Int] = []) -> List<Layer>? {

@@ -2,10 +2,10 @@ import math { pi }
 import random
 
 import ./cover { hidden_spans }
-import ./model {
-  GridSymbol, all_orders, is_inside, point_along, point_on, sampled_share, scattered, total_length,
-}
 import ./spans { Showing }
+import ./tests/helpers/charts { GridSymbol, scattered }
+import ./tests/helpers/model { is_inside, point_along, point_on, sampled_share, total_length }
+import ./tests/helpers/orders { all_orders }
 
 type FewSymbols = List<GridSymbol> where it.size <= 6
 

@@ -1,9 +1,11 @@
 // Tests of highlights, through the package's own interface.
 import random
 
-import ./model { Drawing, GridDrawing, all_orders, rectangle, scattered_drawing }
 import ./symbols { Symbol }
 import ./symbolstack { Problem, Requirement, Stack, arrange }
+import ./tests/helpers/charts { GridDrawing, rectangle, scattered_drawing }
+import ./tests/helpers/model { Drawing }
+import ./tests/helpers/orders { all_orders }
 
 const three_squares = [
   Symbol.square(0.0, 0.0, 4.0),

@@ -1,21 +1,11 @@
 // A plain model of what a reader sees, which tests single points and shares no geometry with the
 // package.
 import math { tau }
-import random
 
-import ./chart { Chart }
-import ./pieces { Piece, Point }
-import ./rectangles { Rectangle }
-import ./symbols { Shape, Symbol }
-
-// On so coarse a grid, symbols are often twins, tangent, concentric or flush.
-pub type Coordinate = Int where -3 <= it <= 3
-pub type Width = Int where 1 <= it <= 10
-pub data GridSymbol { shape: Shape, x: Coordinate, y: Coordinate, size: Width }
-
-pub fn GridSymbol.symbol(self) -> Symbol {
-  Symbol { shape: @shape, x: F64(@x), y: F64(@y), size: F64(@size) }
-}
+import /chart { Chart }
+import /pieces { Piece, Point }
+import /rectangles { Rectangle }
+import /symbols { Symbol }
 
 // The point that's a fraction of the way around the edge, and a hair inside it.
 pub fn point_on(symbol: Symbol, fraction: F64) -> (F64, F64) {
@@ -67,11 +57,6 @@ pub fn is_in_rectangle(point: (F64, F64), rectangle: Rectangle) -> Bool {
   rectangle.min_x < point.0 < rectangle.max_x and rectangle.min_y < point.1 < rectangle.max_y
 }
 
-// Each pair is the least and the greatest.
-pub fn rectangle(x: (F64, F64), y: (F64, F64)) -> Rectangle {
-  Rectangle { min_x: x.0, min_y: y.0, max_x: x.1, max_y: y.1 }
-}
-
 // All that's painted for a symbol, out to the far side of its outline.
 pub fn with_outline(symbol: Symbol, width: F64) -> Symbol {
   Symbol { ..symbol, size: if symbol.size > 0.0 { symbol.size + width } else { 0.0 } }
@@ -92,28 +77,6 @@ pub fn sampled_share(symbol: Symbol, above: [Symbol], count: Size) -> F64 {
   F64(visible) / F64(count)
 }
 
-// Every order of the numbers below count.
-pub fn all_orders(count: Size) -> List<List<Int>> {
-  var orders: List<List<Int>> = [[]]
-  for next in 0..count {
-    orders =
-      orders.flat_map(order => List.filled_by(next + 1, at => order[..at] + [next] + order[at..]))
-  }
-
-  orders
-}
-
-// Symbols of mixed shapes and sizes, with their centers in a square of the given width.
-pub fn scattered(seed: u32, count: Size, width: F64) -> List<Symbol> {
-  var rng = random.new(seed)
-  List.filled_by(count, _ => Symbol {
-    shape: if rng.chance(0.5) { :circle } else { :square },
-    x: width * rng.float(),
-    y: width * rng.float(),
-    size: 1.0 + 3.0 * rng.float() * rng.float(),
-  })
-}
-
 pub data Drawing {
   symbols: List<Symbol>,
   outline_width: F64,
@@ -132,52 +95,4 @@ pub fn Drawing.fate_of(self, point: (F64, F64), above: [Int]) -> Fate {
   is_covered = above.any(upper => is_inside(point, with_outline(@symbols[upper], @outline_width)))
     or @labels.any(label => is_in_rectangle(point, label))
   if is_covered { :hidden } else { :visible }
-}
-
-type Extent = Int where 0 <= it <= 6
-pub data GridRectangle { x: Coordinate, y: Coordinate, width: Extent, height: Extent }
-
-fn GridRectangle.rectangle(self) -> Rectangle {
-  rectangle((F64(@x - @width), F64(@x)), (F64(@y), F64(@y + @height)))
-}
-
-type FewLabels = List<GridRectangle> where it.size <= 3
-type FewSymbols = List<GridSymbol> where it.size <= 5
-type OutlineWidth = Int where 0 <= it <= 2
-
-pub data GridDrawing {
-  symbols: FewSymbols,
-  outline_width: OutlineWidth,
-  labels: FewLabels,
-  frame: GridRectangle?,
-}
-
-pub fn GridDrawing.drawing(self) -> Drawing {
-  Drawing {
-    symbols: @symbols.map(item => item.symbol()),
-    outline_width: F64(@outline_width),
-    labels: @labels.map(item => item.rectangle()),
-    // A frame has to have some area.
-    frame: @frame.map(item => {
-      inner = item.rectangle()
-      Rectangle { ..inner, max_x: inner.max_x + 1.0, min_y: inner.min_y - 1.0 }
-    }),
-  }
-}
-
-pub fn scattered_drawing(seed: u32, count: Size, width: F64) -> Drawing {
-  var rng = random.new(~seed)
-  labels = List.filled_by(rng.below(4), _ => {
-    (x, y) = (width * rng.float(), width * rng.float())
-    rectangle((x - 2.0 * rng.float(), x + 0.1), (y - rng.float(), y + 0.1))
-  })
-
-  (low, high) = (0.5 * width * rng.float(), width * (1.0 - 0.4 * rng.float()))
-  frame: Rectangle? = if rng.chance(0.25) { none } else { rectangle((low, width), (0.0, high)) }
-  Drawing {
-    symbols: scattered(seed, count, width),
-    outline_width: 0.5 * rng.float(),
-    labels,
-    frame,
-  }
 }
