@@ -1,32 +1,16 @@
 // Tests of charts as they're drawn, through the package's own interface.
 import math { pi }
 
-import ./symbolstack { Layer, Line, Piece, Point, Problem, Requirement, Shape, Stack, arrange }
+import ./symbolstack { Piece, Problem, Requirement, Shape, arrange }
 import ./tests/helpers/charts { GridDrawing, rectangle, scattered_drawing }
 import ./tests/helpers/model {
   Drawing, Fate, point_along, point_on, sample_fractions, total_length,
 }
 import ./tests/helpers/orders { all_orders }
+import ./tests/helpers/stacks { degrees_of, line, shares_by_index, stack_in_order, stack_of }
 
 const two_squares = [Symbol.square(0.0, 0.0, 4.0), Symbol.square(3.0, 0.0, 4.0)]
 const first_below_second = [Requirement { below: 0, above: 1 }]
-
-fn layer_for(stack: Stack, index: Int) -> Layer {
-  stack.layers.first_where(layer => layer.index == index) else panic("every symbol is stacked")
-}
-
-// The shares by index, and not by level.
-fn shares(stack: Stack) -> List<F64> {
-  List.filled_by(stack.layers.size, index => layer_for(stack, index).visible_share)
-}
-
-fn line(from: (F64, F64), to: (F64, F64)) -> Piece {
-  :line(Line { from: Point { x: from.0, y: from.1 }, to: Point { x: to.0, y: to.1 } })
-}
-
-fn stack_of(drawing: Drawing, required: [Requirement] = []) -> Stack {
-  arrange(drawing.symbols, required, drawing.outline_width, drawing.labels, drawing.frame)
-}
 
 fn lies_on(point: (F64, F64), piece: Piece) -> Bool {
   match piece {
@@ -84,18 +68,11 @@ test "the pieces and shares are what a reader sees, in a random heap" (seed: u32
   expect_what_a_reader_sees(scattered_drawing(seed, 10, 5.0))
 }
 
-// Requirements that leave only one order measure that order.
-fn worst_share_in(drawing: Drawing, order: [Int]) -> F64 {
-  chain = List.filled_by(max(order.size - 1, 0), i => {
-    Requirement { below: order[i], above: order[i + 1] }
-  })
-
-  stack_of(drawing, chain).worst_share()
-}
-
 test "no order is better as it's drawn, on a grid" (grid: GridDrawing) {
   drawing = grid.drawing()
-  expect all_orders(drawing.symbols.size).map(order => worst_share_in(drawing, order)).max()
+  expect all_orders(drawing.symbols.size)
+      .map(order => stack_in_order(drawing, order).worst_share())
+      .max()
     == stack_of(drawing).worst_share()
 }
 
@@ -104,14 +81,15 @@ test "no permitted order is better as it's drawn, in a random heap" (seed: u32) 
   permitted = all_orders(5).filter(order => order.first_where(index => index <= 1) == 0)
   stack = stack_of(drawing, first_below_second)
   expect permitted.has(stack.order())
-  expect permitted.map(order => worst_share_in(drawing, order)).max() == stack.worst_share()
+  expect permitted.map(order => stack_in_order(drawing, order).worst_share()).max()
+    == stack.worst_share()
 }
 
 test "an outline hides more, but the edge under it keeps its size" {
-  expect shares(arrange(two_squares)) == [10.0 / 16.0, 1.0]
+  expect shares_by_index(arrange(two_squares)) == [10.0 / 16.0, 1.0]
 
   stack = arrange(two_squares, outline_width: 1.0)
-  expect stack.order() == [0, 1] and shares(stack) == [9.0 / 16.0, 1.0]
+  expect stack.order() == [0, 1] and shares_by_index(stack) == [9.0 / 16.0, 1.0]
   expect stack.layers.map(layer => layer.symbol) == two_squares
   expect stack.layers[0].hidden
     == [line((2.0, -2.0), (2.0, 2.0)), line((2.0, 2.0), (0.5, 2.0)), line((0.5, -2.0), (2.0, -2.0))]
@@ -120,30 +98,30 @@ test "an outline hides more, but the edge under it keeps its size" {
 test "the outline of a smaller circle can bury a larger one" {
   circles = [Symbol.circle(0.0, 0.0, 10.0), Symbol.circle(0.0, 0.0, 9.0)]
   thin = arrange(circles, outline_width: 0.5)
-  expect thin.order() == [0, 1] and shares(thin) == [1.0, 1.0]
+  expect thin.order() == [0, 1] and shares_by_index(thin) == [1.0, 1.0]
 
   thick = arrange(circles, outline_width: 1.0)
-  expect thick.order() == [0, 1] and shares(thick) == [0.0, 1.0]
+  expect thick.order() == [0, 1] and shares_by_index(thick) == [0.0, 1.0]
   expect thick.badly_hidden().map(layer => layer.index) == [0]
   expect thick.layers[0].share_on_top == 1.0
 }
 
 test "an outline reaches a symbol that its own symbol doesn't" {
   apart = [Symbol.square(0.0, 0.0, 4.0), Symbol.square(5.0, 0.0, 4.0)]
-  expect shares(arrange(apart, outline_width: 2.0)) == [1.0, 1.0]
-  expect shares(arrange(apart, outline_width: 4.0)) == [10.0 / 16.0, 1.0]
+  expect shares_by_index(arrange(apart, outline_width: 2.0)) == [1.0, 1.0]
+  expect shares_by_index(arrange(apart, outline_width: 4.0)) == [10.0 / 16.0, 1.0]
 }
 
 test "a symbol of size 0 has no outline" {
   dot = Symbol { shape: each(Shape.all), x: 2.0, y: 0.0, size: 0.0 }
-  expect shares(arrange([two_squares[0], dot], first_below_second, 3.0)) == [1.0, 1.0]
-  expect shares(arrange([dot, two_squares[0]], first_below_second, 3.0)) == [1.0, 1.0]
+  expect shares_by_index(arrange([two_squares[0], dot], first_below_second, 3.0)) == [1.0, 1.0]
+  expect shares_by_index(arrange([dot, two_squares[0]], first_below_second, 3.0)) == [1.0, 1.0]
 }
 
 test "a width that's negative or isn't finite is refused, even with no symbols" {
   outline_width = each(-1.0, -5e-324, F64.nan(), F64.infinity(), -F64.infinity())
   expect arrange(two_squares[..each(0, 2)], [], outline_width) fails :invalid_outline_width
-  expect shares(arrange(two_squares, outline_width: -0.0)) == [10.0 / 16.0, 1.0]
+  expect shares_by_index(arrange(two_squares, outline_width: -0.0)) == [10.0 / 16.0, 1.0]
   expect "{Problem.invalid_outline_width}"
     == "the outline width is negative, too large or not a number"
 }
@@ -163,7 +141,7 @@ test "an outline may reach nearly to the largest float, but not past it" {
 test "a label counts against a symbol, even on top" {
   labels = [rectangle((-3.0, -1.0), (-3.0, 3.0))]
   stack = arrange(two_squares, labels: labels)
-  expect stack.order() == [1, 0] and shares(stack) == [10.0 / 16.0, 10.0 / 16.0]
+  expect stack.order() == [1, 0] and shares_by_index(stack) == [10.0 / 16.0, 10.0 / 16.0]
   expect stack.layers.map(layer => layer.share_on_top) == [1.0, 10.0 / 16.0]
 
   forced = arrange(two_squares, first_below_second, labels: labels)
@@ -208,7 +186,7 @@ test "the first label that can't be drawn is refused" {
 
 test "cropped edge doesn't count for or against a symbol" {
   stack = arrange(two_squares, frame: rectangle((1.5, 10.0), (-10.0, 10.0)))
-  expect stack.order() == [1, 0] and shares(stack) == [1.0, 10.0 / 11.0]
+  expect stack.order() == [1, 0] and shares_by_index(stack) == [1.0, 10.0 / 11.0]
   expect stack.layers.map(layer => layer.part_in_frame) == [11.0 / 16.0, 5.0 / 16.0]
 
   lower = stack.layers[0]
@@ -224,7 +202,7 @@ test "a symbol that's out of view is still stacked, and hides what's beneath it"
   ]
   frame = rectangle((-5.0, 5.0), (-5.0, 5.0))
   stack = arrange(circles, frame: frame)
-  expect stack.order() == [1, 2, 0] and shares(stack) == [1.0, 1.0, 1.0]
+  expect stack.order() == [1, 2, 0] and shares_by_index(stack) == [1.0, 1.0, 1.0]
   for layer in stack.layers[..2] {
     expect layer.part_in_frame == 0.0 and layer.share_on_top == 1.0
     expect layer.visible.is_empty() and layer.hidden.is_empty() and layer.cropped.size == 1
@@ -239,19 +217,13 @@ test "edge on the border is in the frame only if its symbol is, but an outline r
   squares = [Symbol.square(2.0, 2.0, 4.0), Symbol.square(6.0, 2.0, 4.0)]
   frame = rectangle((0.0, 4.0), (0.0, 4.0))
   stack = arrange(squares, frame: frame)
-  expect stack.order() == [0, 1] and shares(stack) == [1.0, 1.0]
+  expect stack.order() == [0, 1] and shares_by_index(stack) == [1.0, 1.0]
   expect stack.layers.map(layer => layer.part_in_frame) == [1.0, 0.0]
 
   outlined = arrange(squares, outline_width: 1.0, frame: frame)
-  expect outlined.order() == [1, 0] and shares(outlined) == [1.0, 1.0]
-  expect shares(arrange(squares, first_below_second, 1.0, frame: frame)) == [11.0 / 16.0, 1.0]
-}
-
-fn degrees_of(arcs: [Piece]) -> List<(F64, F64)> {
-  arcs.map(piece => {
-    :arc(arc) = piece else panic("a circle's pieces are arcs")
-    (arc.start_angle.to_degrees().round_to(6), arc.end_angle.to_degrees().round_to(6))
-  })
+  expect outlined.order() == [1, 0] and shares_by_index(outlined) == [1.0, 1.0]
+  expect shares_by_index(arrange(squares, first_below_second, 1.0, frame: frame))
+    == [11.0 / 16.0, 1.0]
 }
 
 test "an outline, a label and a frame all take from one circle" {
@@ -277,7 +249,7 @@ test "a tie goes by the share, and then by the size without the outline" {
   symbols = [Symbol.square(0.0, 0.0, 2.0), Symbol.square(10.0, 0.0, 4.0)]
   labels = [rectangle((-20.0, 20.0), (0.0, 20.0))]
   stack = arrange(symbols, [], 1.0, labels, rectangle((-20.0, 10.0), (-20.0, 20.0)))
-  expect stack.order() == [1, 0] and shares(stack) == [0.5, 0.5]
+  expect stack.order() == [1, 0] and shares_by_index(stack) == [0.5, 0.5]
 
   // So wide an outline rounds both to one size.
   expect arrange(symbols, outline_width: 1e20).order() == [1, 0]

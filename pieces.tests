@@ -1,11 +1,8 @@
 import ./spans { whole_span }
 import ./symbols { Shape }
+import ./tests/helpers/stacks { line }
 
 const eighth = ticks_per_edge / 8
-
-fn line(from: (F64, F64), to: (F64, F64)) -> Piece {
-  :line(Line { from: Point { x: from.0, y: from.1 }, to: Point { x: to.0, y: to.1 } })
-}
 
 fn arc_in_turns(start: F64, end: F64) -> Piece {
   center = Point { x: 10.0, y: 20.0 }

@@ -3,11 +3,10 @@ import random
 
 import ./cover { hidden_spans }
 import ./spans { Showing }
-import ./tests/helpers/charts { GridSymbol, scattered }
+import ./tests/helpers/charts { FewSymbols, scattered }
 import ./tests/helpers/model { is_inside, point_along, point_on, sampled_share, total_length }
 import ./tests/helpers/orders { all_orders }
-
-type FewSymbols = List<GridSymbol> where it.size <= 6
+import ./tests/helpers/stacks { bottom_layer, shares_by_level }
 
 // The model's points are too coarse to tell close orders apart, so this measures spans. The tests
 // of those compare them with points.
@@ -98,12 +97,6 @@ test "each share is what a reader sees" (seed: u32) {
   }
 }
 
-// Requires the first symbol to be below all the others, and returns its layer.
-fn bottom_layer(symbols: [Symbol]) -> Layer {
-  on_top = List.filled_by(symbols.size - 1, i => Requirement { below: 0, above: i + 1 })
-  arrange(symbols, on_top).layers[0]
-}
-
 test "each of many small circles along an edge hides its own arc" {
   (count, size) = each((40, 6.0), (300, 0.5))
   beads = List.filled_by(count, i => {
@@ -186,7 +179,7 @@ test "a square from that grid is flush with its neighbor, a label and the frame"
 
 test "a circle from that grid is hidden by its twin" {
   stack = arrange([Symbol.circle(0.10000000000000053, 0.0, 0.1), Symbol.circle(0.1, 0.0, 0.1)])
-  expect stack.order() == [0, 1] and stack.layers.map(layer => layer.visible_share) == [0.0, 1.0]
+  expect stack.order() == [0, 1] and shares_by_level(stack) == [0.0, 1.0]
   expect stack.badly_hidden().map(layer => layer.index) == [0]
 }
 

@@ -2,10 +2,11 @@
 import random
 
 import ./symbols { Symbol }
-import ./symbolstack { Problem, Requirement, Stack, arrange }
+import ./symbolstack { Problem, Requirement, arrange }
 import ./tests/helpers/charts { GridDrawing, rectangle, scattered_drawing }
 import ./tests/helpers/model { Drawing }
 import ./tests/helpers/orders { all_orders }
+import ./tests/helpers/stacks { shares_by_level, stack_in_order, stack_of }
 
 const three_squares = [
   Symbol.square(0.0, 0.0, 4.0),
@@ -13,16 +14,13 @@ const three_squares = [
   Symbol.square(6.0, 0.0, 4.0),
 ]
 
-// The shares by level, bottom first.
-fn shares(stack: Stack) -> List<F64> { stack.layers.map(layer => layer.visible_share) }
-
 test "a highlight goes in front, even if it buries another symbol" {
   circles = [Symbol.circle(0.0, 0.0, 10.0), Symbol.circle(0.0, 0.0, 4.0)]
   plain = arrange(circles)
-  expect plain.order() == [0, 1] and shares(plain) == [1.0, 1.0]
+  expect plain.order() == [0, 1] and shares_by_level(plain) == [1.0, 1.0]
 
   stack = arrange(circles, highlighted: [0])
-  expect stack.order() == [1, 0] and shares(stack) == [0.0, 1.0]
+  expect stack.order() == [1, 0] and shares_by_level(stack) == [0.0, 1.0]
   expect stack.badly_hidden().map(layer => layer.index) == [1]
 
   buried = stack.layers[0]
@@ -32,13 +30,13 @@ test "a highlight goes in front, even if it buries another symbol" {
 
 test "the others are ordered to suit a highlight" {
   stack = arrange(three_squares, highlighted: [0])
-  expect stack.order() == [2, 1, 0] and shares(stack) == [10.0 / 16.0, 10.0 / 16.0, 1.0]
+  expect stack.order() == [2, 1, 0] and shares_by_level(stack) == [10.0 / 16.0, 10.0 / 16.0, 1.0]
   expect arrange(three_squares, highlighted: [2, 0, 1]).order() == [0, 1, 2]
   expect arrange(three_squares).order() == [0, 1, 2]
 
   // The README compares that with moving the highlight to the end by hand.
   by_hand = [Requirement { below: 1, above: 2 }, Requirement { below: 2, above: 0 }]
-  expect shares(arrange(three_squares, by_hand))[0] == 0.25
+  expect shares_by_level(arrange(three_squares, by_hand))[0] == 0.25
 }
 
 test "highlights are ordered for the worst-off, and go above symbols that they don't overlap" {
@@ -50,19 +48,19 @@ test "highlights are ordered for the worst-off, and go above symbols that they d
   expect arrange(circles).order() == [1, 0, 2]
 
   stack = arrange(circles, highlighted: [0, 1, 0])
-  expect stack.order() == [2, 1, 0] and shares(stack) == [1.0, 1.0, 1.0]
+  expect stack.order() == [2, 1, 0] and shares_by_level(stack) == [1.0, 1.0, 1.0]
 }
 
 test "a label lies above a highlight, and a highlight's outline hides what's beneath it" {
   (squares, labels) = (three_squares[..2], [rectangle((-3.0, -1.0), (-3.0, 3.0))])
   first = arrange(squares, labels: labels, highlighted: [0])
-  expect first.order() == [1, 0] and shares(first) == [10.0 / 16.0, 10.0 / 16.0]
+  expect first.order() == [1, 0] and shares_by_level(first) == [10.0 / 16.0, 10.0 / 16.0]
 
   second = arrange(squares, labels: labels, highlighted: [1])
-  expect second.order() == [0, 1] and shares(second) == [0.25, 1.0]
+  expect second.order() == [0, 1] and shares_by_level(second) == [0.25, 1.0]
 
   outlined = arrange(squares, outline_width: 1.0, labels: labels, highlighted: [1])
-  expect outlined.order() == [0, 1] and shares(outlined) == [3.0 / 16.0, 1.0]
+  expect outlined.order() == [0, 1] and shares_by_level(outlined) == [3.0 / 16.0, 1.0]
   expect outlined.badly_hidden().map(layer => layer.index) == [0]
 }
 
@@ -76,7 +74,7 @@ test "a highlight goes in front even if it's out of view or has size 0" {
   expect arrange(circles, frame: frame).order() == [1, 2, 0]
 
   stack = arrange(circles, frame: frame, highlighted: [0, 1])
-  expect stack.order() == [2, 1, 0] and shares(stack) == [1.0, 1.0, 1.0]
+  expect stack.order() == [2, 1, 0] and shares_by_level(stack) == [1.0, 1.0, 1.0]
 }
 
 test "the first highlight that isn't a symbol is refused, after a label and before a cycle" {
@@ -94,11 +92,6 @@ test "the first highlight that isn't a symbol is refused, after a label and befo
   expect "{Problem.invalid_highlight(1)}" == "highlight 1 names a symbol that isn't in the list"
 }
 
-fn stack_of(drawing: Drawing, required: [Requirement], highlighted: [Int]) -> Stack {
-  (width, labels, frame) = (drawing.outline_width, drawing.labels, drawing.frame)
-  arrange(drawing.symbols, required, width, labels, frame, highlighted)
-}
-
 test "highlighting everything is the same as highlighting nothing" (seed: u32) {
   drawing = scattered_drawing(seed, 20, 6.0)
   required = [Requirement { below: 7, above: 3 }, Requirement { below: 3, above: 12 }]
@@ -110,15 +103,6 @@ test "the order of the highlights doesn't matter, and nor do repeats" (seed: u32
   highlighted = picks.map(pick => Int(pick % 20))
   expect stack_of(drawing, [], highlighted + highlighted)
     == stack_of(drawing, [], Set.of(highlighted).keys().sorted())
-}
-
-// Requirements that leave only one order measure that order.
-fn measured(drawing: Drawing, order: [Int]) -> Stack {
-  chain = List.filled_by(max(order.size - 1, 0), i => {
-    Requirement { below: order[i], above: order[i + 1] }
-  })
-
-  stack_of(drawing, chain, [])
 }
 
 // Whether a highlighted symbol is above all that aren't, or another is below all that are.
@@ -148,8 +132,9 @@ fn expect_best_of_all_orders(drawing: Drawing, highlighted: [Int], required: [Re
   orders = permitted.filter(order => free.all(symbol => is_on_its_side(order, highlighted, symbol)))
   stack = stack_of(drawing, required, highlighted)
   expect orders.has(stack.order())
-  expect stack == measured(drawing, stack.order())
-  expect orders.map(order => measured(drawing, order).worst_share()).max() == stack.worst_share()
+  expect stack == stack_in_order(drawing, stack.order())
+  expect orders.map(order => stack_in_order(drawing, order).worst_share()).max()
+    == stack.worst_share()
 }
 
 // The numbers below count whose bits are set.
@@ -179,7 +164,7 @@ test "no permitted order is better, and a highlight gives way only if it must" (
 
 test "a requirement outranks a highlight, and isn't taken for a cycle" {
   stack = arrange(three_squares, [Requirement { below: 0, above: 1 }], highlighted: [0])
-  expect stack.order() == [2, 0, 1] and shares(stack) == [10.0 / 16.0, 10.0 / 16.0, 1.0]
+  expect stack.order() == [2, 0, 1] and shares_by_level(stack) == [10.0 / 16.0, 10.0 / 16.0, 1.0]
 }
 
 test "only the symbols that a chain of requirements forces out of place give way" {
@@ -199,13 +184,13 @@ test "in the middle, a highlight goes above a twin that isn't highlighted, if it
   )
 
   stack = arrange(circles, two_clashes, highlighted: [0, 3])
-  expect stack.order() == [3, 1, 0, 2] and shares(stack) == [1.0, 0.0, 1.0, 1.0]
+  expect stack.order() == [3, 1, 0, 2] and shares_by_level(stack) == [1.0, 0.0, 1.0, 1.0]
   expect stack.badly_hidden().map(layer => layer.index) == [1]
 
   // Now every permitted order hides one of the highlights.
   circles[3].x = 20.0
   stuck = arrange(circles, two_clashes, highlighted: [0, 3])
-  expect stuck.order() == [0, 2, 3, 1] and shares(stuck) == [0.0, 0.0, 1.0, 1.0]
+  expect stuck.order() == [0, 2, 3, 1] and shares_by_level(stuck) == [0.0, 0.0, 1.0, 1.0]
 }
 
 test "in a tie a highlight goes higher, even if it's larger" {

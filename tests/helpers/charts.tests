@@ -19,6 +19,9 @@ pub fn GridSymbol.symbol(self) -> Symbol {
   Symbol { shape: @shape, x: F64(@x), y: F64(@y), size: F64(@size) }
 }
 
+// These are few enough to try every order of them.
+pub type FewSymbols = List<GridSymbol> where it.size <= 6
+
 type Extent = Int where 0 <= it <= 6
 pub data GridRectangle { x: Coordinate, y: Coordinate, width: Extent, height: Extent }
 
@@ -27,7 +30,6 @@ fn GridRectangle.rectangle(self) -> Rectangle {
 }
 
 type FewLabels = List<GridRectangle> where it.size <= 3
-type FewSymbols = List<GridSymbol> where it.size <= 5
 type OutlineWidth = Int where 0 <= it <= 2
 
 pub data GridDrawing {
