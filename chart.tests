@@ -6,8 +6,8 @@ import ./tests/helpers/charts { GridDrawing, rectangle, scattered_drawing }
 import ./tests/helpers/model {
   Drawing, Fate, point_along, point_on, sample_fractions, total_length,
 }
-import ./tests/helpers/orders { all_orders }
-import ./tests/helpers/stacks { degrees_of, line, shares_by_index, stack_in_order, stack_of }
+import ./tests/helpers/orders { expect_best_of_all_orders }
+import ./tests/helpers/stacks { degrees_of, line, shares_by_index, stack_of }
 
 const two_squares = [Symbol.square(0.0, 0.0, 4.0), Symbol.square(3.0, 0.0, 4.0)]
 const first_below_second = [Requirement { below: 0, above: 1 }]
@@ -69,20 +69,11 @@ test "the pieces and shares are what a reader sees, in a random heap" (seed: u32
 }
 
 test "no order is better as it's drawn, on a grid" (grid: GridDrawing) {
-  drawing = grid.drawing()
-  expect all_orders(drawing.symbols.size)
-      .map(order => stack_in_order(drawing, order).worst_share())
-      .max()
-    == stack_of(drawing).worst_share()
+  expect_best_of_all_orders(grid.drawing())
 }
 
 test "no permitted order is better as it's drawn, in a random heap" (seed: u32) {
-  drawing = scattered_drawing(seed, 5, 3.0)
-  permitted = all_orders(5).filter(order => order.first_where(index => index <= 1) == 0)
-  stack = stack_of(drawing, first_below_second)
-  expect permitted.has(stack.order())
-  expect permitted.map(order => stack_in_order(drawing, order).worst_share()).max()
-    == stack.worst_share()
+  expect_best_of_all_orders(scattered_drawing(seed, 5, 3.0), first_below_second)
 }
 
 test "an outline hides more, but the edge under it keeps its size" {

@@ -1,10 +1,10 @@
 import math { tau }
 import random
 
-import ./cover { hidden_spans, spans_in_frame, spans_under_label }
 import ./symbols { Symbol }
 import ./tests/helpers/charts { GridSymbol, scattered, scattered_drawing }
-import ./tests/helpers/model { Drawing, with_outline }
+import ./tests/helpers/model { Drawing }
+import ./tests/helpers/plain { measure_under }
 
 // The plain version measures every symbol again at each step.
 fn plain_layers(chart: Chart, required: [Requirement], highlighted: [Int] = []) -> List<Layer>? {
@@ -15,7 +15,11 @@ fn plain_layers(chart: Chart, required: [Requirement], highlighted: [Int] = []) 
     ready = remaining.filter(
       symbol => not required.any(pair => pair.above == symbol and remaining.has(pair.below))
     )
-    choices = ready.map(symbol => lowest_of(chart, remaining, symbol))
+    choices = ready.map(symbol => {
+      (showing, share) = measure_under(chart, symbol, remaining.filter(other => other != symbol))
+      Layer { symbol, showing, share }
+    })
+
     best = try choices.max_by(layer => {
       symbol = layer.symbol
       (depths[symbol], layer.share, not highlighted.has(symbol), symbols[symbol].size)
@@ -40,32 +44,6 @@ fn plain_depth(required: [Requirement], highlighted: [Int], symbol: Int) -> Int 
 
   if above.all(other => highlighted.has(other)) { return 0 }
   if below.any(other => highlighted.has(other)) { 1 } else { 2 }
-}
-
-fn lowest_of(chart: Chart, remaining: [Int], symbol: Size) -> Layer {
-  var showing = Showing.whole()
-  if chart.frame is some(frame) {
-    for span in spans_in_frame(chart.symbols[symbol], frame) { _ = showing.hide(span) }
-    showing = showing.inverse()
-  }
-
-  in_frame = F64(showing.tick_count())
-  for label in chart.labels {
-    for span in spans_under_label(chart.symbols[symbol], label) { _ = showing.hide(span) }
-  }
-
-  for other in remaining {
-    if other == symbol { continue }
-    cover = with_outline(chart.symbols[other], chart.outline_width)
-    for span in hidden_spans(chart.symbols[symbol], cover) { _ = showing.hide(span) }
-  }
-
-  is_out_of_view = in_frame / F64(ticks_per_edge) < 1e-6
-  Layer {
-    symbol,
-    showing,
-    share: if is_out_of_view { 1.0 } else { F64(showing.tick_count()) / in_frame },
-  }
 }
 
 test "it agrees with the plain version, on a grid" (grid: List<GridSymbol>) {

@@ -1,58 +1,20 @@
 import math { pi }
 import random
 
-import ./cover { hidden_spans }
-import ./spans { Showing }
 import ./tests/helpers/charts { FewSymbols, scattered }
-import ./tests/helpers/model { is_inside, point_along, point_on, sampled_share, total_length }
-import ./tests/helpers/orders { all_orders }
+import ./tests/helpers/model {
+  Drawing, is_inside, point_along, point_on, sampled_share, total_length,
+}
+import ./tests/helpers/orders { expect_best_of_all_orders }
+import ./tests/helpers/plain { worst_share_of }
 import ./tests/helpers/stacks { bottom_layer, shares_by_level }
 
-// The model's points are too coarse to tell close orders apart, so this measures spans. The tests
-// of those compare them with points.
-fn worst_share_of(symbols: [Symbol], order: [Int]) -> F64 {
-  var worst = ticks_per_edge
-  for level, index in order {
-    var showing = Showing.whole()
-    for above in order[level + 1..] {
-      for span in hidden_spans(symbols[index], symbols[above]) { _ = showing.hide(span) }
-    }
-
-    worst = min(worst, showing.tick_count())
-  }
-
-  F64(worst) / F64(ticks_per_edge)
-}
-
-fn obeys(order: [Int], pair: Requirement) -> Bool {
-  order.find(pair.below) is some(level) and order[level + 1..].has(pair.above)
-}
-
-fn is_cycle(cycle: [Int], required: [Requirement]) -> Bool {
-  cycle.size > 0 and Set.of(cycle).size == cycle.size and every at, below in cycle {
-    required.has(Requirement { below, above: cycle[(at + 1) % cycle.size] })
-  }
-}
-
-fn expect_best_of_all_orders(symbols: [Symbol], required: [Requirement] = []) {
-  permitted = all_orders(symbols.size).filter(order => required.all(pair => obeys(order, pair)))
-  stack = arrange(symbols, required) catch problem {
-    expect permitted.is_empty() and problem is :circular(cycle) and is_cycle(cycle, required)
-    return
-  }
-
-  expect permitted.has(stack.order())
-  expect stack.layers.all(layer => layer.symbol == symbols[layer.index])
-  expect stack.worst_share() == worst_share_of(symbols, stack.order())
-  expect permitted.map(order => worst_share_of(symbols, order)).max() == stack.worst_share()
-}
-
 test "no order is better, on a grid" (grid: FewSymbols) {
-  expect_best_of_all_orders(grid.map(each => each.symbol()))
+  expect_best_of_all_orders(Drawing { symbols: grid.map(each => each.symbol()) })
 }
 
 test "no order is better, in a random heap" (seed: u32) {
-  expect_best_of_all_orders(scattered(seed, 5, 2.0))
+  expect_best_of_all_orders(Drawing { symbols: scattered(seed, 5, 2.0) })
 }
 
 test "no permitted order is better, and only a cycle is refused" (seed: u32) {
@@ -60,7 +22,7 @@ test "no permitted order is better, and only a cycle is refused" (seed: u32) {
   for _ in 0..6 {
     below = rng.below(5)
     required.push(Requirement { below, above: (below + rng.between(1, 4)) % 5 })
-    expect_best_of_all_orders(scattered(seed, 5, 2.0), required)
+    expect_best_of_all_orders(Drawing { symbols: scattered(seed, 5, 2.0) }, required)
   }
 }
 
@@ -225,7 +187,7 @@ test "the largest symbol doesn't go at the bottom if small ones would bury it" {
   }
 
   stack = arrange(symbols)
-  expect worst_share_of(symbols, [0, 1, 2, 3, 4]) < 0.2
+  expect worst_share_of(Chart { symbols }, [0, 1, 2, 3, 4]) < 0.2
   expect stack.order()[0] != 0 and stack.worst_share() > 0.6
 }
 

@@ -4,9 +4,8 @@ import random
 import ./symbols { Symbol }
 import ./symbolstack { Problem, Requirement, arrange }
 import ./tests/helpers/charts { GridDrawing, rectangle, scattered_drawing }
-import ./tests/helpers/model { Drawing }
-import ./tests/helpers/orders { all_orders }
-import ./tests/helpers/stacks { shares_by_level, stack_in_order, stack_of }
+import ./tests/helpers/orders { expect_best_of_all_orders }
+import ./tests/helpers/stacks { shares_by_level, stack_of }
 
 const three_squares = [
   Symbol.square(0.0, 0.0, 4.0),
@@ -105,49 +104,17 @@ test "the order of the highlights doesn't matter, and nor do repeats" (seed: u32
     == stack_of(drawing, [], Set.of(highlighted).keys().sorted())
 }
 
-// Whether a highlighted symbol is above all that aren't, or another is below all that are.
-fn is_on_its_side(order: [Int], highlighted: [Int], symbol: Int) -> Bool {
-  level = order.find(symbol) else panic("every symbol is in the order")
-  if highlighted.has(symbol) {
-    order[level..].all(other => highlighted.has(other))
-  } else {
-    not order[..level].any(other => highlighted.has(other))
-  }
-}
-
-// This follows no chains of requirements. It tries every order to find what can be in place.
-fn expect_best_of_all_orders(drawing: Drawing, highlighted: [Int], required: [Requirement] = []) {
-  permitted = all_orders(drawing.symbols.size).filter(order => required.all(pair => {
-    order.find(pair.below) is some(level) and order[level + 1..].has(pair.above)
-  }))
-
-  if permitted.is_empty() {
-    expect stack_of(drawing, required, highlighted) fails :circular(_)
-    return
-  }
-
-  free = List
-    .filled_by(drawing.symbols.size, i => i)
-    .filter(symbol => permitted.any(order => is_on_its_side(order, highlighted, symbol)))
-  orders = permitted.filter(order => free.all(symbol => is_on_its_side(order, highlighted, symbol)))
-  stack = stack_of(drawing, required, highlighted)
-  expect orders.has(stack.order())
-  expect stack == stack_in_order(drawing, stack.order())
-  expect orders.map(order => stack_in_order(drawing, order).worst_share()).max()
-    == stack.worst_share()
-}
-
 // The numbers below count whose bits are set.
 fn chosen_by(bits: u8, count: Size) -> List<Int> {
   List.filled_by(count, i => i).filter(i => ((bits >> i) & 1) == 1)
 }
 
 test "no order with those highlights is better, on a grid" (grid: GridDrawing, bits: u8) {
-  expect_best_of_all_orders(grid.drawing(), chosen_by(bits, grid.symbols.size))
+  expect_best_of_all_orders(grid.drawing(), highlighted: chosen_by(bits, grid.symbols.size))
 }
 
 test "no order with those highlights is better, in a random heap" (seed: u32, bits: u8) {
-  expect_best_of_all_orders(scattered_drawing(seed, 5, 3.0), chosen_by(bits, 5))
+  expect_best_of_all_orders(scattered_drawing(seed, 5, 3.0), highlighted: chosen_by(bits, 5))
 }
 
 test "no permitted order is better, and a highlight gives way only if it must" (
@@ -158,7 +125,7 @@ test "no permitted order is better, and a highlight gives way only if it must" (
   for _ in 0..5 {
     below = rng.below(5)
     required.push(Requirement { below, above: (below + rng.between(1, 4)) % 5 })
-    expect_best_of_all_orders(scattered_drawing(seed, 5, 3.0), chosen_by(bits, 5), required)
+    expect_best_of_all_orders(scattered_drawing(seed, 5, 3.0), required, chosen_by(bits, 5))
   }
 }
 

@@ -79,9 +79,9 @@ pub fn sampled_share(symbol: Symbol, above: [Symbol], count: Size) -> F64 {
 
 pub data Drawing {
   symbols: List<Symbol>,
-  outline_width: F64,
-  labels: List<Rectangle>,
-  frame: Rectangle?,
+  outline_width: F64 = 0.0,
+  labels: List<Rectangle> = [],
+  frame: Rectangle? = none,
 }
 
 pub fn Drawing.chart(self) -> Chart {
