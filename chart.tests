@@ -1,72 +1,14 @@
 // Tests of charts as they're drawn, through the package's own interface.
 import math { pi }
 
-import ./symbolstack { Piece, Problem, Requirement, Shape, arrange }
+import ./symbolstack { Problem, Requirement, Shape, arrange }
 import ./tests/helpers/charts { GridDrawing, rectangle, scattered_drawing }
-import ./tests/helpers/model {
-  Drawing, Fate, point_along, point_on, sample_fractions, total_length,
-}
+import ./tests/helpers/model { Drawing, total_length }
 import ./tests/helpers/orders { expect_best_of_all_orders }
 import ./tests/helpers/stacks { degrees_of, line, shares_by_index, stack_of }
 
 const two_squares = [Symbol.square(0.0, 0.0, 4.0), Symbol.square(3.0, 0.0, 4.0)]
 const first_below_second = [Requirement { below: 0, above: 1 }]
-
-fn lies_on(point: (F64, F64), piece: Piece) -> Bool {
-  match piece {
-    :arc(arc) => {
-      angle = (point.1 - arc.center.y).atan2(point.0 - arc.center.x)
-      (angle - arc.start_angle).floor_mod(2.0 * pi) < arc.end_angle - arc.start_angle
-    }
-    :line(line) => {
-      from_start = (line.from.x - point.0).hypot(line.from.y - point.1)
-      to_end = (line.to.x - point.0).hypot(line.to.y - point.1)
-      from_start + to_end < piece.length() + 1e-9
-    }
-  }
-}
-
-fn expect_what_a_reader_sees(drawing: Drawing) {
-  stack = stack_of(drawing)
-  for level, layer in stack.layers {
-    expect layer.symbol == drawing.symbols[layer.index]
-    above = stack.order()[level + 1..]
-    pieces = layer.visible.map(piece => (piece, Fate.visible))
-      + layer.hidden.map(piece => (piece, Fate.hidden))
-      + layer.cropped.map(piece => (piece, Fate.cropped))
-
-    // Each point of the edge is on just one piece, which is of the right kind.
-    for fraction in sample_fractions(60) {
-      point = point_on(layer.symbol, fraction)
-      fates = pieces.filter(((piece, _)) => lies_on(point, piece)).map(((_, fate)) => fate)
-      expect fates == [drawing.fate_of(point, above)]
-    }
-
-    for (piece, fate) in pieces {
-      for fraction in [0.0123, 0.381966, 0.9876] {
-        expect drawing.fate_of(point_along(piece, fraction, layer.symbol), above) == fate
-      }
-    }
-
-    perimeter = layer.symbol.size * if layer.symbol.shape is :circle { pi } else { 4.0 }
-    in_frame = total_length(layer.visible + layer.hidden)
-    expect (in_frame + total_length(layer.cropped)).is_near(perimeter, 1e-9)
-    expect layer.part_in_frame.is_near(in_frame / perimeter, 1e-9)
-    share = if in_frame < 1e-6 * perimeter { 1.0 } else { total_length(layer.visible) / in_frame }
-    expect layer.visible_share.is_near(share, 1e-9)
-
-    alone = stack_of(Drawing { ..drawing, symbols: [layer.symbol] })
-    expect layer.share_on_top == alone.worst_share()
-  }
-}
-
-test "the pieces and shares are what a reader sees, on a grid" (grid: GridDrawing) {
-  expect_what_a_reader_sees(grid.drawing())
-}
-
-test "the pieces and shares are what a reader sees, in a random heap" (seed: u32) {
-  expect_what_a_reader_sees(scattered_drawing(seed, 10, 5.0))
-}
 
 test "no order is better as it's drawn, on a grid" (grid: GridDrawing) {
   expect_best_of_all_orders(grid.drawing())

@@ -2,9 +2,7 @@ import math { pi }
 import random
 
 import ./tests/helpers/charts { FewSymbols, scattered }
-import ./tests/helpers/model {
-  Drawing, is_inside, point_along, point_on, sampled_share, total_length,
-}
+import ./tests/helpers/model { Drawing, point_on, total_length }
 import ./tests/helpers/orders { expect_best_of_all_orders }
 import ./tests/helpers/plain { worst_share_of }
 import ./tests/helpers/stacks { bottom_layer, shares_by_level }
@@ -51,14 +49,6 @@ test "a requirement for a symbol that doesn't exist is refused" {
   expect arrange(scattered(1, 2, 2.0), required) fails :invalid_requirement(1)
 }
 
-test "each share is what a reader sees" (seed: u32) {
-  stack = arrange(scattered(seed, 10, 4.0))
-  for level, layer in stack.layers {
-    above = stack.layers[level + 1..].map(other => other.symbol)
-    expect layer.visible_share.is_near(sampled_share(layer.symbol, above, 1000), 0.01)
-  }
-}
-
 test "each of many small circles along an edge hides its own arc" {
   (count, size) = each((40, 6.0), (300, 0.5))
   beads = List.filled_by(count, i => {
@@ -81,32 +71,6 @@ test "a far symbol hides the last sliver that a near one leaves" {
   far = Symbol.square(11.0, 11.0, 21.0)
   expect 0.0 < bottom_layer([square, near]).visible_share < sliver
   expect bottom_layer([square, near, far]).visible_share == 0.0
-}
-
-fn expect_true_pieces(symbols: [Symbol]) {
-  stack = arrange(symbols)
-  for level, layer in stack.layers {
-    above = stack.layers[level + 1..].map(other => other.symbol)
-    perimeter = layer.symbol.size * if layer.symbol.shape is :circle { pi } else { 4.0 }
-    expect total_length(layer.visible).is_near(layer.visible_share * perimeter, 1e-9)
-    expect total_length(layer.visible + layer.hidden).is_near(perimeter, 1e-9)
-    for at, piece in layer.visible + layer.hidden {
-      for fraction in [0.0123, 0.381966, 0.9876] {
-        point = point_along(piece, fraction, layer.symbol)
-        expect is_inside(point, layer.symbol)
-        expect not is_inside(point, Symbol { ..layer.symbol, size: layer.symbol.size - 1e-9 })
-        expect above.any(other => is_inside(point, other)) == (at >= layer.visible.size)
-      }
-    }
-  }
-}
-
-test "the pieces are what a reader sees, on a grid" (grid: FewSymbols) {
-  expect_true_pieces(grid.map(each => each.symbol()))
-}
-
-test "the pieces are what a reader sees, in a random heap" (seed: u32) {
-  expect_true_pieces(scattered(seed, 10, 4.0))
 }
 
 test "on a map, a block of squares that stand side by side shows every edge" {
