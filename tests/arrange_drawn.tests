@@ -1,11 +1,11 @@
-// Tests of charts as they're drawn, through the package's own interface.
+// Tests of `arrange` with outlines, labels and a frame.
 import math { pi }
+import symbolstack { Problem, Requirement, Shape, Symbol, arrange }
 
-import ./symbolstack { Problem, Requirement, Shape, arrange }
-import ./tests/helpers/charts { GridDrawing, rectangle, scattered_drawing }
-import ./tests/helpers/model { Drawing, total_length }
-import ./tests/helpers/orders { expect_best_of_all_orders }
-import ./tests/helpers/stacks { degrees_of, line, shares_by_index, stack_of }
+import ./helpers/charts { GridDrawing, rectangle, scattered_drawing }
+import ./helpers/model { Drawing, total_length }
+import ./helpers/orders { expect_best_of_all_orders }
+import ./helpers/stacks { degrees_of, line, shares_by_index, stack_of }
 
 const two_squares = [Symbol.square(0.0, 0.0, 4.0), Symbol.square(3.0, 0.0, 4.0)]
 const first_below_second = [Requirement { below: 0, above: 1 }]

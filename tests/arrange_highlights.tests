@@ -1,11 +1,10 @@
-// Tests of highlights, through the package's own interface.
+// Tests of `arrange` with highlights.
 import random
+import symbolstack { Problem, Requirement, Symbol, arrange }
 
-import ./symbols { Symbol }
-import ./symbolstack { Problem, Requirement, arrange }
-import ./tests/helpers/charts { GridDrawing, rectangle, scattered_drawing }
-import ./tests/helpers/orders { expect_best_of_all_orders }
-import ./tests/helpers/stacks { shares_by_level, stack_of }
+import ./helpers/charts { GridDrawing, rectangle, scattered_drawing }
+import ./helpers/orders { expect_best_of_all_orders }
+import ./helpers/stacks { shares_by_level, stack_of }
 
 const three_squares = [
   Symbol.square(0.0, 0.0, 4.0),
