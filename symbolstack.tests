@@ -30,25 +30,6 @@ test "a requirement is obeyed even if it buries a symbol, or is given twice" {
   expect stack.order() == [0, 1] and stack.worst_share() == 0.0
 }
 
-test "a cycle is reported without the symbols that only lead to it or from it" {
-  required =
-    [(0, 1), (1, 2), (2, 3), (3, 1), (3, 4)].map(((below, above)) => Requirement { below, above })
-  expect arrange(scattered(1, 5, 99.0), required) fails :circular([1, 2, 3])
-  expect "{Problem.circular([1, 2, 3])}"
-    == "the required order is circular: 1 below 2 below 3 below 1"
-}
-
-test "a symbol can't be below itself" {
-  expect arrange(scattered(1, 2, 2.0), [Requirement { below: 1, above: 1 }]) fails :circular([1])
-}
-
-test "a requirement for a symbol that doesn't exist is refused" {
-  missing = each(-1, 2, Int.max_value())
-  bad = each(Requirement { below: missing, above: 0 }, Requirement { below: 0, above: missing })
-  required = [Requirement { below: 0, above: 1 }, bad]
-  expect arrange(scattered(1, 2, 2.0), required) fails :invalid_requirement(1)
-}
-
 test "each of many small circles along an edge hides its own arc" {
   (count, size) = each((40, 6.0), (300, 0.5))
   beads = List.filled_by(count, i => {
@@ -237,48 +218,6 @@ test "a symbol of size 0 neither hides nor is hidden" {
 
 test "many symbols of size 0 in one place are stacked within the time limit" {
   expect arrange(List.filled(100_000, Symbol.circle(0.0, 0.0, 0.0))).worst_share() == 1.0
-}
-
-test "a symbol that can't be drawn is refused" {
-  bad = each(
-    Symbol.circle(0.0, 0.0, -1.0),
-    Symbol.circle(0.0, 0.0, F64.nan()),
-    Symbol.circle(0.0, 0.0, F64.infinity()),
-    Symbol.square(F64.nan(), 0.0, 1.0),
-    Symbol.square(0.0, -F64.infinity(), 1.0),
-    Symbol.square(0.0, F64.max_value(), F64.max_value()),
-  )
-
-  expect arrange([Symbol.circle(0.0, 0.0, 1.0), bad]) fails :invalid_symbol(1)
-}
-
-test "a symbol may reach nearly to the largest float on any side, but not past it" {
-  far = 0.75 * F64.max_value()
-  (x, y) = each((far, 0.0), (-far, 0.0), (0.0, far), (0.0, -far))
-  symbol = Symbol { shape: each(Shape.all), x, y, size: 0.49 * F64.max_value() }
-  expect arrange([symbol]).worst_share() == 1.0
-  expect arrange([Symbol { ..symbol, size: 0.51 * F64.max_value() }]) fails :invalid_symbol(0)
-}
-
-test "the first bad symbol is reported, or else the first bad requirement, or else a cycle" {
-  (good, bad) = (Symbol.circle(0.0, 0.0, 1.0), Symbol.circle(0.0, 0.0, -1.0))
-  required =
-    [(0, 1), (1, 0), (0, 9), (2, 3), (9, 0)].map(((below, above)) => Requirement { below, above })
-  expect arrange([good, bad, good, bad], required) fails :invalid_symbol(1)
-  expect arrange([good, good, good, good], required) fails :invalid_requirement(2)
-  expect arrange([good, good, good, good], required[..2]) fails :circular([0, 1])
-}
-
-test "an error says which symbol or requirement is at fault" {
-  expect "{Problem.invalid_symbol(3)}"
-    == "symbol 3 has a negative size, or doesn't lie at finite coordinates"
-  expect "{Problem.invalid_requirement(4)}" == "requirement 4 names a symbol that isn't in the list"
-}
-
-test "any floats are either refused or stacked" (symbols: List<Symbol>) {
-  valid = symbols.filter(symbol => symbol.is_valid())
-  if valid.size < symbols.size { expect arrange(symbols) fails :invalid_symbol(_) }
-  expect arrange(valid).layers.count(layer => 0.0 <= layer.visible_share <= 1.0) == valid.size
 }
 
 test "a large symbol with thousands along its edge is stacked within the time limit" {

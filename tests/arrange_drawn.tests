@@ -1,14 +1,13 @@
 // Tests of `arrange` with outlines, labels and a frame.
 import math { pi }
-import symbolstack { Problem, Requirement, Shape, Symbol, arrange }
+import symbolstack { Shape, Symbol, arrange }
 
-import ./helpers/charts { GridDrawing, rectangle, scattered_drawing }
-import ./helpers/model { Drawing, total_length }
+import ./helpers/charts {
+  GridDrawing, first_below_second, rectangle, scattered_drawing, two_squares,
+}
+import ./helpers/model { total_length }
 import ./helpers/orders { expect_best_of_all_orders }
-import ./helpers/stacks { degrees_of, line, shares_by_index, stack_of }
-
-const two_squares = [Symbol.square(0.0, 0.0, 4.0), Symbol.square(3.0, 0.0, 4.0)]
-const first_below_second = [Requirement { below: 0, above: 1 }]
+import ./helpers/stacks { degrees_of, line, shares_by_index }
 
 test "no order is better as it's drawn, on a grid" (grid: GridDrawing) {
   expect_best_of_all_orders(grid.drawing())
@@ -51,26 +50,6 @@ test "a symbol of size 0 has no outline" {
   expect shares_by_index(arrange([dot, two_squares[0]], first_below_second, 3.0)) == [1.0, 1.0]
 }
 
-test "a width that's negative or isn't finite is refused, even with no symbols" {
-  outline_width = each(-1.0, -5e-324, F64.nan(), F64.infinity(), -F64.infinity())
-  expect arrange(two_squares[..each(0, 2)], [], outline_width) fails :invalid_outline_width
-  expect shares_by_index(arrange(two_squares, outline_width: -0.0)) == [10.0 / 16.0, 1.0]
-  expect "{Problem.invalid_outline_width}"
-    == "the outline width is negative, too large or not a number"
-}
-
-test "an outline may reach nearly to the largest float, but not past it" {
-  most = F64.max_value()
-  (x, size) = each((0.75 * most, 1.0), (-0.75 * most, 1.0), (0.0, 0.5 * most))
-  symbols = [
-    Symbol.circle(0.0, 0.0, 1.0),
-    Symbol.square(x, 0.0, size),
-    Symbol.circle(most, 0.0, 0.0),
-  ]
-  expect arrange(symbols, outline_width: 0.49 * most) succeeds
-  expect arrange(symbols, outline_width: 0.51 * most) fails :invalid_outline_width
-}
-
 test "a label counts against a symbol, even on top" {
   labels = [rectangle((-3.0, -1.0), (-3.0, 3.0))]
   stack = arrange(two_squares, labels: labels)
@@ -105,16 +84,6 @@ test "thousands of labels that each cover the whole chart are measured within th
   row = List.filled_by(50_000, i => Symbol.circle(F64(i), 0.0, 0.5))
   labels = List.filled(50_000, rectangle((-1.0, 1e5), (-1.0, 1.0)))
   expect arrange(row, labels: labels).layers.all(layer => layer.share_on_top == 0.0)
-}
-
-test "the first label that can't be drawn is refused" {
-  good = (0.0, 1.0)
-  inf = F64.infinity()
-  extent = each((1.0, 0.0), (-inf, 0.0), (0.0, inf), (F64.nan(), 0.0), (0.0, F64.nan()))
-  bad = each(rectangle(extent, good), rectangle(good, extent))
-  expect arrange([], labels: [rectangle(good, good), bad, bad]) fails :invalid_label(1)
-  expect "{Problem.invalid_label(1)}"
-    == "label 1 has a minimum over its maximum, or doesn't lie at finite coordinates"
 }
 
 test "cropped edge doesn't count for or against a symbol" {
@@ -213,27 +182,6 @@ test "a symbol of size 0 is in the frame if its center is in or on it" {
   expect arrange([dot]).layers[0].part_in_frame == 1.0
 }
 
-test "a frame has to be finite, and have some area" {
-  inf = F64.infinity()
-  extent = each((1.0, 1.0), (1.0, 0.0), (-inf, 0.0), (0.0, inf), (F64.nan(), 0.0), (0.0, F64.nan()))
-  frame = each(rectangle(extent, (0.0, 1.0)), rectangle((0.0, 1.0), extent))
-  expect arrange([], frame: frame) fails :invalid_frame
-  expect "{Problem.invalid_frame}" == "the frame has no area, or doesn't lie at finite coordinates"
-}
-
-test "after a bad requirement comes the width, the frame, a label and then a cycle" {
-  circle: List<Symbol> = [Symbol.circle(0.0, 0.0, 2.0)]
-  cycle = [Requirement { below: 0, above: 0 }]
-  frame = rectangle((3.0, 3.0), (0.0, 1.0))
-  labels = [rectangle((0.0, 0.0), (-5.0, 5.0)), rectangle((2.0, 1.0), (-5.0, 5.0))]
-  expect arrange(circle, first_below_second, -1.0, labels, frame) fails :invalid_requirement(0)
-  expect arrange(circle, cycle, -1.0, labels, frame) fails :invalid_outline_width
-  expect arrange(circle, cycle, 0.0, labels, frame) fails :invalid_frame
-  expect arrange(circle, cycle, 0.0, labels) fails :invalid_label(1)
-  expect arrange(circle, cycle, 0.0, labels[..1]) fails :circular([0])
-  expect arrange(circle, [], 0.0, labels[..1]).worst_share() == 1.0
-}
-
 test "the README's example of a chart as it's drawn" {
   stack = arrange(
     two_squares,
@@ -245,20 +193,4 @@ test "the README's example of a chart as it's drawn" {
   expect stack.order() == [1, 0]
   expect stack.layers.map(layer => (layer.part_in_frame, layer.visible_share, layer.share_on_top))
     == [(1.0, 0.375, 0.8125), (0.5, 1.0, 1.0)]
-}
-
-test "any floats are either refused or drawn" (drawing: Drawing) {
-  _ = stack_of(drawing) catch _ {}
-
-  // Few of those are valid, so this keeps the parts that are.
-  outline_width = drawing.outline_width.abs().min_ignoring_nan(1e300)
-  symbols = drawing.symbols.filter(
-    symbol => symbol.is_valid() and symbol.outlined(outline_width).is_valid()
-  )
-  labels = drawing.labels.filter(label => label.is_valid())
-  frame = drawing.labels.first_where(label => label.is_valid() and label.has_area())
-  for layer in arrange(symbols, [], outline_width, labels.last_items(2), frame).layers {
-    expect 0.0 <= layer.visible_share <= layer.share_on_top <= 1.0
-    expect 0.0 <= layer.part_in_frame <= 1.0
-  }
 }

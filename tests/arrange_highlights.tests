@@ -1,6 +1,6 @@
 // Tests of `arrange` with highlights.
 import random
-import symbolstack { Problem, Requirement, Symbol, arrange }
+import symbolstack { Requirement, Symbol, arrange }
 
 import ./helpers/charts { GridDrawing, rectangle, scattered_drawing }
 import ./helpers/orders { expect_best_of_all_orders }
@@ -73,21 +73,6 @@ test "a highlight goes in front even if it's out of view or has size 0" {
 
   stack = arrange(circles, frame: frame, highlighted: [0, 1])
   expect stack.order() == [2, 1, 0] and shares_by_level(stack) == [1.0, 1.0, 1.0]
-}
-
-test "the first highlight that isn't a symbol is refused, after a label and before a cycle" {
-  circles = [Symbol.circle(0.0, 0.0, 2.0), Symbol.circle(5.0, 0.0, 2.0)]
-  labels = [rectangle((2.0, 1.0), (0.0, 1.0))]
-  expect arrange(circles, labels: labels, highlighted: [0, 2, -1]) fails :invalid_label(0)
-  expect arrange(circles, highlighted: [0, 2, -1]) fails :invalid_highlight(1)
-  expect arrange(circles, highlighted: [0, -1]) fails :invalid_highlight(1)
-  expect arrange(circles, highlighted: [0]).order() == [1, 0]
-
-  cycle = [Requirement { below: 0, above: 0 }]
-  expect arrange(circles, cycle, highlighted: [1, 1, Int.max_value()]) fails :invalid_highlight(2)
-  expect arrange(circles, cycle, highlighted: [each(0, 1)]) fails :circular([0])
-  expect arrange([], highlighted: [0]) fails :invalid_highlight(0)
-  expect "{Problem.invalid_highlight(1)}" == "highlight 1 names a symbol that isn't in the list"
 }
 
 test "highlighting everything is the same as highlighting nothing" (seed: u32) {

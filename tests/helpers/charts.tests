@@ -1,9 +1,13 @@
-// Makes charts for the tests, either on a coarse grid or scattered at random.
+// Makes charts for the tests, by hand, on a coarse grid or scattered at random.
 import random
 
 import /rectangles { Rectangle }
+import /requirements { Requirement }
 import /symbols { Shape, Symbol }
 import ./model { Drawing }
+
+pub const two_squares = [Symbol.square(0.0, 0.0, 4.0), Symbol.square(3.0, 0.0, 4.0)]
+pub const first_below_second = [Requirement { below: 0, above: 1 }]
 
 // Each pair is the least and the greatest.
 pub fn rectangle(x: (F64, F64), y: (F64, F64)) -> Rectangle {
