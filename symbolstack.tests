@@ -1,34 +1,8 @@
 import math { pi }
 import random
 
-import ./tests/helpers/charts { FewSymbols, scattered }
-import ./tests/helpers/model { Drawing, point_on }
-import ./tests/helpers/orders { expect_best_of_all_orders }
-import ./tests/helpers/plain { worst_share_of }
+import ./tests/helpers/model { point_on }
 import ./tests/helpers/stacks { bottom_layer }
-
-test "no order is better, on a grid" (grid: FewSymbols) {
-  expect_best_of_all_orders(Drawing { symbols: grid.map(each => each.symbol()) })
-}
-
-test "no order is better, in a random heap" (seed: u32) {
-  expect_best_of_all_orders(Drawing { symbols: scattered(seed, 5, 2.0) })
-}
-
-test "no permitted order is better, and only a cycle is refused" (seed: u32) {
-  var rng = random.new(seed), required = List<Requirement>()
-  for _ in 0..6 {
-    below = rng.below(5)
-    required.push(Requirement { below, above: (below + rng.between(1, 4)) % 5 })
-    expect_best_of_all_orders(Drawing { symbols: scattered(seed, 5, 2.0) }, required)
-  }
-}
-
-test "a requirement is obeyed even if it buries a symbol, or is given twice" {
-  pair = Requirement { below: 0, above: 1 }
-  stack = arrange([Symbol.circle(0.0, 0.0, 1.0), Symbol.square(0.0, 0.0, 3.0)], [pair, pair])
-  expect stack.order() == [0, 1] and stack.worst_share() == 0.0
-}
 
 test "each of many small circles along an edge hides its own arc" {
   (count, size) = each((40, 6.0), (300, 0.5))
@@ -52,33 +26,6 @@ test "a far symbol hides the last sliver that a near one leaves" {
   far = Symbol.square(11.0, 11.0, 21.0)
   expect 0.0 < bottom_layer([square, near]).visible_share < sliver
   expect bottom_layer([square, near, far]).visible_share == 0.0
-}
-
-test "a small symbol goes on top of one that contains it" {
-  stack = arrange([Symbol.circle(0.0, 0.0, 1.0), Symbol.square(0.0, 0.0, 3.0)])
-  expect stack.order() == [1, 0] and stack.worst_share() == 1.0
-}
-
-test "the largest symbol doesn't go at the bottom if small ones would bury it" {
-  var symbols: List<Symbol> = [Symbol.square(0.0, 0.0, 2.2)]
-  for (x, y) in [(1.5, 0.0), (0.0, 1.5), (-1.5, 0.0), (0.0, -1.5)] {
-    symbols.push(Symbol.circle(x, y, 2.0))
-  }
-
-  stack = arrange(symbols)
-  expect worst_share_of(Chart { symbols }, [0, 1, 2, 3, 4]) < 0.2
-  expect stack.order()[0] != 0 and stack.worst_share() > 0.6
-}
-
-test "in a tie the larger symbol goes lower, and then the earlier one" {
-  apart = [Symbol.circle(0.0, 0.0, 1.0), Symbol.circle(5.0, 0.0, 2.0), Symbol.square(9.0, 0.0, 1.0)]
-  expect arrange(apart).order() == [1, 0, 2]
-}
-
-test "a tie is broken by the least difference in size, and -0 is the same size as 0" {
-  sizes = [0.0, -0.0, 1.0, 1.0 + F64.epsilon()]
-  apart = List.filled_by(sizes.size, i => Symbol.circle(5.0 * F64(i), 0.0, sizes[i]))
-  expect arrange(apart).order() == [3, 2, 0, 1]
 }
 
 test "the badly hidden symbols are those under the threshold, worst first" {

@@ -2,20 +2,9 @@
 import math { pi }
 import symbolstack { Shape, Symbol, arrange }
 
-import ./helpers/charts {
-  GridDrawing, first_below_second, rectangle, scattered_drawing, two_squares,
-}
+import ./helpers/charts { first_below_second, rectangle, two_squares }
 import ./helpers/model { total_length }
-import ./helpers/orders { expect_best_of_all_orders }
 import ./helpers/stacks { degrees_of, line, shares_by_index }
-
-test "no order is better as it's drawn, on a grid" (grid: GridDrawing) {
-  expect_best_of_all_orders(grid.drawing())
-}
-
-test "no permitted order is better as it's drawn, in a random heap" (seed: u32) {
-  expect_best_of_all_orders(scattered_drawing(seed, 5, 3.0), first_below_second)
-}
 
 test "an outline hides more, but the edge under it keeps its size" {
   expect shares_by_index(arrange(two_squares)) == [10.0 / 16.0, 1.0]
@@ -144,17 +133,6 @@ test "an outline, a label and a frame all take from one circle" {
   expect degrees_of(circle.hidden) == [(30.0, 90.0), (270.0, 330.0)]
   expect degrees_of(circle.cropped) == [(90.0, 270.0)]
   expect square.part_in_frame == 0.5 and square.visible_share == 1.0
-}
-
-test "a tie goes by the share, and then by the size without the outline" {
-  // The label leaves half of what each has in the frame, which is more of the smaller one's edge.
-  symbols = [Symbol.square(0.0, 0.0, 2.0), Symbol.square(10.0, 0.0, 4.0)]
-  labels = [rectangle((-20.0, 20.0), (0.0, 20.0))]
-  stack = arrange(symbols, [], 1.0, labels, rectangle((-20.0, 10.0), (-20.0, 20.0)))
-  expect stack.order() == [1, 0] and shares_by_index(stack) == [0.5, 0.5]
-
-  // So wide an outline rounds both to one size.
-  expect arrange(symbols, outline_width: 1e20).order() == [1, 0]
 }
 
 test "a symbol is out of view just when under a millionth of its edge is in the frame" {

@@ -26,7 +26,7 @@ test "a highlight goes in front, even if it buries another symbol" {
   expect buried.share_on_top == 1.0
 }
 
-test "the others are ordered to suit a highlight" {
+test "the symbols that aren't highlighted are ordered to suit a highlight" {
   stack = arrange(three_squares, highlighted: [0])
   expect stack.order() == [2, 1, 0] and shares_by_level(stack) == [10.0 / 16.0, 10.0 / 16.0, 1.0]
   expect arrange(three_squares, highlighted: [2, 0, 1]).order() == [0, 1, 2]
@@ -93,11 +93,11 @@ fn chosen_by(bits: u8, count: Size) -> List<Int> {
   List.filled_by(count, i => i).filter(i => ((bits >> i) & 1) == 1)
 }
 
-test "no order with those highlights is better, on a grid" (grid: GridDrawing, bits: u8) {
+test "no order with the same highlights is better, on a grid" (grid: GridDrawing, bits: u8) {
   expect_best_of_all_orders(grid.drawing(), highlighted: chosen_by(bits, grid.symbols.size))
 }
 
-test "no order with those highlights is better, in a random heap" (seed: u32, bits: u8) {
+test "no order with the same highlights is better, in a random heap" (seed: u32, bits: u8) {
   expect_best_of_all_orders(scattered_drawing(seed, 5, 3.0), highlighted: chosen_by(bits, 5))
 }
 
