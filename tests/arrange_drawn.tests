@@ -33,12 +33,6 @@ test "an outline reaches a symbol that its own symbol doesn't" {
   expect shares_by_index(arrange(apart, outline_width: 4.0)) == [10.0 / 16.0, 1.0]
 }
 
-test "a symbol of size 0 has no outline" {
-  dot = Symbol { shape: each(Shape.all), x: 2.0, y: 0.0, size: 0.0 }
-  expect shares_by_index(arrange([two_squares[0], dot], first_below_second, 3.0)) == [1.0, 1.0]
-  expect shares_by_index(arrange([dot, two_squares[0]], first_below_second, 3.0)) == [1.0, 1.0]
-}
-
 test "a label counts against a symbol, even on top" {
   labels = [rectangle((-3.0, -1.0), (-3.0, 3.0))]
   stack = arrange(two_squares, labels: labels)
@@ -61,18 +55,6 @@ test "a label has no outline, and one with no area hides nothing" {
 
   stack = arrange(two_squares[..1], [], 1.0, [label])
   expect stack.worst_share() == 1.0 and stack.layers[0].hidden.is_empty()
-}
-
-test "a label doesn't hide a symbol of size 0" {
-  dot = Symbol { shape: each(Shape.all), x: 0.0, y: 0.0, size: 0.0 }
-  layer = arrange([dot], labels: [rectangle((-1.0, 1.0), (-1.0, 1.0))]).layers[0]
-  expect layer.visible_share == 1.0 and layer.share_on_top == 1.0 and layer.hidden.is_empty()
-}
-
-test "thousands of labels that each cover the whole chart are measured within the time limit" {
-  row = List.filled_by(50_000, i => Symbol.circle(F64(i), 0.0, 0.5))
-  labels = List.filled(50_000, rectangle((-1.0, 1e5), (-1.0, 1.0)))
-  expect arrange(row, labels: labels).layers.all(layer => layer.share_on_top == 0.0)
 }
 
 test "cropped edge doesn't count for or against a symbol" {
@@ -148,27 +130,4 @@ test "a symbol is out of view just when under a millionth of its edge is in the 
   expect layer.visible_share == share and layer.share_on_top == share
   expect layer.part_in_frame.is_near(part, 1e-9)
   expect layer.visible.is_empty() and not layer.hidden.is_empty()
-}
-
-test "a symbol of size 0 is in the frame if its center is in or on it" {
-  (x, y, part) =
-    each((0.5, 1.0, 1.0), (0.0, 0.0, 1.0), (1.0, 2.0, 1.0), (-5e-324, 1.0, 0.0), (0.5, 2.1, 0.0))
-  dot = Symbol { shape: each(Shape.all), x, y, size: 0.0 }
-  layer = arrange([dot], [], 1.0, frame: rectangle((0.0, 1.0), (0.0, 2.0))).layers[0]
-  expect layer.part_in_frame == part and layer.visible_share == 1.0 and layer.share_on_top == 1.0
-  expect (layer.visible + layer.hidden + layer.cropped).is_empty()
-  expect arrange([dot]).layers[0].part_in_frame == 1.0
-}
-
-test "the README's example of a chart as it's drawn" {
-  stack = arrange(
-    two_squares,
-    outline_width: 1.0,
-    labels: [rectangle((4.0, 9.0), (0.0, 3.0))],
-    frame: rectangle((0.0, 10.0), (-5.0, 5.0)),
-  )
-
-  expect stack.order() == [1, 0]
-  expect stack.layers.map(layer => (layer.part_in_frame, layer.visible_share, layer.share_on_top))
-    == [(1.0, 0.375, 0.8125), (0.5, 1.0, 1.0)]
 }

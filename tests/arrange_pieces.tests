@@ -6,7 +6,7 @@ import ./helpers/charts { FewSymbols, GridDrawing, scattered, scattered_drawing 
 import ./helpers/model {
   Drawing, Fate, is_inside, point_along, point_on, sample_fractions, sampled_share, total_length,
 }
-import ./helpers/stacks { stack_of }
+import ./helpers/stacks { bottom_layer, stack_of }
 
 fn lies_on(point: (F64, F64), piece: Piece) -> Bool {
   match piece {
@@ -88,4 +88,28 @@ test "each share is what a reader sees" (seed: u32) {
     above = stack.layers[level + 1..].map(other => other.symbol)
     expect layer.visible_share.is_near(sampled_share(layer.symbol, above, 1000), 0.01)
   }
+}
+
+test "each of many small circles along an edge hides its own arc" {
+  (count, size) = each((40, 6.0), (300, 0.5))
+  beads = List.filled_by(count, i => {
+    angle = 2.0 * pi * F64(i) / F64(count)
+    Symbol.circle(50.0 * angle.cos(), 50.0 * angle.sin(), size)
+  })
+
+  layer = bottom_layer([Symbol.circle(0.0, 0.0, 100.0)] + beads)
+  hidden_by_each = 2.0 * (size / 200.0).asin() / pi
+  expect layer.visible_share.is_near(1.0 - F64(count) * hidden_by_each, 1e-7)
+  expect layer.visible.size == count and layer.hidden.size == count
+}
+
+test "a far symbol hides the last sliver that a near one leaves" {
+  sliver = each(1e-4, 1e-8)
+  square = Symbol.square(0.0, 0.0, 2.0)
+
+  // The circle covers three of the square's corners, and falls just short of the fourth.
+  near = Symbol.circle(-0.1, -0.1, 2.0 * 1.1.hypot(1.1) - sliver)
+  far = Symbol.square(11.0, 11.0, 21.0)
+  expect 0.0 < bottom_layer([square, near]).visible_share < sliver
+  expect bottom_layer([square, near, far]).visible_share == 0.0
 }
