@@ -27,6 +27,14 @@ test "the outline of a smaller circle can bury a larger one" {
   expect thick.layers[0].share_on_top == 1.0
 }
 
+test "a circle's outline widens the arc that it hides" {
+  circles = [Symbol.circle(0.0, 0.0, 2.0), Symbol.circle(1.0, 0.0, 1.0)]
+  lower = arrange(circles, first_below_second, 1.0).layers[0]
+  expect lower.visible_share.is_near(2.0 / 3.0, 1e-9)
+  expect degrees_of(lower.visible) == [(60.0, 300.0)]
+  expect degrees_of(lower.hidden) == [(300.0, 420.0)]
+}
+
 test "an outline reaches a symbol that its own symbol doesn't" {
   apart = [Symbol.square(0.0, 0.0, 4.0), Symbol.square(5.0, 0.0, 4.0)]
   expect shares_by_index(arrange(apart, outline_width: 2.0)) == [1.0, 1.0]
@@ -97,6 +105,31 @@ test "edge on the border is in the frame only if its symbol is, but an outline r
   expect outlined.order() == [1, 0] and shares_by_index(outlined) == [1.0, 1.0]
   expect shares_by_index(arrange(squares, first_below_second, 1.0, frame: frame))
     == [11.0 / 16.0, 1.0]
+}
+
+test "edge under two labels is only hidden once, with a frame or without" {
+  square = [Symbol.square(0.0, 0.0, 4.0)]
+  labels = [rectangle((0.0, 3.0), (-3.0, 3.0)), rectangle((-3.0, 3.0), (0.0, 3.0))]
+  stack = arrange(square, labels: labels)
+  expect stack.layers[0].visible_share == 0.25 and stack.layers[0].share_on_top == 0.25
+  expect stack.badly_hidden().is_empty()
+
+  framed = arrange(square, labels: labels, frame: rectangle((-3.0, 1.0), (-3.0, 3.0))).layers[0]
+  expect framed.part_in_frame == 0.625
+  expect framed.visible_share == 0.4 and framed.share_on_top == 0.4
+}
+
+test "a narrow frame keeps two arcs of a circle, and a label hides one of them" {
+  circle = arrange(
+    [Symbol.circle(0.0, 0.0, 4.0)],
+    labels: [rectangle((0.0, 10.0), (-10.0, 10.0))],
+    frame: rectangle((-10.0, 10.0), (-1.0, 1.0)),
+  ).layers[0]
+
+  expect circle.part_in_frame.is_near(1.0 / 3.0, 1e-9) and circle.visible_share.is_near(0.5, 1e-9)
+  expect degrees_of(circle.visible) == [(150.0, 210.0)]
+  expect degrees_of(circle.hidden) == [(330.0, 390.0)]
+  expect degrees_of(circle.cropped) == [(30.0, 150.0), (210.0, 330.0)]
 }
 
 test "an outline, a label and a frame all take from one circle" {

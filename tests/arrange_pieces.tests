@@ -6,7 +6,7 @@ import ./helpers/charts { FewSymbols, GridDrawing, scattered, scattered_drawing 
 import ./helpers/model {
   Drawing, Fate, is_inside, point_along, point_on, sample_fractions, sampled_share, total_length,
 }
-import ./helpers/stacks { bottom_layer, stack_of }
+import ./helpers/stacks { bottom_layer, degrees_of, stack_of }
 
 fn lies_on(point: (F64, F64), piece: Piece) -> Bool {
   match piece {
@@ -112,4 +112,18 @@ test "a far symbol hides the last sliver that a near one leaves" {
   far = Symbol.square(11.0, 11.0, 21.0)
   expect 0.0 < bottom_layer([square, near]).visible_share < sliver
   expect bottom_layer([square, near, far]).visible_share == 0.0
+}
+
+test "a square's corners cut a circle's edge into arcs, and are all that shows from under it" {
+  symbols = [Symbol.square(0.0, 0.0, 8.0), Symbol.circle(0.0, 0.0, 10.0)]
+  stack = arrange(symbols)
+  circle = stack.layers[0]
+  expect stack.order() == [1, 0] and stack.layers[1].visible_share == 1.0
+  expect circle.visible_share.is_near(0.819331, 1e-6)
+  expect degrees_of(circle.visible).size == 4 and degrees_of(circle.hidden).size == 4
+
+  square = bottom_layer(symbols)
+  expect square.visible_share.is_near(0.25, 1e-9)
+  expect square.visible.map(piece => piece.length().round_to(6)) == List.filled(8, 1.0)
+  expect square.hidden.map(piece => piece.length().round_to(6)) == List.filled(4, 6.0)
 }

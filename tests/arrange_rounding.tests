@@ -2,6 +2,7 @@
 // covers, and very small symbols.
 import symbolstack { Rectangle, Requirement, Shape, Symbol, arrange }
 
+import ./helpers/charts { first_below_second }
 import ./helpers/model { total_length }
 import ./helpers/stacks { bottom_layer, shares_by_level }
 
@@ -45,6 +46,15 @@ test "a circle whose x carries rounding is hidden by its twin" {
 test "squares that overlap by a millionth hide a side" {
   layer = bottom_layer([Symbol.square(0.0, 0.0, 1.0), Symbol.square(0.999999, 0.0, 1.0)])
   expect layer.visible_share.is_near(0.7499995, 1e-9)
+}
+
+test "an outline hides nothing if it reaches in by half a billionth, but a side by a millionth" {
+  square = Symbol.square(0.0, 0.0, 1.0)
+  flush = arrange([square, Symbol.square(1.4999999995, 0.0, 1.0)], first_below_second, 1.0)
+  expect flush.layers[0].visible_share == 1.0 and flush.layers[0].hidden.is_empty()
+
+  overlapping = arrange([square, Symbol.square(1.499999, 0.0, 1.0)], first_below_second, 1.0)
+  expect overlapping.layers[0].visible_share.is_near(0.7499995, 1e-9)
 }
 
 test "on a map, no more than rounding shows through the seam between two covers" {
