@@ -10,6 +10,23 @@ fn share_in(spans: [Span]) -> F64 {
 
 fn hidden_share(lower: Symbol, upper: Symbol) -> F64 { share_in(hidden_spans(lower, upper)) }
 
+// A step of 1 in each of the four directions.
+const axes = [(1.0, 0.0), (0.0, 1.0), (-1.0, 0.0), (0.0, -1.0)]
+
+// Symbols of several sizes, at each whole point around the origin.
+fn grid_covers(shape: Shape) -> List<Symbol> {
+  var covers = List<Symbol>()
+  for x in -6..=6 {
+    for y in -6..=6 {
+      for size in [1.0, 2.0, 4.0, 6.0, 10.0] {
+        covers.push(Symbol { shape, x: F64(x), y: F64(y), size })
+      }
+    }
+  }
+
+  covers
+}
+
 fn agrees_with_points(lower: Symbol, upper: Symbol) -> Bool {
   has_just(lower, hidden_spans(lower, upper), point => is_inside(point, upper))
 }
@@ -45,13 +62,7 @@ test "shares that can be worked out by hand" {
 test "every pair on a grid agrees with the model" {
   lower = Symbol { shape: each(Shape.all), x: 0.0, y: 0.0, size: each(2.0, 4.0, 10.0) }
   shape = each(Shape.all)
-  for x in -6..=6 {
-    for y in -6..=6 {
-      for size in [1.0, 2.0, 4.0, 6.0, 10.0] {
-        expect agrees_with_points(lower, Symbol { shape, x: F64(x), y: F64(y), size })
-      }
-    }
-  }
+  for upper in grid_covers(shape) { expect agrees_with_points(lower, upper) }
 }
 
 test "pairs off the grid agree with the model" (seed: u32, lower: Shape, upper: Shape) {
@@ -146,16 +157,11 @@ fn has_corner_on_circle(square: Symbol, circle: Symbol) -> Bool {
 test "at decimal positions on a map, every pair on a grid hides what it does at the origin" {
   lower = Symbol { shape: each(Shape.all), x: 0.0, y: 0.0, size: each(1.0, 2.0, 10.0) }
   (shape, origin) = (each(Shape.all), each(far_origins))
-  for x in -6..=6 {
-    for y in -6..=6 {
-      for size in [1.0, 2.0, 4.0, 6.0, 10.0] {
-        upper = Symbol { shape, x: F64(x), y: F64(y), size }
-        exact = hidden_share(lower, upper)
-        on_map = hidden_share(in_tenths(lower, origin), in_tenths(upper, origin))
-        edges_meet = 0.0 < exact < 1.0 or has_corner_on_circle(upper, lower)
-        expect on_map.is_near(exact, if edges_meet { 1e-7 } else { 0.0 })
-      }
-    }
+  for upper in grid_covers(shape) {
+    exact = hidden_share(lower, upper)
+    on_map = hidden_share(in_tenths(lower, origin), in_tenths(upper, origin))
+    edges_meet = 0.0 < exact < 1.0 or has_corner_on_circle(upper, lower)
+    expect on_map.is_near(exact, if edges_meet { 1e-7 } else { 0.0 })
   }
 }
 
@@ -210,7 +216,7 @@ test "a small square at the origin is flush with a large one, whose numbers are 
 test "nothing shows of a symbol that two squares cover between them, wherever they meet" {
   (x, y) = each((0.0, 0.0), (-122.4, 37.8), (500000.1, 4649776.2))
   lower = Symbol { shape: each(Shape.all), x, y, size: 0.1 }
-  (right, up) = each((1.0, 0.0), (0.0, 1.0), (-1.0, 0.0), (0.0, -1.0))
+  (right, up) = each(axes)
   (inner_size, outer_size) = (each(0.2, 200.0, 1e5), each(0.2, 200.0, 1e5))
   overlap = F64.epsilon() * (x.abs() + y.abs() + inner_size + outer_size)
   for power in -400..-20 {
@@ -240,7 +246,7 @@ test "a side doesn't show through a seam that rounding has opened along it" {
 
 test "a side shows if a square falls short of it by three billionths of its size" {
   short = 3e-9 * 2.0
-  (x, y) = each((1.0, 0.0), (0.0, 1.0), (-1.0, 0.0), (0.0, -1.0))
+  (x, y) = each(axes)
   cover = Symbol.square(x * (1.0 + short), y * (1.0 + short), 4.0)
   expect hidden_share(Symbol.square(0.0, 0.0, 2.0), cover).is_near(0.75 - short / 4.0, 1e-9)
 }
@@ -272,18 +278,13 @@ fn sides_of(square: Symbol) -> Rectangle {
 test "a label hides what a square would, at decimal positions too" {
   lower = Symbol { shape: each(Shape.all), x: 0.0, y: 0.0, size: each(1.0, 2.0, 10.0) }
   origin = each((0.0, 0.0), far_origins[0], far_origins[1])
-  for x in -6..=6 {
-    for y in -6..=6 {
-      for size in [1.0, 2.0, 4.0, 6.0, 10.0] {
-        upper = Symbol.square(F64(x), F64(y), size)
-        exact = hidden_share(lower, upper)
-        expect share_in(spans_under_label(lower, sides_of(upper))) == exact
+  for upper in grid_covers(:square) {
+    exact = hidden_share(lower, upper)
+    expect share_in(spans_under_label(lower, sides_of(upper))) == exact
 
-        on_map = spans_under_label(in_tenths(lower, origin), sides_of(in_tenths(upper, origin)))
-        edges_meet = 0.0 < exact < 1.0 or has_corner_on_circle(upper, lower)
-        expect share_in(on_map).is_near(exact, if edges_meet { 1e-7 } else { 0.0 })
-      }
-    }
+    on_map = spans_under_label(in_tenths(lower, origin), sides_of(in_tenths(upper, origin)))
+    edges_meet = 0.0 < exact < 1.0 or has_corner_on_circle(upper, lower)
+    expect share_in(on_map).is_near(exact, if edges_meet { 1e-7 } else { 0.0 })
   }
 }
 
@@ -374,18 +375,12 @@ fn nudged(symbol: Symbol, nudge: (F64, F64, F64), by: F64) -> Symbol {
 test "a cover that's out by a billionth of the smaller size hides what it would if it weren't" {
   lower = Symbol { shape: each(Shape.all), x: 0.0, y: 0.0, size: each(1.0, 2.0, 10.0) }
   (shape, nudge) = (each(Shape.all), each(nudges))
-  for x in -6..=6 {
-    for y in -6..=6 {
-      for size in [1.0, 2.0, 4.0, 6.0, 10.0] {
-        upper = Symbol { shape, x: F64(x), y: F64(y), size }
-        exact = hidden_share(lower, upper)
-        edges_meet = 0.0 < exact < 1.0
-          or has_corner_on_circle(upper, lower)
-          or has_corner_on_circle(lower, upper)
-        expect hidden_share(lower, nudged(upper, nudge, 1e-9 * min(lower.size, size)))
-          .is_near(exact, if edges_meet { 1e-8 } else { 0.0 })
-      }
-    }
+  for upper in grid_covers(shape) {
+    exact = hidden_share(lower, upper)
+    edges_meet =
+      0.0 < exact < 1.0 or has_corner_on_circle(upper, lower) or has_corner_on_circle(lower, upper)
+    expect hidden_share(lower, nudged(upper, nudge, 1e-9 * min(lower.size, upper.size)))
+      .is_near(exact, if edges_meet { 1e-8 } else { 0.0 })
   }
 }
 
@@ -435,8 +430,6 @@ test "nothing shows through the seam between a small cover and a large one" {
     }
   }
 }
-
-const axes = [(1.0, 0.0), (0.0, 1.0), (-1.0, 0.0), (0.0, -1.0)]
 
 // From the least float up to about a trillionth.
 fn speck_sizes() -> List<F64> {
