@@ -3,6 +3,8 @@ import math { tau }
 import random { Rng }
 import symbolstack { Requirement, Shape, Stack, Symbol }
 
+import ./common { chain_of }
+
 const count = 1000
 
 // Choosing the order may take this many times as long as measuring each symbol once. That's about
@@ -23,9 +25,7 @@ fn arrange_in_time(name: Str, symbols: [Symbol]) -> Stack {
     (stack, time) = timed(symbols, [])
 
     // With the order given, each symbol is measured once, under just those that are above it.
-    order = stack.order()
-    chain = List.filled_by(count - 1, i => Requirement { below: order[i], above: order[i + 1] })
-    (given, given_time) = timed(symbols, chain)
+    (given, given_time) = timed(symbols, chain_of(stack.order()))
     if given != stack { panic("{name} doesn't show what its order does") }
 
     measurings = time.float_seconds() / given_time.float_seconds()
