@@ -11,7 +11,7 @@
 
 import math { tau }
 
-import ./bounds { Bounds }
+import ./bounds { bounds_of, bounds_of_label }
 import ./rectangles { Rectangle }
 import ./spans { Span, Tick, empty_span, ticks_per_edge, whole_span }
 import ./symbols { Shape, Symbol }
@@ -38,9 +38,9 @@ const least_float = 5e-324
 // Some of the spans may be empty.
 pub fn hidden_spans(lower: Symbol, upper: Symbol) -> [Span; 4] {
   // The search for neighbors relies on this, since it only compares boxes.
-  claim Bounds.of(upper).meets(Bounds.of(lower)) or every span in result { span == empty_span }
+  claim bounds_of(upper).meets(bounds_of(lower)) or every span in result { span == empty_span }
 
-  if not Bounds.of(upper).meets(Bounds.of(lower)) { return no_spans }
+  if not bounds_of(upper).meets(bounds_of(lower)) { return no_spans }
 
   pair = Pair.of(lower, upper)
   match (lower.shape, upper.shape) {
@@ -52,10 +52,10 @@ pub fn hidden_spans(lower: Symbol, upper: Symbol) -> [Span; 4] {
 
 pub fn spans_under_label(symbol: Symbol, label: Rectangle) -> [Span; 4] {
   // The search for the symbols under a label relies on this.
-  claim Bounds.of(symbol).meets(Bounds.of_label(label))
+  claim bounds_of(symbol).meets(bounds_of_label(label))
     or every span in result { span == empty_span }
 
-  if not Bounds.of(symbol).meets(Bounds.of_label(label)) { return no_spans }
+  if not bounds_of(symbol).meets(bounds_of_label(label)) { return no_spans }
   edge_against(symbol, label).under_box(symbol.shape, box_from_center(symbol, label))
 }
 
@@ -72,13 +72,13 @@ pub fn spans_in_frame(symbol: Symbol, frame: Rectangle) -> [Span; 4] {
 }
 
 // A side that's very far away may come out as infinite, which still compares as it should.
-fn box_from_center(symbol: Symbol, rectangle: Rectangle) -> Bounds {
+fn box_from_center(symbol: Symbol, rectangle: Rectangle) -> Rectangle {
   zoom = zoom_for(symbol.size)
-  Bounds {
-    low_x: zoom * (rectangle.min_x - symbol.x),
-    low_y: zoom * (rectangle.min_y - symbol.y),
-    high_x: zoom * (rectangle.max_x - symbol.x),
-    high_y: zoom * (rectangle.max_y - symbol.y),
+  Rectangle {
+    min_x: zoom * (rectangle.min_x - symbol.x),
+    min_y: zoom * (rectangle.min_y - symbol.y),
+    max_x: zoom * (rectangle.max_x - symbol.x),
+    max_y: zoom * (rectangle.max_y - symbol.y),
   }
 }
 
@@ -141,12 +141,12 @@ fn Pair.edge(self) -> Edge {
   Edge { radius: @radius, rounding: @rounding, slack: @slack() }
 }
 
-fn Pair.cover_box(self) -> Bounds {
-  Bounds {
-    low_x: (@cover_x - @cover_radius) + @lost_x,
-    low_y: (@cover_y - @cover_radius) + @lost_y,
-    high_x: (@cover_x + @cover_radius) + @lost_x,
-    high_y: (@cover_y + @cover_radius) + @lost_y,
+fn Pair.cover_box(self) -> Rectangle {
+  Rectangle {
+    min_x: (@cover_x - @cover_radius) + @lost_x,
+    min_y: (@cover_y - @cover_radius) + @lost_y,
+    max_x: (@cover_x + @cover_radius) + @lost_x,
+    max_y: (@cover_y + @cover_radius) + @lost_y,
   }
 }
 
@@ -197,11 +197,11 @@ fn Edge.seam_width(self) -> F64 {
   2.0 * slack(@rounding, @radius) + @radius * (8.0 / F64(ticks_per_edge))
 }
 
-fn Edge.under_box(self, shape: Shape, box: Bounds) -> [Span; 4] {
+fn Edge.under_box(self, shape: Shape, box: Rectangle) -> [Span; 4] {
   @in_box(shape, @stretched(box, @seam_width()), least_overlap: @slack)
 }
 
-fn Edge.in_box(self, shape: Shape, box: Bounds, least_overlap: F64) -> [Span; 4] {
+fn Edge.in_box(self, shape: Shape, box: Rectangle, least_overlap: F64) -> [Span; 4] {
   var spans = no_spans, turned = box
   for quarter in 0..4 {
     part = match shape {
@@ -210,35 +210,35 @@ fn Edge.in_box(self, shape: Shape, box: Bounds, least_overlap: F64) -> [Span; 4]
     }
 
     spans[quarter] = span_in(quarter, part)
-    turned = Bounds {
-      low_x: turned.low_y,
-      low_y: -turned.high_x,
-      high_x: turned.high_y,
-      high_y: -turned.low_x,
+    turned = Rectangle {
+      min_x: turned.min_y,
+      min_y: -turned.max_x,
+      max_x: turned.max_y,
+      max_y: -turned.min_x,
     }
   }
 
   spans
 }
 
-fn Edge.stretched(self, box: Bounds, by: F64) -> Bounds {
+fn Edge.stretched(self, box: Rectangle, by: F64) -> Rectangle {
   near_edge = @radius - by
-  Bounds {
-    low_x: if box.low_x <= -near_edge { min(box.low_x, -@radius) } else { box.low_x },
-    low_y: if box.low_y <= -near_edge { min(box.low_y, -@radius) } else { box.low_y },
-    high_x: if box.high_x >= near_edge { max(box.high_x, @radius) } else { box.high_x },
-    high_y: if box.high_y >= near_edge { max(box.high_y, @radius) } else { box.high_y },
+  Rectangle {
+    min_x: if box.min_x <= -near_edge { min(box.min_x, -@radius) } else { box.min_x },
+    min_y: if box.min_y <= -near_edge { min(box.min_y, -@radius) } else { box.min_y },
+    max_x: if box.max_x >= near_edge { max(box.max_x, @radius) } else { box.max_x },
+    max_y: if box.max_y >= near_edge { max(box.max_y, @radius) } else { box.max_y },
   }
 }
 
 // The next three return where the covered part of the first quarter starts and ends, from 0 to 1.
 
 // Along this quadrant x only falls and y only rises, so each side of the box sets one limit.
-fn Edge.quadrant_in_box(self, box: Bounds) -> (F64, F64) {
-  enters_by_x = 1.0 - @quadrant_at_height(box.high_x)
-  leaves_by_x = 1.0 - @quadrant_at_height(box.low_x)
-  enters_by_y = @quadrant_at_height(box.low_y)
-  leaves_by_y = @quadrant_at_height(box.high_y)
+fn Edge.quadrant_in_box(self, box: Rectangle) -> (F64, F64) {
+  enters_by_x = 1.0 - @quadrant_at_height(box.max_x)
+  leaves_by_x = 1.0 - @quadrant_at_height(box.min_x)
+  enters_by_y = @quadrant_at_height(box.min_y)
+  leaves_by_y = @quadrant_at_height(box.max_y)
   (max(enters_by_x, enters_by_y), min(leaves_by_x, leaves_by_y))
 }
 
@@ -259,12 +259,12 @@ fn Edge.side_under_circle(self, cover_x: F64, cover_y: F64, cover_radius: F64) -
 }
 
 // A box that's flush with the side has it from the inside, but only touches it from the outside.
-fn Edge.side_in_box(self, box: Bounds, least_overlap: F64) -> (F64, F64) {
-  if box.low_x >= @radius - least_overlap or box.high_x < @radius { return (0.0, 0.0) }
+fn Edge.side_in_box(self, box: Rectangle, least_overlap: F64) -> (F64, F64) {
+  if box.min_x >= @radius - least_overlap or box.max_x < @radius { return (0.0, 0.0) }
 
   // Nor does one that only touches the next side have a stub of this one.
-  if max(box.low_y, -box.high_y) >= @radius - least_overlap { return (0.0, 0.0) }
-  (@side_at_height(box.low_y), @side_at_height(box.high_y))
+  if max(box.min_y, -box.max_y) >= @radius - least_overlap { return (0.0, 0.0) }
+  (@side_at_height(box.min_y), @side_at_height(box.max_y))
 }
 
 // How much of the first quadrant has a y below this one.

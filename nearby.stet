@@ -6,10 +6,16 @@
 
 part proofs/nearby
 
-import ./bounds { Bounds, nowhere }
+import ./bounds { bounds_of }
+import ./rectangles { Rectangle, nowhere }
 import ./symbols { Symbol }
 
-pub type Tree { first_leaf: Size, bounds: List<Bounds>, by_leaf: List<Size>, leaf_of: List<Size> }
+pub type Tree {
+  first_leaf: Size,
+  bounds: List<Rectangle>,
+  by_leaf: List<Size>,
+  leaf_of: List<Size>,
+}
   claim @bounds.size == 2 * @first_leaf and @by_leaf.size <= @first_leaf
   claim every node in 1..@first_leaf { encloses_children(@bounds, node) }
   claim every symbol, leaf in @leaf_of {
@@ -17,12 +23,12 @@ pub type Tree { first_leaf: Size, bounds: List<Bounds>, by_leaf: List<Size>, lea
   }
 
 // Whether the tree has the symbol with this index, in this box.
-pub spec fn Tree.holds(self, symbol: Int, bounds: Bounds) -> Bool {
+pub spec fn Tree.holds(self, symbol: Int, bounds: Rectangle) -> Bool {
   0 <= symbol < @leaf_of.size and identical(@bounds[@leaf_of[symbol]], bounds)
 }
 
 pub fn Tree.of(symbols: [Symbol]) -> Tree {
-  claim every index, symbol in symbols { result.holds(index, Bounds.of(symbol)) }
+  claim every index, symbol in symbols { result.holds(index, bounds_of(symbol)) }
 
   var first_leaf: Size = 1
   while first_leaf < symbols.size { first_leaf *= 2 }
@@ -48,11 +54,11 @@ pub fn Tree.of(symbols: [Symbol]) -> Tree {
       done < symbols.size
         and 0 <= leaf_of[done] - first_leaf < at
         and by_leaf[leaf_of[done] - first_leaf] == done
-        and identical(bounds[leaf_of[done]], Bounds.of(symbols[done]))
+        and identical(bounds[leaf_of[done]], bounds_of(symbols[done]))
     }
 
     leaf_of[symbol] = first_leaf + at
-    bounds[first_leaf + at] = Bounds.of(symbols[symbol])
+    bounds[first_leaf + at] = bounds_of(symbols[symbol])
   }
 
   for node in reverse 1..first_leaf {
@@ -89,7 +95,7 @@ fn range_of(group: [Size], value: fn(Size) -> F64) -> F64 {
 
 pub fn Tree.remove(edit self, symbol: Size) {
   claim every other: Size {
-    every bounds: Bounds {
+    every bounds: Rectangle {
       if other != symbol and (old self).holds(other, bounds) { @holds(other, bounds) }
     }
   }
@@ -108,7 +114,7 @@ pub fn Tree.remove(edit self, symbol: Size) {
 }
 
 // The nodes that are left to visit, with the nearest last.
-pub type Search { target: Bounds, pending: List<Size> }
+pub type Search { target: Rectangle, pending: List<Size> }
 
 // Whether the search is still to come to this symbol.
 pub spec fn Tree.will_find(self, search: Search, symbol: Int) -> Bool {
@@ -117,9 +123,9 @@ pub spec fn Tree.will_find(self, search: Search, symbol: Int) -> Bool {
     and any node in search.pending { node >= 1 and is_within(@leaf_of[symbol], node) }
 }
 
-pub fn Tree.all_meeting(self, target: Bounds) -> List<Size> {
+pub fn Tree.all_meeting(self, target: Rectangle) -> List<Size> {
   claim every symbol: Size {
-    every near: Bounds {
+    every near: Rectangle {
       if @holds(symbol, near) and near.meets(target) { result.has(symbol) }
     }
   }
@@ -144,10 +150,10 @@ pub fn Tree.all_meeting(self, target: Bounds) -> List<Size> {
 }
 
 // The search starts from a symbol that's near the target, and won't find that symbol itself.
-pub fn Tree.search_near(self, symbol: Size, target: Bounds) -> Search {
+pub fn Tree.search_near(self, symbol: Size, target: Rectangle) -> Search {
   // It will find each of the others whose box meets the target.
   claim every other: Size {
-    every near: Bounds {
+    every near: Rectangle {
       if other != symbol and @holds(other, near) and near.meets(target) {
         @will_find(result, other)
       }

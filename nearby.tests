@@ -28,7 +28,7 @@ test "it finds each remaining symbol whose box meets the given one's, once" (see
 test "a search from the root finds each symbol whose box meets the target" (seed: u32, count: u8) {
   symbols = scattered(seed, count % 70, 12.0)
   (tree, target) = (Tree.of(symbols), Symbol.square(4.0, 7.0, 3.0))
-  expect tree.all_meeting(Bounds.of(target)).map(symbol => Int(symbol)).sorted()
+  expect tree.all_meeting(bounds_of(target)).map(symbol => Int(symbol)).sorted()
     == List.filled_by(symbols.size, i => i).filter(symbol => boxes_meet(symbols[symbol], target))
 }
 

@@ -1,6 +1,6 @@
 // The symbols that are yet to be placed, and what they'd hide of one that went below them all.
 
-import ./bounds { Bounds }
+import ./bounds { bounds_of }
 import ./chart { Chart }
 import ./cover { hidden_spans }
 import ./nearby { Tree }
@@ -13,7 +13,7 @@ const most_stand_ins = 4
 pub type Pile { pub readonly chart: Chart, pub readonly is_present: List<Bool>, tree: Tree }
   claim @is_present.size == @chart.symbols.size
   claim every symbol in 0..@chart.symbols.size {
-    if @is_present[symbol] { @tree.holds(symbol, Bounds.of(@chart.cover(symbol))) }
+    if @is_present[symbol] { @tree.holds(symbol, bounds_of(@chart.cover(symbol))) }
   }
 
 pub fn Pile.of(chart: Chart) -> Pile {
@@ -62,7 +62,7 @@ pub fn Pile.measure_at_bottom(self, symbol: Size, take on_top: Showing) -> (Show
 
   // Near symbols hide the most, so trying them first keeps the blockers few, and soon finishes with
   // a symbol that's buried.
-  var search = @tree.search_near(symbol, Bounds.of(@chart.symbols[symbol]))
+  var search = @tree.search_near(symbol, bounds_of(@chart.symbols[symbol]))
   while not showing.spans.is_empty() and @tree.next(edit search) is some(other) {
     invariant every upper in 0..@chart.symbols.size {
       if @has(symbol) and upper != symbol and @has(upper) {
@@ -85,7 +85,7 @@ pub fn Pile.measure_at_bottom(self, symbol: Size, take on_top: Showing) -> (Show
 pub fn Pile.stand_ins(self, symbol: Size) -> List<Size> {
   claim every other in result { @has(other) }
 
-  var found = List<Size>(), search = @tree.search_near(symbol, Bounds.of(@chart.cover(symbol)))
+  var found = List<Size>(), search = @tree.search_near(symbol, bounds_of(@chart.cover(symbol)))
   while found.size < most_stand_ins and @tree.next(edit search) is some(other) {
     if not @has(other) { panic("a search only finds the remaining symbols") }
     if @chart.symbols[other].shape == @chart.symbols[symbol].shape { found.push(other) }

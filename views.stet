@@ -3,7 +3,7 @@
 
 part proofs/views
 
-import ./bounds { Bounds }
+import ./bounds { bounds_of, bounds_of_label }
 import ./chart { Chart }
 import ./cover { spans_in_frame, spans_under_label }
 import ./nearby { Tree }
@@ -52,7 +52,7 @@ fn exposed_parts(chart: Chart) -> List<Showing> {
     }
 
     spec before = exposed
-    near = tree.all_meeting(Bounds.of_label(label))
+    near = tree.all_meeting(bounds_of_label(label))
     prove every symbol, showing in before {
       near.has(symbol) or every tick in 0..ticks_per_edge {
         not (showing.has(tick) and label_hides(chart, symbol, label, tick))

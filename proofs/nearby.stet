@@ -1,6 +1,6 @@
 part of nearby
 
-spec fn encloses_children(bounds: [Bounds], node: Int) -> Bool {
+spec fn encloses_children(bounds: [Rectangle], node: Int) -> Bool {
   0 <= 2 * node < bounds.size - 1
     and identical(bounds[node], bounds[2 * node].union(bounds[2 * node + 1]))
 }
@@ -25,7 +25,7 @@ proof fn is_within_a_child(node: Int, ancestor: Int) {
   claim is_within(node, 2 * ancestor) or is_within(node, 2 * ancestor + 1)
 }
 
-proof fn ancestors_meet_too(tree: Tree, node: Int, ancestor: Int, target: Bounds) {
+proof fn ancestors_meet_too(tree: Tree, node: Int, ancestor: Int, target: Rectangle) {
   require 0 <= ancestor, node < tree.bounds.size, is_within(node, ancestor)
   require tree.bounds[node].meets(target)
   claim tree.bounds[ancestor].meets(target)
@@ -33,12 +33,12 @@ proof fn ancestors_meet_too(tree: Tree, node: Int, ancestor: Int, target: Bounds
   if node != ancestor { ancestors_meet_too(tree, node / 2, ancestor, target) }
 }
 
-spec fn Tree.leads_to(self, node: Int, leaf: Int, target: Bounds) -> Bool {
+spec fn Tree.leads_to(self, node: Int, leaf: Int, target: Rectangle) -> Bool {
   0 <= node < @bounds.size and is_within(leaf, node) and @bounds[node].meets(target)
 }
 
 // So a search can skip a child whose box doesn't meet the target.
-proof fn a_child_leads_on(tree: Tree, node: Int, target: Bounds) {
+proof fn a_child_leads_on(tree: Tree, node: Int, target: Rectangle) {
   require 0 <= node < tree.first_leaf
   claim every leaf in tree.leaf_of {
     if is_within(leaf, node) and tree.bounds[leaf].meets(target) {

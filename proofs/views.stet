@@ -12,6 +12,6 @@ spec fn is_left_by(chart: Chart, symbol: Int, labels: [Rectangle], showing: Show
 // Whether a search can find each symbol that still has something to hide.
 spec fn holds_the_showing(tree: Tree, chart: Chart, exposed: [Showing]) -> Bool {
   exposed.size == chart.symbols.size and every symbol, showing in exposed {
-    showing.spans.is_empty() or tree.holds(symbol, Bounds.of(chart.symbols[symbol]))
+    showing.spans.is_empty() or tree.holds(symbol, bounds_of(chart.symbols[symbol]))
   }
 }
