@@ -12,28 +12,16 @@
 import math { tau }
 
 import ./bounds { bounds_of, bounds_of_label }
+import ./lens { Circle, Lens }
 import ./rectangles { Rectangle }
 import ./spans { Span, Tick, empty_span, ticks_per_edge, whole_span }
 import ./symbols { Shape, Symbol }
 
-// Two symbols, with the lower one's center as the origin. A radius is half of a size.
-data Pair {
-  radius: F64,
-  cover_x: F64,
-  cover_y: F64,
-  cover_radius: F64,
-  rounding: F64,
-  // What was rounded off cover_x and cover_y, which may be more than a speck's whole size.
-  lost_x: F64,
-  lost_y: F64,
-}
-
 // The lower symbol's edge, with its center as the origin. Another that's within the slack of it is
 // taken to coincide with it.
-data Edge { radius: F64, rounding: F64, slack: F64 }
+data Edge { lens: Lens, radius: F64, rounding: F64, slack: F64 }
 
 const no_spans = [empty_span; 4]
-const least_float = 5e-324
 
 // Some of the spans may be empty.
 pub fn hidden_spans(lower: Symbol, upper: Symbol) -> [Span; 4] {
@@ -42,11 +30,11 @@ pub fn hidden_spans(lower: Symbol, upper: Symbol) -> [Span; 4] {
 
   if not bounds_of(upper).meets(bounds_of(lower)) { return no_spans }
 
-  pair = Pair.of(lower, upper)
+  edge = Edge.of(lower, upper.size, rounding(lower, upper))
   match (lower.shape, upper.shape) {
-    (:circle, :circle) => pair.circle_under_circle()
-    (:square, :circle) => pair.square_under_circle()
-    (_, :square) => pair.edge().under_box(lower.shape, pair.cover_box())
+    (:circle, :circle) => edge.circle_under_circle(edge.lens.circle(upper))
+    (:square, :circle) => edge.square_under_circle(edge.lens.circle(upper))
+    (_, :square) => edge.under_box(lower.shape, edge.lens.square(upper))
   }
 }
 
@@ -56,7 +44,8 @@ pub fn spans_under_label(symbol: Symbol, label: Rectangle) -> [Span; 4] {
     or every span in result { span == empty_span }
 
   if not bounds_of(symbol).meets(bounds_of_label(label)) { return no_spans }
-  edge_against(symbol, label).under_box(symbol.shape, box_from_center(symbol, label))
+  edge = Edge.of(symbol, symbol.size, rectangle_rounding(symbol, label))
+  edge.under_box(symbol.shape, edge.lens.rectangle(label))
 }
 
 pub fn spans_in_frame(symbol: Symbol, frame: Rectangle) -> [Span; 4] {
@@ -66,26 +55,9 @@ pub fn spans_in_frame(symbol: Symbol, frame: Rectangle) -> [Span; 4] {
   }
 
   // Here it's the outside of the box that acts as a cover, so the two margins change places.
-  edge = edge_against(symbol, frame)
-  box = edge.stretched(box_from_center(symbol, frame), edge.slack)
+  edge = Edge.of(symbol, symbol.size, rectangle_rounding(symbol, frame))
+  box = edge.stretched(edge.lens.rectangle(frame), edge.slack)
   edge.in_box(symbol.shape, box, least_overlap: edge.seam_width())
-}
-
-// A side that's very far away may come out as infinite, which still compares as it should.
-fn box_from_center(symbol: Symbol, rectangle: Rectangle) -> Rectangle {
-  zoom = zoom_for(symbol.size)
-  Rectangle {
-    min_x: zoom * (rectangle.min_x - symbol.x),
-    min_y: zoom * (rectangle.min_y - symbol.y),
-    max_x: zoom * (rectangle.max_x - symbol.x),
-    max_y: zoom * (rectangle.max_y - symbol.y),
-  }
-}
-
-// The smallest floats have too few digits even to be halved, so lengths of about that size are
-// magnified. It's by a power of two, which rounds nothing.
-fn zoom_for(size: F64) -> F64 {
-  if size < 1e-200 { F64(1 << 62) } else { 1.0 }
 }
 
 // Edges that are this close are taken to coincide. Without that, the error in 0.3 - 0.2 would
@@ -109,65 +81,31 @@ fn rectangle_rounding(symbol: Symbol, rectangle: Rectangle) -> F64 {
   min(4.0 * F64.epsilon() * largest, 1e-6 * symbol.size)
 }
 
-fn edge_against(symbol: Symbol, rectangle: Rectangle) -> Edge {
-  zoom = zoom_for(symbol.size)
-  (radius, error) = (zoom * symbol.size / 2.0, zoom * rectangle_rounding(symbol, rectangle))
-  Edge { radius, rounding: error, slack: slack(error, radius) }
-}
-
-// Neither symbol has a size of 0.
-fn Pair.of(lower: Symbol, upper: Symbol) -> Pair {
-  zoom = zoom_for(max(lower.size, upper.size))
-  Pair {
-    // Beside a large cover the least float can't be magnified, so its half is rounded up.
-    radius: max(zoom * lower.size / 2.0, least_float),
-    cover_x: zoom * (upper.x - lower.x),
-    cover_y: zoom * (upper.y - lower.y),
-    cover_radius: zoom * upper.size / 2.0,
-    rounding: zoom * rounding(lower, upper),
-    lost_x: zoom * lost_from_sum(upper.x, -lower.x),
-    lost_y: zoom * lost_from_sum(upper.y, -lower.y),
-  }
-}
-
-// Exactly what rounding takes off a + b.
-fn lost_from_sum(a: F64, b: F64) -> F64 {
-  if a.abs() >= b.abs() { b - ((a + b) - a) } else { a - ((a + b) - b) }
-}
-
-fn Pair.slack(self) -> F64 { slack(@rounding, min(@radius, @cover_radius)) }
-
-fn Pair.edge(self) -> Edge {
-  Edge { radius: @radius, rounding: @rounding, slack: @slack() }
-}
-
-fn Pair.cover_box(self) -> Rectangle {
-  Rectangle {
-    min_x: (@cover_x - @cover_radius) + @lost_x,
-    min_y: (@cover_y - @cover_radius) + @lost_y,
-    max_x: (@cover_x + @cover_radius) + @lost_x,
-    max_y: (@cover_y + @cover_radius) + @lost_y,
-  }
+fn Edge.of(symbol: Symbol, other_size: F64, unmagnified_rounding: F64) -> Edge {
+  lens = Lens.on(symbol, other_size)
+  (radius, error) = (lens.radius, lens.magnify(unmagnified_rounding))
+  smaller_radius = min(radius, lens.magnify(other_size) / 2.0)
+  Edge { lens, radius, rounding: error, slack: slack(error, smaller_radius) }
 }
 
 // How much longer two sides of a triangle are than the third.
 fn excess(a: F64, b: F64, third: F64) -> F64 { (max(a, b) - third) + min(a, b) }
 
-fn Pair.circle_under_circle(self) -> [Span; 4] {
+fn Edge.circle_under_circle(self, cover: Circle) -> [Span; 4] {
   var spans = no_spans
-  distance = @cover_x.hypot(@cover_y)
-  overlap = excess(@radius, @cover_radius, distance)
-  sticks_out = excess(distance, @radius, @cover_radius)
-  cover_sticks_out = excess(distance, @cover_radius, @radius)
-  if sticks_out <= @slack() {
+  distance = cover.x.hypot(cover.y)
+  overlap = excess(@radius, cover.radius, distance)
+  sticks_out = excess(distance, @radius, cover.radius)
+  cover_sticks_out = excess(distance, cover.radius, @radius)
+  if sticks_out <= @slack {
     spans[0] = whole_span
-  } else if overlap > @slack() and cover_sticks_out > @slack() {
+  } else if overlap > @slack and cover_sticks_out > @slack {
     // This is the half-angle formula for the triangle between the centers and a crossing. Unlike
     // the law of cosines, it stays accurate when that triangle is very thin.
-    root_of_perimeter = distance.sqrt().hypot((@radius + @cover_radius).sqrt())
+    root_of_perimeter = distance.sqrt().hypot((@radius + cover.radius).sqrt())
     rise = overlap.sqrt() / root_of_perimeter * cover_sticks_out.sqrt()
     spread = 2.0 * rise.atan2(sticks_out.sqrt()) / tau
-    direction = @cover_y.atan2(@cover_x) / tau
+    direction = cover.y.atan2(cover.x) / tau
 
     // The arc may begin before tick 0, and that part belongs at the end of the edge.
     for lap in 0..2 {
@@ -179,11 +117,11 @@ fn Pair.circle_under_circle(self) -> [Span; 4] {
   spans
 }
 
-fn Pair.square_under_circle(self) -> [Span; 4] {
-  var spans = no_spans, x = @cover_x, y = @cover_y
+fn Edge.square_under_circle(self, cover: Circle) -> [Span; 4] {
+  var spans = no_spans, turned = cover
   for quarter in 0..4 {
-    spans[quarter] = span_in(quarter, @edge().side_under_circle(x, y, @cover_radius))
-    (x, y) = (y, -x)
+    spans[quarter] = span_in(quarter, @side_under_circle(turned))
+    turned = Circle { ..turned, x: turned.y, y: -turned.x }
   }
 
   spans
@@ -242,20 +180,20 @@ fn Edge.quadrant_in_box(self, box: Rectangle) -> (F64, F64) {
   (max(enters_by_x, enters_by_y), min(leaves_by_x, leaves_by_y))
 }
 
-fn Edge.side_under_circle(self, cover_x: F64, cover_y: F64, cover_radius: F64) -> (F64, F64) {
-  depth = min((cover_radius - cover_x) + @radius, (cover_radius + cover_x) - @radius)
+fn Edge.side_under_circle(self, cover: Circle) -> (F64, F64) {
+  depth = min((cover.radius - cover.x) + @radius, (cover.radius + cover.x) - @radius)
   if depth <= @slack { return (0.0, 0.0) }
-  distance = (cover_x - @radius).abs()
-  half_chord = depth.sqrt() * (cover_radius + distance).sqrt()
+  distance = (cover.x - @radius).abs()
+  half_chord = depth.sqrt() * (cover.radius + distance).sqrt()
 
   // A long chord is measured by how far it falls short of the diameter.
   (reach, shortfall) = if half_chord > distance {
-    (cover_radius, distance * (distance / (cover_radius + half_chord)))
+    (cover.radius, distance * (distance / (cover.radius + half_chord)))
   } else {
     (half_chord, 0.0)
   }
 
-  (@side_at_height((cover_y - reach) + shortfall), @side_at_height((cover_y + reach) - shortfall))
+  (@side_at_height((cover.y - reach) + shortfall), @side_at_height((cover.y + reach) - shortfall))
 }
 
 // A box that's flush with the side has it from the inside, but only touches it from the outside.

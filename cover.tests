@@ -1,5 +1,6 @@
 import random
 
+import ./lens { least_float }
 import ./spans { Showing }
 import ./tests/helpers/charts { GridSymbol, rectangle }
 import ./tests/helpers/model { is_in_rectangle, is_inside, point_on, sample_fractions }
