@@ -1,5 +1,5 @@
 // Works out which part of one symbol's edge is hidden by another that lies above it, or by a label,
-// and which part is in the frame.
+// and which part is in the frame. allowances.stet says how close edges have to be to coincide.
 //
 // Ticks run from the x axis toward the y axis. On a circle they start at angle 0, and on a square
 // at the corner with the high x and the low y. So each quarter of the ticks is a quadrant or a
@@ -11,15 +11,16 @@
 
 import math { tau }
 
+import ./allowances { Allowances, Margins, Scale }
 import ./bounds { bounds_of, bounds_of_label }
 import ./lens { Circle, Lens }
 import ./rectangles { Rectangle }
 import ./spans { Span, Tick, empty_span, ticks_per_edge, whole_span }
 import ./symbols { Shape, Symbol }
 
-// The lower symbol's edge, with its center as the origin. Another that's within the slack of it is
-// taken to coincide with it.
-data Edge { lens: Lens, radius: F64, rounding: F64, slack: F64 }
+// The lower symbol's edge, as it's compared with one cover, label or frame. All of the lengths here
+// are as its lens shows them.
+data Edge { shape: Shape, radius: F64, lens: Lens, allowed: Allowances }
 
 const no_spans = [empty_span; 4]
 
@@ -30,11 +31,11 @@ pub fn hidden_spans(lower: Symbol, upper: Symbol) -> [Span; 4] {
 
   if not bounds_of(upper).meets(bounds_of(lower)) { return no_spans }
 
-  edge = Edge.of(lower, upper.size, rounding(lower, upper))
+  edge = Edge.of(lower, Scale.of(upper))
   match (lower.shape, upper.shape) {
     (:circle, :circle) => edge.circle_under_circle(edge.lens.circle(upper))
     (:square, :circle) => edge.square_under_circle(edge.lens.circle(upper))
-    (_, :square) => edge.under_box(lower.shape, edge.lens.square(upper))
+    (_, :square) => edge.in_box(edge.lens.square(upper), edge.allowed.cover_margins())
   }
 }
 
@@ -44,8 +45,8 @@ pub fn spans_under_label(symbol: Symbol, label: Rectangle) -> [Span; 4] {
     or every span in result { span == empty_span }
 
   if not bounds_of(symbol).meets(bounds_of_label(label)) { return no_spans }
-  edge = Edge.of(symbol, symbol.size, rectangle_rounding(symbol, label))
-  edge.under_box(symbol.shape, edge.lens.rectangle(label))
+  edge = Edge.of(symbol, Scale.of_rectangle(label, symbol))
+  edge.in_box(edge.lens.rectangle(label), edge.allowed.cover_margins())
 }
 
 pub fn spans_in_frame(symbol: Symbol, frame: Rectangle) -> [Span; 4] {
@@ -54,38 +55,14 @@ pub fn spans_in_frame(symbol: Symbol, frame: Rectangle) -> [Span; 4] {
     return [whole_span, empty_span, empty_span, empty_span]
   }
 
-  // Here it's the outside of the box that acts as a cover, so the two margins change places.
-  edge = Edge.of(symbol, symbol.size, rectangle_rounding(symbol, frame))
-  box = edge.stretched(edge.lens.rectangle(frame), edge.slack)
-  edge.in_box(symbol.shape, box, least_overlap: edge.seam_width())
+  edge = Edge.of(symbol, Scale.of_rectangle(frame, symbol))
+  edge.in_box(edge.lens.rectangle(frame), edge.allowed.frame_margins())
 }
 
-// Edges that are this close are taken to coincide. Without that, the error in 0.3 - 0.2 would
-// decide whether a whole side is hidden. A coordinate may also carry the error of larger numbers
-// that it was worked out from, so a billionth of the size is allowed wherever the edges lie.
-fn slack(rounding: F64, radius: F64) -> F64 { rounding + 2e-9 * radius }
-
-// How far rounding their own numbers may have moved two edges. It's kept far below either size,
-// since a small symbol that's far from the origin may still have been placed exactly.
-fn rounding(a: Symbol, b: Symbol) -> F64 {
-  largest = max(max(max(a.x.abs(), a.y.abs()), a.size), max(max(b.x.abs(), b.y.abs()), b.size))
-  min(4.0 * F64.epsilon() * largest, 1e-6 * min(a.size, b.size))
-}
-
-// A rectangle's far sides may have been rounded into its near ones, as a square's size is. But they
-// count only up to a point, so that one that stands for half of the plane blurs nothing.
-fn rectangle_rounding(symbol: Symbol, rectangle: Rectangle) -> F64 {
-  farthest = max(max(-rectangle.min_x, rectangle.max_x), max(-rectangle.min_y, rectangle.max_y))
-  largest =
-    max(max(symbol.x.abs(), symbol.y.abs()), max(symbol.size, min(farthest, 1e3 * symbol.size)))
-  min(4.0 * F64.epsilon() * largest, 1e-6 * symbol.size)
-}
-
-fn Edge.of(symbol: Symbol, other_size: F64, unmagnified_rounding: F64) -> Edge {
-  lens = Lens.on(symbol, other_size)
-  (radius, error) = (lens.radius, lens.magnify(unmagnified_rounding))
-  smaller_radius = min(radius, lens.magnify(other_size) / 2.0)
-  Edge { lens, radius, rounding: error, slack: slack(error, smaller_radius) }
+fn Edge.of(symbol: Symbol, other: Scale) -> Edge {
+  lens = Lens.on(symbol, other.size)
+  allowed = Allowances.between(symbol, other, lens)
+  Edge { shape: symbol.shape, radius: lens.radius, lens, allowed }
 }
 
 // How much longer two sides of a triangle are than the third.
@@ -97,9 +74,9 @@ fn Edge.circle_under_circle(self, cover: Circle) -> [Span; 4] {
   overlap = excess(@radius, cover.radius, distance)
   sticks_out = excess(distance, @radius, cover.radius)
   cover_sticks_out = excess(distance, cover.radius, @radius)
-  if sticks_out <= @slack {
+  if sticks_out <= @allowed.slack {
     spans[0] = whole_span
-  } else if overlap > @slack and cover_sticks_out > @slack {
+  } else if overlap > @allowed.slack and cover_sticks_out > @allowed.slack {
     // This is the half-angle formula for the triangle between the centers and a crossing. Unlike
     // the law of cosines, it stays accurate when that triangle is very thin.
     root_of_perimeter = distance.sqrt().hypot((@radius + cover.radius).sqrt())
@@ -127,24 +104,12 @@ fn Edge.square_under_circle(self, cover: Circle) -> [Span; 4] {
   spans
 }
 
-// A cover that comes within this of the edge from the inside is stretched to it. That has to be
-// more than the slack of any second cover that comes from the outside, or an edge under the seam
-// between them would be hidden by neither. So it goes by the lower symbol's size, however small
-// this cover is. A tick's length is the rounding of one that's a million times as large as that.
-fn Edge.seam_width(self) -> F64 {
-  2.0 * slack(@rounding, @radius) + @radius * (8.0 / F64(ticks_per_edge))
-}
-
-fn Edge.under_box(self, shape: Shape, box: Rectangle) -> [Span; 4] {
-  @in_box(shape, @stretched(box, @seam_width()), least_overlap: @slack)
-}
-
-fn Edge.in_box(self, shape: Shape, box: Rectangle, least_overlap: F64) -> [Span; 4] {
-  var spans = no_spans, turned = box
+fn Edge.in_box(self, box: Rectangle, margins: Margins) -> [Span; 4] {
+  var spans = no_spans, turned = @stretched(box, margins.stretch)
   for quarter in 0..4 {
-    part = match shape {
+    part = match @shape {
       :circle => @quadrant_in_box(turned)
-      :square => @side_in_box(turned, least_overlap)
+      :square => @side_in_box(turned, margins.least_overlap)
     }
 
     spans[quarter] = span_in(quarter, part)
@@ -182,7 +147,7 @@ fn Edge.quadrant_in_box(self, box: Rectangle) -> (F64, F64) {
 
 fn Edge.side_under_circle(self, cover: Circle) -> (F64, F64) {
   depth = min((cover.radius - cover.x) + @radius, (cover.radius + cover.x) - @radius)
-  if depth <= @slack { return (0.0, 0.0) }
+  if depth <= @allowed.slack { return (0.0, 0.0) }
   distance = (cover.x - @radius).abs()
   half_chord = depth.sqrt() * (cover.radius + distance).sqrt()
 
@@ -209,15 +174,15 @@ fn Edge.side_in_box(self, box: Rectangle, least_overlap: F64) -> (F64, F64) {
 fn Edge.quadrant_at_height(self, y: F64) -> F64 {
   // Here the edges cross, and don't coincide. Two covers that meet have to agree on the place, and
   // their slacks may be over a tick apart.
-  if y <= @rounding { return 0.0 }
-  if y >= @radius - @slack { return 1.0 }
+  if y <= @allowed.rounding { return 0.0 }
+  if y >= @radius - @allowed.slack { return 1.0 }
   (y / @radius).asin() / (tau / 4.0)
 }
 
 // How much of the first side has a y below this one.
 fn Edge.side_at_height(self, y: F64) -> F64 {
-  if y <= @slack - @radius { return 0.0 }
-  if y >= @radius - @slack { return 1.0 }
+  if y <= @allowed.slack - @radius { return 0.0 }
+  if y >= @radius - @allowed.slack { return 1.0 }
   (y / @radius + 1.0) / 2.0
 }
 
