@@ -1,32 +1,11 @@
 import random
 
-import ./lens { least_float }
 import ./spans { Showing }
-import ./tests/helpers/charts { GridSymbol, rectangle }
+import ./tests/helpers/charts { rectangle }
+import ./tests/helpers/covers {
+  axes, grid_covers, grid_places, hidden_share, rectangles_on, share_in, sides_of,
+}
 import ./tests/helpers/model { is_in_rectangle, is_inside, point_on, sample_fractions }
-
-fn share_in(spans: [Span]) -> F64 {
-  F64(spans.sum(span => max(span.end - span.start, 0))) / F64(ticks_per_edge)
-}
-
-fn hidden_share(lower: Symbol, upper: Symbol) -> F64 { share_in(hidden_spans(lower, upper)) }
-
-// A step of 1 in each of the four directions.
-const axes = [(1.0, 0.0), (0.0, 1.0), (-1.0, 0.0), (0.0, -1.0)]
-
-// Symbols of several sizes, at each whole point around the origin.
-fn grid_covers(shape: Shape) -> List<Symbol> {
-  var covers = List<Symbol>()
-  for x in -6..=6 {
-    for y in -6..=6 {
-      for size in [1.0, 2.0, 4.0, 6.0, 10.0] {
-        covers.push(Symbol { shape, x: F64(x), y: F64(y), size })
-      }
-    }
-  }
-
-  covers
-}
 
 fn agrees_with_points(lower: Symbol, upper: Symbol) -> Bool {
   has_just(lower, hidden_spans(lower, upper), point => is_inside(point, upper))
@@ -94,32 +73,6 @@ test "symbols that only touch hide nothing, even at positions that were rounded"
 test "a circle that's moved by just over a billionth of its size hides half of the original" {
   share = hidden_share(Symbol.circle(0.0, 0.0, 2.0), Symbol.circle(2.1e-9, 0.0, 2.0))
   expect share.is_near(0.5, 1e-9)
-}
-
-test "a speck on a huge circle's edge is half hidden" {
-  speck = Symbol { shape: each(Shape.all), x: 1e9, y: 0.0, size: 1.0 }
-  expect hidden_share(speck, Symbol.circle(0.0, 0.0, 2e9)).is_near(0.5, 1e-6)
-}
-
-test "a speck on a huge edge hides its own width of it" {
-  huge = Symbol { shape: each(Shape.all), x: 0.0, y: 0.0, size: 1e8 }
-  speck = Symbol { shape: each(Shape.all), x: 5e7, y: 0.0, size: 1.0 }
-  perimeter = if huge.shape is :circle { tau * 5e7 } else { 4e8 }
-  expect hidden_share(huge, speck).is_near(1.0 / perimeter, 1.0 / F64(ticks_per_edge))
-}
-
-fn scaled(symbol: Symbol, by: F64) -> Symbol {
-  Symbol { ..symbol, x: symbol.x * by, y: symbol.y * by, size: symbol.size * by }
-}
-
-test "neither the unit nor the origin matters" (lower: GridSymbol, upper: GridSymbol) {
-  (a, b) = (lower.symbol(), upper.symbol())
-  share = hidden_share(a, b)
-  for scale in [1e-300, 0.1, 1.7e307] {
-    expect hidden_share(scaled(a, scale), scaled(b, scale)).is_near(share, 1e-8)
-  }
-
-  expect hidden_share(Symbol { ..a, x: a.x + 1e15 }, Symbol { ..b, x: b.x + 1e15 }) == share
 }
 
 // Takes a symbol's numbers as tenths, from an origin that's in tenths too. So each is rounded once,
@@ -252,14 +205,6 @@ test "a side shows if a square falls short of it by three billionths of its size
   expect hidden_share(Symbol.square(0.0, 0.0, 2.0), cover).is_near(0.75 - short / 4.0, 1e-9)
 }
 
-// Every rectangle with its sides at these places, even with no area.
-fn rectangles_on(places: [F64]) -> List<Rectangle> {
-  extents = places.flat_map(low => places.filter(high => low <= high).map(high => (low, high)))
-  extents.flat_map(x => extents.map(y => rectangle(x, y)))
-}
-
-const grid_places = [-6.0, -5.0, -3.0, 0.0, 1.0, 4.0, 5.0, 7.0]
-
 test "every label on a grid agrees with the model" {
   symbol = Symbol { shape: each(Shape.all), x: 0.0, y: 0.0, size: each(2.0, 10.0) }
   for label in rectangles_on(grid_places) {
@@ -269,11 +214,6 @@ test "every label on a grid agrees with the model" {
       point => is_in_rectangle(point, label),
     )
   }
-}
-
-fn sides_of(square: Symbol) -> Rectangle {
-  radius = square.size / 2.0
-  rectangle((square.x - radius, square.x + radius), (square.y - radius, square.y + radius))
 }
 
 test "a label hides what a square would, at decimal positions too" {
@@ -295,20 +235,6 @@ test "a small square is flush with a large label, whose sides were worked out fr
     beside = Symbol.square((F64(tenths) + 0.5) / 10.0, 0.0, F64(tenths) / 5.0)
     expect share_in(spans_under_label(small, sides_of(beside))) == 0.0
   }
-}
-
-test "a label that reaches the largest floats is measured as finely as any" {
-  most = F64.max_value()
-  label = rectangle((1.0 - 2.1e-9, most), (-most, most))
-
-  // It has a side of the square, and a tick at each end of that.
-  expect share_in(spans_under_label(Symbol.square(0.0, 0.0, 2.0), label))
-    == 0.25 + 2.0 / F64(ticks_per_edge)
-  expect share_in(spans_under_label(Symbol.circle(0.0, 0.0, 2.0), label))
-    .is_near((1.0 - 2.1e-9).acos() / (tau / 2.0), 1e-9)
-
-  far = Symbol { shape: each(Shape.all), x: 0.7 * most, y: -0.7 * most, size: 0.5 * most }
-  expect share_in(spans_under_label(far, label)) == 1.0
 }
 
 test "every frame on a grid agrees with the model" {
@@ -430,66 +356,4 @@ test "nothing shows through the seam between a small cover and a large one" {
       expect not showing.hide_all(around_seam)
     }
   }
-}
-
-// From the least float up to about a trillionth.
-fn speck_sizes() -> List<F64> {
-  var sizes: List<F64> = [least_float]
-  while sizes.last() is some(last) and last < 1e-12 { sizes.push(3.0 * last) }
-  sizes
-}
-
-test "however small a speck is, a cover has all of it inside, half on its edge and none outside" {
-  (shape, (right, up)) = (each(Shape.all), each(axes))
-  cover = Symbol { shape: each(Shape.all), x: 0.0, y: 0.0, size: each(2.0, 6.0, 1e300) }
-  for size in speck_sizes() {
-    for (reach, share) in [(0.0, 1.0), (0.25, 1.0), (0.5, 0.5), (0.75, 0.0)] {
-      speck = Symbol { shape, x: right * reach * cover.size, y: up * reach * cover.size, size }
-      expect hidden_share(speck, cover).is_near(share, 1e-9)
-      expect hidden_share(cover, speck) == 0.0
-      expect share_in(spans_under_label(speck, sides_of(cover))) == share
-      expect share_in(spans_in_frame(speck, sides_of(cover))) == share
-    }
-  }
-}
-
-test "however small a square is, it can be flush with a large one, inside or out" {
-  (right, up) = each(axes)
-  large = Symbol.square(-right, -up, 2.0)
-  for radius in speck_sizes() {
-    outside = Symbol.square(right * radius, up * radius, 2.0 * radius)
-    expect hidden_share(outside, large) == 0.0 and hidden_share(large, outside) == 0.0
-    expect hidden_share(Symbol { ..outside, x: -outside.x, y: -outside.y }, large) == 1.0
-  }
-}
-
-test "a unit of the least float works as well as any" (lower: GridSymbol, upper: GridSymbol) {
-  (a, b) = (lower.symbol(), upper.symbol())
-  speck = scaled(a, least_float)
-  expect hidden_share(speck, scaled(b, least_float)).is_near(hidden_share(a, b), 1e-8)
-
-  // The sides of this are whole numbers.
-  square = Symbol.square(b.x, b.y, 2.0 * b.size)
-  (box, small_box) = (sides_of(square), sides_of(scaled(square, least_float)))
-  expect share_in(spans_under_label(speck, small_box)) == share_in(spans_under_label(a, box))
-  expect share_in(spans_in_frame(speck, small_box)) == share_in(spans_in_frame(a, box))
-}
-
-test "a speck anywhere on an edge is half hidden, as closely as the README says" (seed: u32) {
-  var rng = random.new(seed)
-  size = 10.0.pow(12.0 * rng.float() - 6.0)
-  cover = Symbol { shape: each(Shape.all), x: rng.float() - 0.5, y: rng.float() - 0.5, size }
-  (angle, radius) = (tau * rng.float(), size / 2.0)
-  (x, y) = match cover.shape {
-    :circle => (cover.x + radius * angle.cos(), cover.y + radius * angle.sin())
-    :square => (cover.x + radius, cover.y + 0.9 * radius * angle.sin())
-  }
-
-  largest = max(max(x.abs(), y.abs()), size)
-  (part, error) = each((1e-9, 1e-6), (1e-12, 1e-3))
-  speck = Symbol { shape: each(Shape.all), x, y, size: part * largest }
-
-  // A small cover's edge curves away under the speck.
-  curve = speck.size / size
-  expect hidden_share(speck, cover).is_near(0.5, error + curve)
 }
