@@ -12,7 +12,7 @@ fn boxes_meet(a: Symbol, b: Symbol) -> Bool {
   2.0 * max((a.x - b.x).abs(), (a.y - b.y).abs()) <= a.size + b.size
 }
 
-test "it finds each remaining symbol whose box meets the given one's, once" (seed: u32, count: u8) {
+test "a search finds each remaining symbol whose box meets its own, once" (seed: u32, count: u8) {
   symbols = scattered(seed, count % 70, 12.0)
   var tree = Tree.of(symbols), remaining = List.filled_by(symbols.size, i => i)
   var rng = random.new(seed)

@@ -46,13 +46,13 @@ fn plain_depth(required: [Requirement], highlighted: [Int], symbol: Int) -> Int 
   if below.any(other => highlighted.has(other)) { 1 } else { 2 }
 }
 
-test "it agrees with the plain version, on a grid" (grid: List<GridSymbol>) {
+test "the stack agrees with the plain version, on a grid" (grid: List<GridSymbol>) {
   symbols = grid.first_items(30).map(each => each.symbol())
   chart = Chart { symbols, outline_width: each(0.0, 1.0) }
   expect layers_from_bottom(Views.of(chart), []) == plain_layers(chart, [])
 }
 
-test "it agrees with the plain version, from crowded to sparse" (seed: u32, pairs: u8) {
+test "the stack agrees with the plain version, from crowded to sparse" (seed: u32, pairs: u8) {
   var rng = random.new(seed)
   symbols = scattered(seed, 30, 15.0 * rng.float())
   required =
@@ -61,12 +61,12 @@ test "it agrees with the plain version, from crowded to sparse" (seed: u32, pair
   expect layers_from_bottom(Views.of(chart), required) == plain_layers(chart, required)
 }
 
-test "it agrees with the plain version, as a chart is drawn" (seed: u32, width: u8) {
+test "the stack agrees with the plain version, as a chart is drawn" (seed: u32, width: u8) {
   drawing = scattered_drawing(seed, 30, 1.0 + F64(width % 15))
   expect layers_from_bottom(Views.of(drawing.chart()), []) == plain_layers(drawing.chart(), [])
 }
 
-test "it agrees with the plain version, with highlights" (seed: u32, picks: u8, pairs: u8) {
+test "the stack agrees with the plain version, with highlights" (seed: u32, picks: u8, pairs: u8) {
   var rng = random.new(seed)
   drawing = scattered_drawing(seed, 30, 1.0 + 15.0 * rng.float())
   highlighted = List.filled_by(picks % 40, _ => rng.below(30))
@@ -77,7 +77,9 @@ test "it agrees with the plain version, with highlights" (seed: u32, picks: u8, 
 }
 
 // Twins and symbols that stand apart make ties, and the requirements fill the middle.
-test "it agrees with the plain version, where highlights tie with other symbols" (seed: u32) {
+test "the stack agrees with the plain version, where highlights tie with other symbols" (
+  seed: u32,
+) {
   var rng = random.new(seed)
   symbols = List.filled_by(12, _ => Symbol.circle(F64(3 * rng.below(6)), 0.0, F64(rng.below(5))))
   highlighted = List.filled_by(8, _ => rng.below(12))
@@ -92,7 +94,10 @@ test "it agrees with the plain version, where highlights tie with other symbols"
 }
 
 // Here a symbol has enough watchers for others to stand in for it.
-test "it agrees with the plain version, on a ring of growing symbols" (seed: u32, is_drawn: Bool) {
+test "the stack agrees with the plain version, on a ring of growing symbols" (
+  seed: u32,
+  is_drawn: Bool,
+) {
   var rng = random.new(seed)
   (turn, squares) = (rng.float(), rng.float().powi(4))
   ring = List.filled_by(40, i => {

@@ -23,7 +23,9 @@ test "hiding the middle of a span leaves both ends" {
   expect not showing.hide(eighths(2, 5))
 }
 
-test "it agrees with a flag for each eighth of the edge" (hidden: List<(Eighth, Eighth)>) {
+test "a set of ticks agrees with a flag for each eighth of the edge" (
+  hidden: List<(Eighth, Eighth)>,
+) {
   var showing = Showing.whole(), flags = List.filled(8, true)
   for (start, end) in hidden {
     before = flags
