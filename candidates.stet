@@ -4,8 +4,8 @@ import ./shares { Share }
 import ./spans { Showing }
 import ./tiers { Tier }
 
-// A symbol's index, and what shows of it under all the later layers.
-pub data Layer { symbol: Size, showing: Showing, share: Share }
+// A symbol's index, and what shows of it under all those that are placed after it.
+pub data Placement { symbol: Size, showing: Showing, share: Share }
 
 // Sizes are ordered as their bits are.
 data Entry { tier: Tier, share: Share, is_highlighted: Bool, size_bits: u64, symbol: Size }
@@ -80,7 +80,7 @@ pub fn Candidates.offer(edit self, symbol: Size, size: F64, take showing: Showin
 }
 
 // Of the candidates in the lowest tier, removes and returns the one with the largest share.
-pub fn Candidates.take_best(edit self) -> Layer? {
+pub fn Candidates.take_best(edit self) -> Placement? {
   claim identical(@shares, old @shares) and @tiers == old @tiers
   claim if result is some(best) {
     best.symbol < @showing.size
@@ -99,7 +99,7 @@ pub fn Candidates.take_best(edit self) -> Layer? {
 
   while @heap.pop(goes_lower) is some(entry) {
     if @showing[entry.symbol] is some(showing) and @shares[entry.symbol] == entry.share {
-      best = Layer { symbol: entry.symbol, showing, share: @shares[entry.symbol] }
+      best = Placement { symbol: entry.symbol, showing, share: @shares[entry.symbol] }
       @showing[entry.symbol] = none
       return best
     }

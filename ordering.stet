@@ -16,7 +16,7 @@
 
 part proofs/ordering
 
-import ./candidates { Candidates, Layer }
+import ./candidates { Candidates, Placement }
 import ./chart { Chart }
 import ./pile { Pile, is_clear_of }
 import ./requirements { Requirement, required_below }
@@ -42,85 +42,94 @@ type Builder {
   candidates: Candidates,
 }
 
-spec fn order_of(layers: [Layer]) -> [Int] { layers.map(layer => Int(layer.symbol)) }
+spec fn order_of(placements: [Placement]) -> [Int] {
+  placements.map(placement => Int(placement.symbol))
+}
 
-pub spec fn has_own_share(chart: Chart, layer: Layer) -> Bool {
-  identical(layer.share, share_for(chart, layer.symbol, layer.showing.ticks()))
+pub spec fn has_own_share(chart: Chart, placement: Placement) -> Bool {
+  identical(placement.share, share_for(chart, placement.symbol, placement.showing.ticks()))
 }
 
 // Returns none if no order obeys the requirements.
-pub fn layers_from_bottom(
+pub fn placements_from_bottom(
   views: Views,
   required: [Requirement],
   highlighted: [Int] = [],
-) -> List<Layer>? {
+) -> List<Placement>? {
   require required.all(pair => pair.fits(views.chart.symbols.size))
   spec chart = views.chart
-  claim if result is some(layers) { is_permitted(order_of(layers), chart.symbols.size, required) }
+  claim if result is some(placements) {
+    is_permitted(order_of(placements), chart.symbols.size, required)
+  }
+
   claim if result is none {
     every rival: List<Int> { not is_permitted(rival, chart.symbols.size, required) }
   }
 
-  claim if result is some(layers) {
-    every layer in layers {
-      has_own_share(chart, layer)
-        and no_order_beats(chart, required, highlighted, order_of(layers), layer.share)
+  claim if result is some(placements) {
+    every placement in placements {
+      has_own_share(chart, placement)
+        and no_order_beats(chart, required, highlighted, order_of(placements), placement.share)
     }
   }
 
-  claim if result is some(layers) { highlights_best(order_of(layers), required, highlighted) }
-  claim if result is some(layers) and has_no_clash(required, highlighted) {
-    every symbol in 0..chart.symbols.size { is_in_place(order_of(layers), highlighted, symbol) }
+  claim if result is some(placements) {
+    highlights_best(order_of(placements), required, highlighted)
   }
 
-  claim if result is some(layers) {
-    every level, layer in layers {
-      shows_just(chart, layer.symbol, order_of(layers)[level + 1..], layer.showing)
+  claim if result is some(placements) and has_no_clash(required, highlighted) {
+    every symbol in 0..chart.symbols.size { is_in_place(order_of(placements), highlighted, symbol) }
+  }
+
+  claim if result is some(placements) {
+    every level, placement in placements {
+      shows_just(chart, placement.symbol, order_of(placements)[level + 1..], placement.showing)
     }
   }
 
   tiers = tiers_of(views.chart.symbols.size, required, highlighted)
-  var builder = Builder.new(views, required, tiers, highlighted), layers = List<Layer>()
+  var builder = Builder.new(views, required, tiers, highlighted), placements = List<Placement>()
   for level in 0..views.chart.symbols.size {
     // Each unplaced symbol is watching all that it has to, so what it would show is up to date.
     invariant builder.is_sound() and builder.tracks_all()
-    invariant layers.size == level and builder.candidates.tiers == tiers
+    invariant placements.size == level and builder.candidates.tiers == tiers
     invariant builder.unplaced.is_present.count(flag => flag) == chart.symbols.size - level
     invariant every symbol in 0..chart.symbols.size {
-      order_of(layers).has(symbol) == not builder.unplaced.has(symbol)
+      order_of(placements).has(symbol) == not builder.unplaced.has(symbol)
     }
 
     invariant every high in 0..level {
-      every low in 0..high { order_of(layers)[low] != order_of(layers)[high] }
+      every low in 0..high { order_of(placements)[low] != order_of(placements)[high] }
     }
 
-    invariant obeys(order_of(layers), required)
+    invariant obeys(order_of(placements), required)
     invariant if can_be_met(chart, required) {
-      follows(order_of(layers), tiers)
-        and every symbol in order_of(layers) { builder.has_no_tier_below(symbol) }
+      follows(order_of(placements), tiers)
+        and every symbol in order_of(placements) { builder.has_no_tier_below(symbol) }
     }
 
-    invariant every layer in layers {
-      has_own_share(chart, layer) and no_tiered_order_beats(chart, required, tiers, layer.share)
+    invariant every placement in placements {
+      has_own_share(chart, placement)
+        and no_tiered_order_beats(chart, required, tiers, placement.share)
     }
 
-    invariant every at, layer in layers {
-      shows_under_rest(chart, layer, order_of(layers)[..at + 1])
+    invariant every at, placement in placements {
+      shows_under_rest(chart, placement, order_of(placements)[..at + 1])
     }
 
-    layer = try builder.place_next()
-    prove shows_under_rest(chart, layer, order_of(layers) + [Int(layer.symbol)])
-    layers.push(layer)
+    placement = try builder.place_next()
+    prove shows_under_rest(chart, placement, order_of(placements) + [Int(placement.symbol)])
+    placements.push(placement)
   }
 
-  proof tiers_are_best(order_of(layers), tiers, required, highlighted)
-  prove every level, layer in layers {
-    shows_just(chart, layer.symbol, order_of(layers)[level + 1..], layer.showing)
+  proof tiers_are_best(order_of(placements), tiers, required, highlighted)
+  prove every level, placement in placements {
+    shows_just(chart, placement.symbol, order_of(placements)[level + 1..], placement.showing)
   } by {
-    the_rest_are_above(chart, order_of(layers), level, layer)
+    the_rest_are_above(chart, order_of(placements), level, placement)
   }
 
-  layers
+  placements
 }
 
 fn Builder.new(
@@ -156,29 +165,29 @@ fn Builder.new(
 }
 
 // Returns none if all the unplaced symbols are waiting.
-fn Builder.place_next(edit self) -> Layer? {
+fn Builder.place_next(edit self) -> Placement? {
   proved require @is_sound() and @tracks_all() and @unplaced.is_present.has(true)
   spec chart = old @unplaced.chart
   spec required = old @required
   spec tiers = old @candidates.tiers
   claim identical(@unplaced.chart, chart) and @required == required and @candidates.tiers == tiers
-  claim if result is some(layer) {
+  claim if result is some(placement) {
     @is_sound()
       and @tracks_all()
-      and (old self).is_ready(layer.symbol)
-      and @unplaced.is_present == (old @unplaced.is_present).with_item_at(layer.symbol, false)
-      and has_own_share(chart, layer)
-      and no_tiered_order_beats(chart, required, tiers, layer.share)
-      and (not can_be_met(chart, required) or @has_no_tier_below(layer.symbol))
-      and @shows_under_unplaced(layer)
+      and (old self).is_ready(placement.symbol)
+      and @unplaced.is_present == (old @unplaced.is_present).with_item_at(placement.symbol, false)
+      and has_own_share(chart, placement)
+      and no_tiered_order_beats(chart, required, tiers, placement.share)
+      and (not can_be_met(chart, required) or @has_no_tier_below(placement.symbol))
+      and @shows_under_unplaced(placement)
   } else {
     every rival: List<Int> { not is_permitted(rival, chart.symbols.size, required) }
   }
 
-  layer = try @take_best()
-  @unplaced.remove(layer.symbol)
-  watchers = replace(edit @watchers[layer.symbol], Set<Size>())
-  stand_ins = if watchers.size >= least_crowd { @unplaced.stand_ins(layer.symbol) } else { [] }
+  placement = try @take_best()
+  @unplaced.remove(placement.symbol)
+  watchers = replace(edit @watchers[placement.symbol], Set<Size>())
+  stand_ins = if watchers.size >= least_crowd { @unplaced.stand_ins(placement.symbol) } else { [] }
 
   spec placed = @unplaced
   for watcher in watchers {
@@ -190,32 +199,32 @@ fn Builder.place_next(edit self) -> Layer? {
       if @unplaced.has(symbol) and not _rest.has(symbol) { @tracks(symbol) }
     }
 
-    invariant every symbol in 0..chart.symbols.size { @tracks_but_for(symbol, layer.symbol) }
+    invariant every symbol in 0..chart.symbols.size { @tracks_but_for(symbol, placement.symbol) }
 
-    if @unplaced.has(watcher) { @reconsider(watcher, layer.symbol, stand_ins) }
+    if @unplaced.has(watcher) { @reconsider(watcher, placement.symbol, stand_ins) }
   }
 
-  layer
+  placement
 }
 
 // Removes and returns the candidate that would really have the largest share in the lowest tier.
-fn Builder.take_best(edit self) -> Layer? {
+fn Builder.take_best(edit self) -> Placement? {
   proved require @is_sound() and @tracks_all() and @unplaced.is_present.has(true)
   spec chart = old @unplaced.chart
   spec required = old @required
   spec tiers = old @candidates.tiers
   claim identical(@unplaced, old @unplaced) and @required == required and @candidates.tiers == tiers
-  claim if result is some(layer) {
+  claim if result is some(placement) {
     @is_sound()
-      and @is_ready(layer.symbol)
-      and @candidates.showing[layer.symbol] is none
-      and has_own_share(chart, layer)
-      and no_tiered_order_beats(chart, required, tiers, layer.share)
-      and (not can_be_met(chart, required) or @has_no_tier_below(layer.symbol))
-      and @is_clear(layer.symbol, layer.showing)
-      and @watches_blockers(layer.symbol, layer.showing)
+      and @is_ready(placement.symbol)
+      and @candidates.showing[placement.symbol] is none
+      and has_own_share(chart, placement)
+      and no_tiered_order_beats(chart, required, tiers, placement.share)
+      and (not can_be_met(chart, required) or @has_no_tier_below(placement.symbol))
+      and @is_clear(placement.symbol, placement.showing)
+      and @watches_blockers(placement.symbol, placement.showing)
       and every other in 0..chart.symbols.size {
-        if other != layer.symbol and @unplaced.has(other) { @tracks(other) }
+        if other != placement.symbol and @unplaced.has(other) { @tracks(other) }
       }
   } else {
     every rival: List<Int> { not is_permitted(rival, chart.symbols.size, required) }
@@ -246,10 +255,10 @@ fn Builder.take_best(edit self) -> Layer? {
       some_candidate_matches(self, rival)
     }
 
-    layer = try @candidates.take_best()
-    prove no_tiered_order_beats(chart, required, tiers, layer.share)
-    if not @is_estimate[layer.symbol] { return layer }
-    @consider(layer.symbol)
+    placement = try @candidates.take_best()
+    prove no_tiered_order_beats(chart, required, tiers, placement.share)
+    if not @is_estimate[placement.symbol] { return placement }
+    @consider(placement.symbol)
   }
 }
 

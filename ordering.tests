@@ -7,9 +7,13 @@ import ./tests/helpers/model { Drawing }
 import ./tests/helpers/plain { measure_under }
 
 // The plain version measures every symbol again at each step.
-fn plain_layers(chart: Chart, required: [Requirement], highlighted: [Int] = []) -> List<Layer>? {
+fn plain_layers(
+  chart: Chart,
+  required: [Requirement],
+  highlighted: [Int] = [],
+) -> List<Placement>? {
   symbols = chart.symbols
-  var layers = List<Layer>(), remaining = List.filled_by(symbols.size, i => i)
+  var placements = List<Placement>(), remaining = List.filled_by(symbols.size, i => i)
   depths = remaining.map(symbol => plain_depth(required, highlighted, symbol))
   while remaining.size > 0 {
     ready = remaining.filter(
@@ -17,19 +21,19 @@ fn plain_layers(chart: Chart, required: [Requirement], highlighted: [Int] = []) 
     )
     choices = ready.map(symbol => {
       (showing, share) = measure_under(chart, symbol, remaining.filter(other => other != symbol))
-      Layer { symbol, showing, share }
+      Placement { symbol, showing, share }
     })
 
-    best = try choices.max_by(layer => {
-      symbol = layer.symbol
-      (depths[symbol], layer.share, not highlighted.has(symbol), symbols[symbol].size)
+    best = try choices.max_by(placement => {
+      symbol = placement.symbol
+      (depths[symbol], placement.share, not highlighted.has(symbol), symbols[symbol].size)
     })
 
     remaining.retain(symbol => symbol != best.symbol)
-    layers.push(best)
+    placements.push(best)
   }
 
-  layers
+  placements
 }
 
 // It's 0 for a highlighted symbol and 2 for another, but 1 if requirements force it out of place.
@@ -49,7 +53,7 @@ fn plain_depth(required: [Requirement], highlighted: [Int], symbol: Int) -> Int 
 test "the stack agrees with the plain version, on a grid" (grid: List<GridSymbol>) {
   symbols = grid.first_items(30).map(each => each.symbol())
   chart = Chart { symbols, outline_width: each(0.0, 1.0) }
-  expect layers_from_bottom(Views.of(chart), []) == plain_layers(chart, [])
+  expect placements_from_bottom(Views.of(chart), []) == plain_layers(chart, [])
 }
 
 test "the stack agrees with the plain version, from crowded to sparse" (seed: u32, pairs: u8) {
@@ -58,12 +62,12 @@ test "the stack agrees with the plain version, from crowded to sparse" (seed: u3
   required =
     List.filled_by(pairs % 20, _ => Requirement { below: rng.below(30), above: rng.below(30) })
   chart = Chart { symbols }
-  expect layers_from_bottom(Views.of(chart), required) == plain_layers(chart, required)
+  expect placements_from_bottom(Views.of(chart), required) == plain_layers(chart, required)
 }
 
 test "the stack agrees with the plain version, as a chart is drawn" (seed: u32, width: u8) {
   drawing = scattered_drawing(seed, 30, 1.0 + F64(width % 15))
-  expect layers_from_bottom(Views.of(drawing.chart()), []) == plain_layers(drawing.chart(), [])
+  expect placements_from_bottom(Views.of(drawing.chart()), []) == plain_layers(drawing.chart(), [])
 }
 
 test "the stack agrees with the plain version, with highlights" (seed: u32, picks: u8, pairs: u8) {
@@ -72,7 +76,7 @@ test "the stack agrees with the plain version, with highlights" (seed: u32, pick
   highlighted = List.filled_by(picks % 40, _ => rng.below(30))
   required =
     List.filled_by(pairs % 20, _ => Requirement { below: rng.below(30), above: rng.below(30) })
-  expect layers_from_bottom(Views.of(drawing.chart()), required, highlighted)
+  expect placements_from_bottom(Views.of(drawing.chart()), required, highlighted)
     == plain_layers(drawing.chart(), required, highlighted)
 }
 
@@ -89,7 +93,7 @@ test "the stack agrees with the plain version, where highlights tie with other s
   })
 
   chart = Chart { symbols }
-  expect layers_from_bottom(Views.of(chart), required, highlighted)
+  expect placements_from_bottom(Views.of(chart), required, highlighted)
     == plain_layers(chart, required, highlighted)
 }
 
@@ -108,5 +112,5 @@ test "the stack agrees with the plain version, on a ring of growing symbols" (
 
   drawing = Drawing { ..scattered_drawing(seed, 0, 4.0), symbols: ring }
   chart = if is_drawn { drawing.chart() } else { Chart { symbols: ring } }
-  expect layers_from_bottom(Views.of(chart), []) == plain_layers(chart, [])
+  expect placements_from_bottom(Views.of(chart), []) == plain_layers(chart, [])
 }

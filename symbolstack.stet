@@ -7,9 +7,9 @@ pub module
 
 part proofs/symbolstack
 
-import ./candidates
+import ./candidates { Placement }
 import ./chart { Chart }
-import ./ordering { layers_from_bottom }
+import ./ordering { placements_from_bottom }
 import ./pieces { pieces_of }
 import ./rectangles
 import ./requirements { find_cycle }
@@ -231,18 +231,18 @@ pub fn arrange(
   }
 
   views = Views.of(chart)
-  stacked = layers_from_bottom(views, required, highlighted) else fail :circular(
+  placements = placements_from_bottom(views, required, highlighted) else fail :circular(
     find_cycle(symbols.size, required) else panic("only a cycle rules out every order")
   )
 
-  stack = Stack { layers: stacked.map(layer => layer_of(views, layer)) }
+  stack = Stack { layers: placements.map(placed => layer_of(views, placed)) }
 
   // Each layer kept just the ticks that show in this order, so its count of them is the true one.
   spec order = stack.order()
-  prove order == stacked.map(layer => Int(layer.symbol))
-  prove every level, layer in stacked {
-    shows_just(chart, order[level], order[level + 1..], layer.showing)
-      and layer.showing.ticks() == visible_ticks(chart, order[level], order[level + 1..])
+  prove order == placements.map(placed => Int(placed.symbol))
+  prove every level, placed in placements {
+    shows_just(chart, order[level], order[level + 1..], placed.showing)
+      and placed.showing.ticks() == visible_ticks(chart, order[level], order[level + 1..])
   }
 
   prove every level, layer in stack.layers {
@@ -254,7 +254,7 @@ pub fn arrange(
   stack
 }
 
-fn layer_of(views: Views, placed: candidates.Layer) -> Layer {
+fn layer_of(views: Views, placed: Placement) -> Layer {
   claim result.index == placed.symbol
     and identical(result.symbol, views.chart.symbols[placed.symbol])
   claim identical(result.visible_share, placed.share)

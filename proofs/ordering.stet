@@ -195,29 +195,30 @@ proof fn shares_follow_ticks(chart: Chart, symbol: Int, fewer: Int, more: Int) {
   claim share_for(chart, symbol, fewer) <= share_for(chart, symbol, more)
 }
 
-// The next two say that a layer has just the ticks that the symbols still to come leave showing.
+// The next two say that a placement has just the ticks that the symbols still to come leave
+// showing.
 
-spec fn Builder.shows_under_unplaced(self, layer: Layer) -> Bool {
+spec fn Builder.shows_under_unplaced(self, placement: Placement) -> Bool {
   every tick in 0..ticks_per_edge {
-    layer.showing.has(tick)
-      == (is_exposed(@unplaced.chart, layer.symbol, tick)
+    placement.showing.has(tick)
+      == (is_exposed(@unplaced.chart, placement.symbol, tick)
         and every other in 0..@unplaced.chart.symbols.size {
-          not @is_unplaced(other) or not hides(@unplaced.chart, layer.symbol, other, tick)
+          not @is_unplaced(other) or not hides(@unplaced.chart, placement.symbol, other, tick)
         })
   }
 }
 
-spec fn shows_under_rest(chart: Chart, layer: Layer, placed: [Int]) -> Bool {
+spec fn shows_under_rest(chart: Chart, placement: Placement, placed: [Int]) -> Bool {
   every tick in 0..ticks_per_edge {
-    layer.showing.has(tick)
-      == (is_exposed(chart, layer.symbol, tick) and every other in 0..chart.symbols.size {
-        placed.has(other) or not hides(chart, layer.symbol, other, tick)
+    placement.showing.has(tick)
+      == (is_exposed(chart, placement.symbol, tick) and every other in 0..chart.symbols.size {
+        placed.has(other) or not hides(chart, placement.symbol, other, tick)
       })
   }
 }
 
-proof fn the_rest_are_above(chart: Chart, order: [Int], level: Int, layer: Layer) {
+proof fn the_rest_are_above(chart: Chart, order: [Int], level: Int, placement: Placement) {
   require has_each_once(order, chart.symbols.size), 0 <= level < order.size
-  require shows_under_rest(chart, layer, order[..level + 1])
-  claim shows_just(chart, layer.symbol, order[level + 1..], layer.showing)
+  require shows_under_rest(chart, placement, order[..level + 1])
+  claim shows_just(chart, placement.symbol, order[level + 1..], placement.showing)
 }
