@@ -3,7 +3,7 @@
 import random
 
 import ./cover { hidden_spans, spans_in_frame, spans_under_label }
-import ./spans { Showing }
+import ./spans { TickSet }
 import ./symbols { Shape }
 import ./tests/helpers/charts { rectangle }
 import ./tests/helpers/covers {
@@ -225,10 +225,10 @@ test "nothing shows of a symbol that two squares cover between them, wherever th
     rim = lower.size * 1.1.powi(power)
     inner_offset = lower.size / 2.0 - rim - inner_size / 2.0
     outer_offset = lower.size / 2.0 - rim - overlap + outer_size / 2.0
-    var showing = Showing.whole()
+    var showing = TickSet.whole()
     for (offset, size) in [(inner_offset, inner_size), (outer_offset, outer_size)] {
       cover = Symbol.square(x + right * offset, y + up * offset, size)
-      for span in hidden_spans(lower, cover) { _ = showing.hide(span) }
+      for span in hidden_spans(lower, cover) { _ = showing.remove(span) }
     }
 
     expect showing.tick_count() == 0
@@ -250,10 +250,10 @@ test "nothing shows through the seam between a small cover and a large one" {
     for (x, y, left_end) in [(1.0 - rim, 0.0, 1.0 - rim - gap), (rim, 1.0, rim)] {
       left = Symbol.square(left_end + overlap - left_size / 2.0, y, left_size)
       right = Symbol.square(x + right_size / 2.0, y, right_size)
-      var showing = Showing.whole()
-      for cover in [left, right] { _ = showing.hide_all(hidden_spans(lower, cover)) }
+      var showing = TickSet.whole()
+      for cover in [left, right] { _ = showing.remove_all(hidden_spans(lower, cover)) }
       around_seam = hidden_spans(lower, Symbol.square(x, y, 0.9 * min(smallest, 1.0)))
-      expect not showing.hide_all(around_seam)
+      expect not showing.remove_all(around_seam)
     }
   }
 }
@@ -283,10 +283,10 @@ test "no side shows between the frame's border and a cover, wherever they meet" 
     overlap = F64.epsilon() * (x.abs() + cover_size)
     cover = Symbol.square(border + direction * (cover_size / 2.0 - overlap), 0.0, cover_size)
     for framed in spans_in_frame(symbol, frame).filter(span => span.start < span.end) {
-      var unhidden = Showing.whole()
-      for span in hidden_spans(symbol, cover) { _ = unhidden.hide(span) }
+      var unhidden = TickSet.whole()
+      for span in hidden_spans(symbol, cover) { _ = unhidden.remove(span) }
       before = unhidden.tick_count()
-      _ = unhidden.hide(framed)
+      _ = unhidden.remove(framed)
 
       // The sides that cross the border may keep a tick, as each crossing is rounded by itself.
       expect before - unhidden.tick_count() <= 1

@@ -1,18 +1,18 @@
 // The symbols that could go next, each with the most that could show of it there.
 
 import ./shares { Share }
-import ./spans { Showing }
+import ./spans { TickSet }
 import ./tiers { Tier }
 
 // A symbol's index, and what shows of it under all those that are placed after it.
-pub data Placement { symbol: Size, showing: Showing, share: Share }
+pub data Placement { symbol: Size, showing: TickSet, share: Share }
 
 // Sizes are ordered as their bits are.
 data Entry { tier: Tier, share: Share, is_highlighted: Bool, size_bits: u64, symbol: Size }
 
 // The heap also has entries that are out of date, which are skipped when they come up.
 pub type Candidates {
-  pub readonly showing: List<Showing?>,
+  pub readonly showing: List<TickSet?>,
   pub readonly shares: List<Share>,
   pub readonly tiers: List<Tier>,
   is_highlighted: List<Bool>,
@@ -58,7 +58,7 @@ pub fn Candidates.new(take tiers: List<Tier>, highlighted: [Int]) -> Candidates 
 }
 
 // Adds a symbol, or updates one that's already a candidate. Its size only breaks ties.
-pub fn Candidates.offer(edit self, symbol: Size, size: F64, take showing: Showing, share: Share) {
+pub fn Candidates.offer(edit self, symbol: Size, size: F64, take showing: TickSet, share: Share) {
   require symbol < @showing.size
   claim @showing == (old @showing).with_item_at(symbol, some(old showing))
   claim identical(@shares, (old @shares).with_item_at(symbol, share)) and @tiers == old @tiers

@@ -2,7 +2,7 @@ test "however often the shares change, the heap stays small and the best comes f
   var candidates = Candidates.new(List.filled(10, Tier.back), [])
   for round in 0..1000 {
     for symbol in 0..10 {
-      candidates.offer(symbol, 1.0, Showing.whole(), F64(round + symbol) / 2000.0)
+      candidates.offer(symbol, 1.0, TickSet.whole(), F64(round + symbol) / 2000.0)
       expect candidates.heap.size <= 20
     }
   }

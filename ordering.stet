@@ -24,7 +24,7 @@ import ./rules {
   has_each_once, has_no_clash, hides, highlights_best, is_exposed, is_in_place, is_permitted,
   is_visible, no_order_beats, obeys, share_for, shows_at_most, shows_just, visible_ticks,
 }
-import ./spans { Showing, ticks_per_edge }
+import ./spans { TickSet, ticks_per_edge }
 import ./tiers { Tier, are_true_tiers, can_obey, follows, rank, tiers_are_best, tiers_of }
 import ./views { Views }
 

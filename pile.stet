@@ -5,7 +5,7 @@ import ./chart { Chart }
 import ./cover { hidden_spans }
 import ./nearby { Tree }
 import ./rules { hides }
-import ./spans { Showing, ticks_per_edge }
+import ./spans { TickSet, ticks_per_edge }
 
 // The search only gives them roughly nearest first, so it takes a few to have one on each side.
 const most_stand_ins = 4
@@ -35,7 +35,7 @@ pub fn Pile.remove(edit self, symbol: Size) {
 }
 
 // Whether the upper symbol hides none of these ticks of the lower one.
-pub spec fn is_clear_of(chart: Chart, lower: Int, upper: Int, showing: Showing) -> Bool {
+pub spec fn is_clear_of(chart: Chart, lower: Int, upper: Int, showing: TickSet) -> Bool {
   every tick in 0..ticks_per_edge {
     if showing.has(tick) { not hides(chart, lower, upper, tick) }
   }
@@ -43,7 +43,7 @@ pub spec fn is_clear_of(chart: Chart, lower: Int, upper: Int, showing: Showing) 
 
 // Returns what would show of a symbol under all the others, and its blockers: some of those others,
 // which are enough to hide the rest of what it would show on top.
-pub fn Pile.measure_at_bottom(self, symbol: Size, take on_top: Showing) -> (Showing, List<Size>) {
+pub fn Pile.measure_at_bottom(self, symbol: Size, take on_top: TickSet) -> (TickSet, List<Size>) {
   claim every blocker in result.1 { blocker != symbol and @has(blocker) }
   claim every tick in 0..ticks_per_edge {
     result.0.has(tick)
@@ -101,8 +101,8 @@ pub fn Pile.estimate_without(
   symbol: Size,
   gone: Size,
   stand_ins: [Size],
-  showing: Showing,
-) -> (Showing, List<Size>) {
+  showing: TickSet,
+) -> (TickSet, List<Size>) {
   claim every blocker in result.1 { blocker != symbol and stand_ins.has(blocker) }
   claim every tick in 0..ticks_per_edge {
     result.0.has(tick)
@@ -110,9 +110,9 @@ pub fn Pile.estimate_without(
         and every blocker in result.1 { not hides(@chart, symbol, blocker, tick) })
   }
 
-  var hidden = showing.inverse()
+  var hidden = showing.complement()
   _ = hide_under(@chart, symbol, gone, edit hidden)
-  var estimate = hidden.inverse(), blockers = List<Size>()
+  var estimate = hidden.complement(), blockers = List<Size>()
   for other in stand_ins {
     if other != symbol and hide_under(@chart, symbol, other, edit estimate) { blockers.push(other) }
   }
@@ -121,12 +121,12 @@ pub fn Pile.estimate_without(
 }
 
 // Returns whether the upper symbol hid anything that was showing.
-fn hide_under(chart: Chart, lower: Size, upper: Size, edit showing: Showing) -> Bool {
+fn hide_under(chart: Chart, lower: Size, upper: Size, edit showing: TickSet) -> Bool {
   claim every tick in 0..ticks_per_edge {
     showing.has(tick) == ((old showing).has(tick) and not hides(chart, lower, upper, tick))
   }
 
   claim result or showing == old showing
 
-  showing.hide_all(hidden_spans(chart.symbols[lower], chart.cover(upper)))
+  showing.remove_all(hidden_spans(chart.symbols[lower], chart.cover(upper)))
 }

@@ -6,7 +6,7 @@ import ./chart { Chart }
 import ./cover { hidden_spans, spans_in_frame, spans_under_label }
 import ./rectangles { Rectangle }
 import ./requirements { Requirement }
-import ./spans { Showing, any_has, ticks_per_edge }
+import ./spans { TickSet, any_has, ticks_per_edge }
 
 pub spec fn has_each_once(order: [Int], symbol_count: Int) -> Bool {
   order.size == symbol_count
@@ -106,7 +106,7 @@ pub spec fn is_visible(chart: Chart, symbol: Int, above: [Int], tick: Int) -> Bo
 }
 
 // Whether these are the very ticks of a symbol that are visible under these others.
-pub spec fn shows_just(chart: Chart, symbol: Int, above: [Int], showing: Showing) -> Bool {
+pub spec fn shows_just(chart: Chart, symbol: Int, above: [Int], showing: TickSet) -> Bool {
   every tick in 0..ticks_per_edge { showing.has(tick) == is_visible(chart, symbol, above, tick) }
 }
 

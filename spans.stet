@@ -1,4 +1,4 @@
-// Keeps track of which parts of one symbol's edge are showing.
+// Sets of ticks, which say what part of one symbol's edge is showing, hidden or in the frame.
 //
 // An edge of any shape or size is divided into the same number of ticks. Each crossing is rounded
 // to a tick once, and all the rest is exact, so shares can be compared with no tolerance, and
@@ -29,41 +29,41 @@ spec fn are_separate(spans: [Span]) -> Bool {
   }
 }
 
-pub type Showing { pub readonly spans: List<Span> }
+pub type TickSet { pub readonly spans: List<Span> }
   claim are_separate(@spans)
 
-pub spec fn Showing.has(self, tick: Int) -> Bool { any_has(@spans, tick) }
+pub spec fn TickSet.has(self, tick: Int) -> Bool { any_has(@spans, tick) }
 
-pub fn Showing.whole() -> Showing {
+pub fn TickSet.whole() -> TickSet {
   claim every tick in 0..ticks_per_edge { result.has(tick) }
 
-  Showing { spans: [whole_span] }
+  TickSet { spans: [whole_span] }
 }
 
-pub spec fn Showing.ticks(self) -> Int { range_list(0, ticks_per_edge).count(tick => @has(tick)) }
+pub spec fn TickSet.ticks(self) -> Int { range_list(0, ticks_per_edge).count(tick => @has(tick)) }
 
-pub fn Showing.tick_count(self) -> Int {
+pub fn TickSet.tick_count(self) -> Int {
   claim result == @ticks()
 
   proof lengths_count_ticks(@spans, ticks_per_edge)
   @spans.sum(span => span.end - span.start)
 }
 
-// Returns whether any of the span was showing.
-pub fn Showing.hide(edit self, hidden: Span) -> Bool {
+// Returns whether the set had any of the span.
+pub fn TickSet.remove(edit self, removed: Span) -> Bool {
   claim every tick in 0..ticks_per_edge {
-    @has(tick) == ((old self).has(tick) and not hidden.has(tick))
+    @has(tick) == ((old self).has(tick) and not removed.has(tick))
   }
 
   claim result or self == old self
 
-  if hidden.start >= hidden.end { return false }
-  first = @spans.partition_point(span => span.end <= hidden.start)
-  past = @spans.partition_point(span => span.start < hidden.end)
+  if removed.start >= removed.end { return false }
+  first = @spans.partition_point(span => span.end <= removed.start)
+  past = @spans.partition_point(span => span.start < removed.end)
   if first == past { return false }
 
-  head = Span { start: @spans[first].start, end: hidden.start }
-  tail = Span { start: hidden.end, end: @spans[past - 1].end }
+  head = Span { start: @spans[first].start, end: removed.start }
+  tail = Span { start: removed.end, end: @spans[past - 1].end }
   spec (earlier, met, later) = (@spans[..first], @spans[first..past], @spans[past..])
   prove @spans == earlier + met + later
   prove every tick in 0..ticks_per_edge {
@@ -73,11 +73,11 @@ pub fn Showing.hide(edit self, hidden: Span) -> Bool {
   }
 
   prove every tick in 0..ticks_per_edge {
-    if hidden.has(tick) { not any_has(earlier, tick) and not any_has(later, tick) }
+    if removed.has(tick) { not any_has(earlier, tick) and not any_has(later, tick) }
   }
 
   prove every tick in 0..ticks_per_edge {
-    (head.has(tick) or tail.has(tick)) == (any_has(met, tick) and not hidden.has(tick))
+    (head.has(tick) or tail.has(tick)) == (any_has(met, tick) and not removed.has(tick))
   }
 
   @spans.remove_range(first, past)
@@ -99,30 +99,30 @@ pub fn Showing.hide(edit self, hidden: Span) -> Bool {
   true
 }
 
-// Returns whether any of the spans was showing.
-pub fn Showing.hide_all(edit self, hidden: [Span]) -> Bool {
+// Returns whether the set had any of the spans.
+pub fn TickSet.remove_all(edit self, removed: [Span]) -> Bool {
   claim every tick in 0..ticks_per_edge {
-    @has(tick) == ((old self).has(tick) and not any_has(hidden, tick))
+    @has(tick) == ((old self).has(tick) and not any_has(removed, tick))
   }
 
   claim result or self == old self
 
-  var hides_more = false
-  for span in hidden {
-    if @hide(span) { hides_more = true }
+  var has_changed = false
+  for span in removed {
+    if @remove(span) { has_changed = true }
   }
 
-  hides_more
+  has_changed
 }
 
-pub fn Showing.inverse(self) -> Showing {
+pub fn TickSet.complement(self) -> TickSet {
   claim every tick in 0..ticks_per_edge { result.has(tick) == not @has(tick) }
 
-  Showing { spans: @gaps() }
+  TickSet { spans: @gaps() }
 }
 
-// The spans that aren't showing, in order.
-pub fn Showing.gaps(self) -> List<Span> {
+// The spans that aren't in the set, in order.
+pub fn TickSet.gaps(self) -> List<Span> {
   claim are_separate(result)
   claim every tick in 0..ticks_per_edge { any_has(result, tick) == not @has(tick) }
 

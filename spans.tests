@@ -15,23 +15,23 @@ fn runs_of(wanted: Bool, flags: [Bool]) -> List<Span> {
   runs
 }
 
-test "hiding the middle of a span leaves both ends" {
-  var showing = Showing.whole()
-  expect showing.hide(eighths(2, 5))
-  expect showing.spans == [eighths(0, 2), eighths(5, 8)]
-  expect showing.gaps() == [eighths(2, 5)]
-  expect not showing.hide(eighths(2, 5))
+test "removing the middle of a span leaves both ends" {
+  var ticks = TickSet.whole()
+  expect ticks.remove(eighths(2, 5))
+  expect ticks.spans == [eighths(0, 2), eighths(5, 8)]
+  expect ticks.gaps() == [eighths(2, 5)]
+  expect not ticks.remove(eighths(2, 5))
 }
 
 test "a set of ticks agrees with a flag for each eighth of the edge" (
-  hidden: List<(Eighth, Eighth)>,
+  removed: List<(Eighth, Eighth)>,
 ) {
-  var showing = Showing.whole(), flags = List.filled(8, true)
-  for (start, end) in hidden {
+  var ticks = TickSet.whole(), flags = List.filled(8, true)
+  for (start, end) in removed {
     before = flags
     for at in start..end { flags[at] = false }
-    expect showing.hide(eighths(start, end)) == (flags != before)
-    expect showing.spans == runs_of(true, flags) and showing.gaps() == runs_of(false, flags)
-    expect showing.tick_count() == flags.count(flag => flag) * eighth
+    expect ticks.remove(eighths(start, end)) == (flags != before)
+    expect ticks.spans == runs_of(true, flags) and ticks.gaps() == runs_of(false, flags)
+    expect ticks.tick_count() == flags.count(flag => flag) * eighth
   }
 }

@@ -17,7 +17,7 @@ import ./rules {
   framed_ticks, has_no_clash, highlights_best, is_in_frame, is_in_place, is_permitted,
   no_order_beats, share_shown, share_under, shows_just, visible_ticks,
 }
-import ./spans { Showing, ticks_per_edge }
+import ./spans { TickSet, ticks_per_edge }
 import ./symbols as shapes
 import ./views { Views }
 
@@ -207,7 +207,7 @@ pub fn arrange(
   // The pieces are made from just the ticks that show, that are hidden and that are cropped.
   claim if succeeds {
     every level, layer in result.layers {
-      any showing: Showing {
+      any showing: TickSet {
         shows_just(drawn, layer.index, result.order()[level + 1..], showing)
           and has_pieces_of(drawn, layer, showing)
       }
@@ -262,9 +262,9 @@ fn layer_of(views: Views, placed: Placement) -> Layer {
   claim has_pieces_of(views.chart, result, placed.showing)
 
   index = placed.symbol
-  (symbol, cropped) = (views.chart.symbols[index], views.in_frame(index).inverse())
-  var hidden = placed.showing.inverse()
-  _ = hidden.hide_all(cropped.spans)
+  (symbol, cropped) = (views.chart.symbols[index], views.in_frame(index).complement())
+  var hidden = placed.showing.complement()
+  _ = hidden.remove_all(cropped.spans)
   Layer {
     index,
     symbol,
@@ -284,20 +284,20 @@ spec fn has_view_of(chart: Chart, layer: Layer) -> Bool {
 
 // Whether these ticks make the visible pieces, the rest of those in the frame make the hidden ones,
 // and those outside it make the cropped ones.
-spec fn has_pieces_of(chart: Chart, layer: Layer, visible: Showing) -> Bool {
+spec fn has_pieces_of(chart: Chart, layer: Layer, visible: TickSet) -> Bool {
   are_made_from(layer.visible, layer.symbol, visible)
-    and (any hidden: Showing {
+    and (any hidden: TickSet {
       are_made_from(layer.hidden, layer.symbol, hidden) and every tick in 0..ticks_per_edge {
         hidden.has(tick) == (is_in_frame(chart, layer.index, tick) and not visible.has(tick))
       }
     })
-    and any cropped: Showing {
+    and any cropped: TickSet {
       are_made_from(layer.cropped, layer.symbol, cropped) and every tick in 0..ticks_per_edge {
         cropped.has(tick) == not is_in_frame(chart, layer.index, tick)
       }
     }
 }
 
-spec fn are_made_from(list: [Piece], symbol: Symbol, ticks: Showing) -> Bool {
+spec fn are_made_from(list: [Piece], symbol: Symbol, ticks: TickSet) -> Bool {
   pieces_of(symbol, ticks.spans) returns _ and identical(list, pieces_of(symbol, ticks.spans))
 }

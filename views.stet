@@ -10,21 +10,21 @@ import ./nearby { Tree }
 import ./rectangles { Rectangle }
 import ./rules { framed_ticks, is_exposed, is_in_frame, label_hides, share_for }
 import ./shares { Share, share_of }
-import ./spans { Showing, Tick, ticks_per_edge }
+import ./spans { Tick, TickSet, ticks_per_edge }
 
 // Both lists have an item for each symbol, but `framed` is left empty if there's no frame, and
 // `exposed` if there are no labels. So a plain chart pays nothing for them.
-pub type Views { pub readonly chart: Chart, framed: List<Showing>, exposed: List<Showing> }
+pub type Views { pub readonly chart: Chart, framed: List<TickSet>, exposed: List<TickSet> }
   claim @framed.size == if @chart.frame is none { 0 } else { @chart.symbols.size }
   claim @exposed.size == if @chart.labels.is_empty() { 0 } else { @chart.symbols.size }
-  claim every symbol, showing in @framed { is_just_the_framed(@chart, symbol, showing) }
+  claim every symbol, ticks in @framed { is_just_the_framed(@chart, symbol, ticks) }
   claim every symbol, showing in @exposed { is_just_the_exposed(@chart, symbol, showing) }
 
-pub spec fn is_just_the_framed(chart: Chart, symbol: Int, showing: Showing) -> Bool {
-  every tick in 0..ticks_per_edge { showing.has(tick) == is_in_frame(chart, symbol, tick) }
+pub spec fn is_just_the_framed(chart: Chart, symbol: Int, ticks: TickSet) -> Bool {
+  every tick in 0..ticks_per_edge { ticks.has(tick) == is_in_frame(chart, symbol, tick) }
 }
 
-pub spec fn is_just_the_exposed(chart: Chart, symbol: Int, showing: Showing) -> Bool {
+pub spec fn is_just_the_exposed(chart: Chart, symbol: Int, showing: TickSet) -> Bool {
   every tick in 0..ticks_per_edge { showing.has(tick) == is_exposed(chart, symbol, tick) }
 }
 
@@ -39,7 +39,7 @@ pub fn Views.of(chart: Chart) -> Views {
   Views { chart, framed, exposed: if chart.labels.is_empty() { [] } else { exposed_parts(chart) } }
 }
 
-fn exposed_parts(chart: Chart) -> List<Showing> {
+fn exposed_parts(chart: Chart) -> List<TickSet> {
   claim result.size == chart.symbols.size
   claim every symbol, showing in result { is_just_the_exposed(chart, symbol, showing) }
 
@@ -69,7 +69,7 @@ fn exposed_parts(chart: Chart) -> List<Showing> {
         }
       }
 
-      _ = exposed[symbol].hide_all(spans_under_label(chart.symbols[symbol], label))
+      _ = exposed[symbol].remove_all(spans_under_label(chart.symbols[symbol], label))
 
       // Otherwise a heap of large labels would each be tried on every symbol.
       if exposed[symbol].spans.is_empty() { tree.remove(symbol) }
@@ -79,19 +79,19 @@ fn exposed_parts(chart: Chart) -> List<Showing> {
   exposed
 }
 
-fn framed_part(chart: Chart, symbol: Size) -> Showing {
+fn framed_part(chart: Chart, symbol: Size) -> TickSet {
   claim is_just_the_framed(chart, symbol, result)
 
-  frame = chart.frame else return Showing.whole()
-  var cropped = Showing.whole()
-  _ = cropped.hide_all(spans_in_frame(chart.symbols[symbol], frame))
-  cropped.inverse()
+  frame = chart.frame else return TickSet.whole()
+  var cropped = TickSet.whole()
+  _ = cropped.remove_all(spans_in_frame(chart.symbols[symbol], frame))
+  cropped.complement()
 }
 
-pub fn Views.in_frame(self, symbol: Size) -> Showing {
+pub fn Views.in_frame(self, symbol: Size) -> TickSet {
   claim is_just_the_framed(@chart, symbol, result)
 
-  if @chart.frame is none { Showing.whole() } else { @framed[symbol] }
+  if @chart.frame is none { TickSet.whole() } else { @framed[symbol] }
 }
 
 pub fn Views.ticks_in_frame(self, symbol: Size) -> Tick {
@@ -101,13 +101,13 @@ pub fn Views.ticks_in_frame(self, symbol: Size) -> Tick {
 }
 
 // What would show of a symbol on top of all the others.
-pub fn Views.on_top(self, symbol: Size) -> Showing {
+pub fn Views.on_top(self, symbol: Size) -> TickSet {
   claim is_just_the_exposed(@chart, symbol, result)
 
   if @chart.labels.is_empty() { @in_frame(symbol) } else { @exposed[symbol] }
 }
 
-pub fn Views.share(self, symbol: Size, showing: Showing) -> Share {
+pub fn Views.share(self, symbol: Size, showing: TickSet) -> Share {
   claim identical(result, share_for(@chart, symbol, showing.ticks()))
 
   share_of(showing.tick_count(), @ticks_in_frame(symbol))

@@ -70,7 +70,7 @@ spec fn Builder.is_sound(self) -> Bool {
     }
 }
 
-spec fn Builder.is_clear(self, symbol: Int, showing: Showing) -> Bool {
+spec fn Builder.is_clear(self, symbol: Int, showing: TickSet) -> Bool {
   (every tick in 0..ticks_per_edge {
     if showing.has(tick) { is_exposed(@unplaced.chart, symbol, tick) }
   })
@@ -91,7 +91,7 @@ spec fn Builder.watches_blocker(self, symbol: Size, tick: Int) -> Bool {
   }
 }
 
-spec fn Builder.watches_blockers(self, symbol: Size, showing: Showing) -> Bool {
+spec fn Builder.watches_blockers(self, symbol: Size, showing: TickSet) -> Bool {
   every tick in 0..ticks_per_edge {
     showing.has(tick)
       or not is_exposed(@unplaced.chart, symbol, tick)

@@ -5,25 +5,25 @@
 // of those compare them with points.
 import /chart { Chart }
 import /cover { hidden_spans, spans_in_frame, spans_under_label }
-import /spans { Showing, ticks_per_edge }
+import /spans { TickSet, ticks_per_edge }
 import ./model { with_outline }
 
 // Returns what shows of a symbol under these others, and its share.
-pub fn measure_under(chart: Chart, symbol: Int, above: [Int]) -> (Showing, F64) {
-  var showing = Showing.whole()
+pub fn measure_under(chart: Chart, symbol: Int, above: [Int]) -> (TickSet, F64) {
+  var showing = TickSet.whole()
   if chart.frame is some(frame) {
-    for span in spans_in_frame(chart.symbols[symbol], frame) { _ = showing.hide(span) }
-    showing = showing.inverse()
+    for span in spans_in_frame(chart.symbols[symbol], frame) { _ = showing.remove(span) }
+    showing = showing.complement()
   }
 
   in_frame = F64(showing.tick_count())
   for label in chart.labels {
-    for span in spans_under_label(chart.symbols[symbol], label) { _ = showing.hide(span) }
+    for span in spans_under_label(chart.symbols[symbol], label) { _ = showing.remove(span) }
   }
 
   for other in above {
     cover = with_outline(chart.symbols[other], chart.outline_width)
-    for span in hidden_spans(chart.symbols[symbol], cover) { _ = showing.hide(span) }
+    for span in hidden_spans(chart.symbols[symbol], cover) { _ = showing.remove(span) }
   }
 
   is_out_of_view = in_frame / F64(ticks_per_edge) < 1e-6
