@@ -110,9 +110,8 @@ pub fn Pile.estimate_without(
         and every blocker in result.1 { not hides(@chart, symbol, blocker, tick) })
   }
 
-  var hidden = showing.complement()
-  _ = hide_under(@chart, symbol, gone, edit hidden)
-  var estimate = hidden.complement(), blockers = List<Size>()
+  uncovered = hidden_spans(@chart.symbols[symbol], @chart.cover(gone))
+  var estimate = showing.union(uncovered), blockers = List<Size>()
   for other in stand_ins {
     if other != symbol and hide_under(@chart, symbol, other, edit estimate) { blockers.push(other) }
   }

@@ -40,6 +40,13 @@ pub fn TickSet.whole() -> TickSet {
   TickSet { spans: [whole_span] }
 }
 
+// The spans may be empty, overlap and come in any order.
+pub fn TickSet.of(spans: [Span]) -> TickSet {
+  claim every tick in 0..ticks_per_edge { result.has(tick) == any_has(spans, tick) }
+
+  TickSet { spans: [] }.union(spans)
+}
+
 pub spec fn TickSet.ticks(self) -> Int { range_list(0, ticks_per_edge).count(tick => @has(tick)) }
 
 pub fn TickSet.tick_count(self) -> Int {
@@ -113,6 +120,15 @@ pub fn TickSet.remove_all(edit self, removed: [Span]) -> Bool {
   }
 
   has_changed
+}
+
+pub fn TickSet.union(self, added: [Span]) -> TickSet {
+  claim every tick in 0..ticks_per_edge { result.has(tick) == (@has(tick) or any_has(added, tick)) }
+
+  // Adding to a set is removing from its complement. So only `remove` has to cut and splice spans.
+  var rest = @complement()
+  _ = rest.remove_all(added)
+  rest.complement()
 }
 
 pub fn TickSet.complement(self) -> TickSet {

@@ -35,3 +35,13 @@ test "a set of ticks agrees with a flag for each eighth of the edge" (
     expect ticks.tick_count() == flags.count(flag => flag) * eighth
   }
 }
+
+test "a union has the ticks of both sides" (
+  first: List<(Eighth, Eighth)>,
+  second: List<(Eighth, Eighth)>,
+) {
+  ticks = TickSet.of(first.map(((start, end)) => eighths(start, end)))
+  added = second.map(((start, end)) => eighths(start, end))
+  flags = List.filled_by(8, at => (first + second).any(((start, end)) => start <= at < end))
+  expect ticks.union(added).spans == runs_of(true, flags)
+}

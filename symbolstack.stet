@@ -262,9 +262,10 @@ fn layer_of(views: Views, placed: Placement) -> Layer {
   claim has_pieces_of(views.chart, result, placed.showing)
 
   index = placed.symbol
-  (symbol, cropped) = (views.chart.symbols[index], views.in_frame(index).complement())
-  var hidden = placed.showing.complement()
-  _ = hidden.remove_all(cropped.spans)
+  (symbol, in_frame) = (views.chart.symbols[index], views.in_frame(index))
+  cropped = in_frame.complement()
+  var hidden = in_frame
+  _ = hidden.remove_all(placed.showing.spans)
   Layer {
     index,
     symbol,

@@ -83,9 +83,7 @@ fn framed_part(chart: Chart, symbol: Size) -> TickSet {
   claim is_just_the_framed(chart, symbol, result)
 
   frame = chart.frame else return TickSet.whole()
-  var cropped = TickSet.whole()
-  _ = cropped.remove_all(spans_in_frame(chart.symbols[symbol], frame))
-  cropped.complement()
+  TickSet.of(spans_in_frame(chart.symbols[symbol], frame))
 }
 
 pub fn Views.in_frame(self, symbol: Size) -> TickSet {
