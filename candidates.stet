@@ -63,7 +63,8 @@ pub fn Candidates.offer(edit self, symbol: Size, size: F64, take showing: TickSe
   claim @showing == (old @showing).with_item_at(symbol, some(old showing))
   claim identical(@shares, (old @shares).with_item_at(symbol, share)) and @tiers == old @tiers
 
-  if not @would_have(symbol, share) {
+  // Otherwise the heap already has an entry that will do.
+  if not @is_candidate_with_share(symbol, share) {
     (tier, is_highlighted) = (@tiers[symbol], @is_highlighted[symbol])
     entry = Entry { tier, share, is_highlighted, size_bits: size.abs().bits(), symbol }
     @heap.push(entry, goes_lower)
@@ -108,6 +109,6 @@ pub fn Candidates.take_best(edit self) -> Placement? {
   none
 }
 
-fn Candidates.would_have(self, symbol: Size, share: Share) -> Bool {
+fn Candidates.is_candidate_with_share(self, symbol: Size, share: Share) -> Bool {
   @showing[symbol] is not none and @shares[symbol] == share
 }

@@ -262,6 +262,7 @@ fn Builder.take_best(edit self) -> Placement? {
   }
 }
 
+// Brings a symbol up to date, once one that it was watching has been placed.
 fn Builder.reconsider(edit self, symbol: Size, placed: Size, stand_ins: [Size]) {
   proved require every other in stand_ins { @unplaced.has(other) }
   proved require @is_sound() and @unplaced.has(symbol) and @tracks_but_for(symbol, placed)
@@ -278,15 +279,13 @@ fn Builder.reconsider(edit self, symbol: Size, placed: Size, stand_ins: [Size]) 
 
   if @candidates.showing[symbol] is some(showing) {
     (estimate, blockers) = @unplaced.estimate_without(symbol, placed, stand_ins, showing)
-    add_watcher(edit @watchers, symbol, blockers)
-    share = @views.share(symbol, estimate)
-    @candidates.offer(symbol, @unplaced.chart.symbols[symbol].size, estimate, share)
-    @is_estimate[symbol] = true
+    @offer(symbol, estimate, blockers, is_estimate: true)
   } else {
     @consider(symbol)
   }
 }
 
+// Measures a symbol afresh and makes it a candidate, unless it has to wait for another.
 fn Builder.consider(edit self, symbol: Size) {
   proved require @is_sound() and @unplaced.has(symbol)
   claim identical(@unplaced, old @unplaced) and @required == old @required
@@ -308,10 +307,21 @@ fn Builder.consider(edit self, symbol: Size) {
   }
 
   (showing, blockers) = @unplaced.measure_at_bottom(symbol, @views.on_top(symbol))
+  @offer(symbol, showing, blockers, is_estimate: false)
+}
+
+// Makes a symbol a candidate that would show this much, and has it watch those that hide the rest.
+fn Builder.offer(
+  edit self,
+  symbol: Size,
+  take showing: TickSet,
+  blockers: [Size],
+  is_estimate: Bool,
+) {
   add_watcher(edit @watchers, symbol, blockers)
   share = @views.share(symbol, showing)
   @candidates.offer(symbol, @unplaced.chart.symbols[symbol].size, showing, share)
-  @is_estimate[symbol] = false
+  @is_estimate[symbol] = is_estimate
 }
 
 // Drops the placed symbols that it passes, so that none is looked at twice.
