@@ -2,7 +2,7 @@
 
 import ./shares { Share }
 import ./spans { TickSet }
-import ./tiers { Tier }
+import ./tiers { Standing, Tier }
 
 // A symbol's index, and what shows of it under all those that are placed after it.
 pub data Placement { symbol: Size, showing: TickSet, share: Share }
@@ -14,16 +14,15 @@ data Entry { tier: Tier, share: Share, is_highlighted: Bool, size_bits: u64, sym
 pub type Candidates {
   pub readonly showing: List<TickSet?>,
   pub readonly shares: List<Share>,
-  pub readonly tiers: List<Tier>,
-  is_highlighted: List<Bool>,
+  pub readonly standings: List<Standing>,
   heap: Heap<Entry>,
   // When the heap grows past this size, the entries that are out of date are swept out.
   heap_limit: Int,
 }
-  claim @shares.size == @showing.size and @tiers.size == @showing.size
+  claim @shares.size == @showing.size and @standings.size == @showing.size
   claim is_heap(@heap.items(), goes_lower)
   claim every entry in @heap.items() {
-    entry.symbol < @showing.size and entry.tier == @tiers[entry.symbol]
+    entry.symbol < @showing.size and entry.tier == @standings[entry.symbol].tier
   }
   claim every symbol, item in @showing {
     if item is not none { has_entry(@heap.items(), symbol, @shares[symbol]) }
@@ -41,18 +40,14 @@ fn goes_lower(a: Entry, b: Entry) -> Bool {
   a.symbol < b.symbol
 }
 
-// Highlights only break ties here, since the tiers do the rest.
-pub fn Candidates.new(take tiers: List<Tier>, highlighted: [Int]) -> Candidates {
-  claim result.tiers == old tiers and every item in result.showing { item is none }
+pub fn Candidates.new(take standings: List<Standing>) -> Candidates {
+  claim result.standings == old standings and every item in result.showing { item is none }
 
-  var is_highlighted = List.filled(tiers.size, false)
-  for symbol in highlighted { is_highlighted[symbol] = true }
   Candidates {
-    showing: List.filled(tiers.size, none),
-    shares: List.filled(tiers.size, 0.0),
-    heap_limit: 2 * tiers.size,
-    tiers,
-    is_highlighted,
+    showing: List.filled(standings.size, none),
+    shares: List.filled(standings.size, 0.0),
+    heap_limit: 2 * standings.size,
+    standings,
     heap: Heap(),
   }
 }
@@ -61,11 +56,12 @@ pub fn Candidates.new(take tiers: List<Tier>, highlighted: [Int]) -> Candidates 
 pub fn Candidates.offer(edit self, symbol: Size, size: F64, take showing: TickSet, share: Share) {
   require symbol < @showing.size
   claim @showing == (old @showing).with_item_at(symbol, some(old showing))
-  claim identical(@shares, (old @shares).with_item_at(symbol, share)) and @tiers == old @tiers
+  claim identical(@shares, (old @shares).with_item_at(symbol, share))
+    and @standings == old @standings
 
   // Otherwise the heap already has an entry that will do.
   if not @is_candidate_with_share(symbol, share) {
-    (tier, is_highlighted) = (@tiers[symbol], @is_highlighted[symbol])
+    (tier, is_highlighted) = (@standings[symbol].tier, @standings[symbol].is_highlighted)
     entry = Entry { tier, share, is_highlighted, size_bits: size.abs().bits(), symbol }
     @heap.push(entry, goes_lower)
   }
@@ -82,7 +78,7 @@ pub fn Candidates.offer(edit self, symbol: Size, size: F64, take showing: TickSe
 
 // Of the candidates in the lowest tier, removes and returns the one with the largest share.
 pub fn Candidates.take_best(edit self) -> Placement? {
-  claim identical(@shares, old @shares) and @tiers == old @tiers
+  claim identical(@shares, old @shares) and @standings == old @standings
   claim if result is some(best) {
     best.symbol < @showing.size
       and (old @showing)[best.symbol] == some(best.showing)
@@ -93,8 +89,8 @@ pub fn Candidates.take_best(edit self) -> Placement? {
   claim every other, item in old @showing {
     if item is not none {
       result is some(best)
-        and Int(@tiers[best.symbol]) <= Int(@tiers[other])
-        and (@tiers[other] != @tiers[best.symbol] or @shares[other] <= best.share)
+        and Int(@standings[best.symbol].tier) <= Int(@standings[other].tier)
+        and (@standings[other].tier != @standings[best.symbol].tier or @shares[other] <= best.share)
     }
   }
 

@@ -1,5 +1,5 @@
 test "however often the shares change, the heap stays small and the best comes first" {
-  var candidates = Candidates.new(List.filled(10, Tier.back), [])
+  var candidates = Candidates.new(List.filled(10, Standing.plain))
   for round in 0..1000 {
     for symbol in 0..10 {
       candidates.offer(symbol, 1.0, TickSet.whole(), F64(round + symbol) / 2000.0)

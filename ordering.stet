@@ -25,7 +25,9 @@ import ./rules {
   is_visible, no_order_beats, obeys, share_for, shows_at_most, shows_just, visible_ticks,
 }
 import ./spans { TickSet, ticks_per_edge }
-import ./tiers { Tier, are_true_tiers, can_obey, follows, rank, tiers_are_best, tiers_of }
+import ./tiers {
+  Standing, are_true_standings, can_obey, follows, rank, tiers_are_best, standings_of,
+}
 import ./views { Views }
 
 // With fewer watchers than this, looking for stand-ins costs more than it saves.
@@ -87,12 +89,12 @@ pub fn placements_from_bottom(
     }
   }
 
-  tiers = tiers_of(views.chart.symbols.size, required, highlighted)
-  var builder = Builder.new(views, required, tiers, highlighted), placements = List<Placement>()
+  standings = standings_of(views.chart.symbols.size, required, highlighted)
+  var builder = Builder.new(views, required, standings), placements = List<Placement>()
   for level in 0..views.chart.symbols.size {
     // Each unplaced symbol is watching all that it has to, so what it would show is up to date.
     invariant builder.is_sound() and builder.tracks_all()
-    invariant placements.size == level and builder.candidates.tiers == tiers
+    invariant placements.size == level and builder.candidates.standings == standings
     invariant builder.unplaced.is_present.count(flag => flag) == chart.symbols.size - level
     invariant every symbol in 0..chart.symbols.size {
       order_of(placements).has(symbol) == not builder.unplaced.has(symbol)
@@ -104,13 +106,13 @@ pub fn placements_from_bottom(
 
     invariant obeys(order_of(placements), required)
     invariant if can_be_met(chart, required) {
-      follows(order_of(placements), tiers)
+      follows(order_of(placements), standings)
         and every symbol in order_of(placements) { builder.has_no_tier_below(symbol) }
     }
 
     invariant every placement in placements {
       has_own_share(chart, placement)
-        and no_tiered_order_beats(chart, required, tiers, placement.share)
+        and no_tiered_order_beats(chart, required, standings, placement.share)
     }
 
     invariant every at, placement in placements {
@@ -122,7 +124,7 @@ pub fn placements_from_bottom(
     placements.push(placement)
   }
 
-  proof tiers_are_best(order_of(placements), tiers, required, highlighted)
+  proof tiers_are_best(order_of(placements), standings, required, highlighted)
   prove every level, placement in placements {
     shows_just(chart, placement.symbol, order_of(placements)[level + 1..], placement.showing)
   } by {
@@ -132,15 +134,10 @@ pub fn placements_from_bottom(
   placements
 }
 
-fn Builder.new(
-  views: Views,
-  required: [Requirement],
-  tiers: [Tier],
-  highlighted: [Int],
-) -> Builder {
+fn Builder.new(views: Views, required: [Requirement], standings: [Standing]) -> Builder {
   require required.all(pair => pair.fits(views.chart.symbols.size))
-  proved require tiers.size == views.chart.symbols.size and can_obey(tiers, required)
-  claim result.is_sound() and result.tracks_all() and result.candidates.tiers == tiers
+  proved require standings.size == views.chart.symbols.size and can_obey(standings, required)
+  claim result.is_sound() and result.tracks_all() and result.candidates.standings == standings
   claim identical(result.unplaced.chart, views.chart) and result.required == required
   claim every flag in result.unplaced.is_present { flag }
 
@@ -152,7 +149,7 @@ fn Builder.new(
     waits_for: required_below(chart.symbols.size, required),
     watchers: List.filled(chart.symbols.size, Set<Size>()),
     is_estimate: List.filled(chart.symbols.size, false),
-    candidates: Candidates.new(tiers, highlighted),
+    candidates: Candidates.new(standings),
   }
 
   for symbol in 0..chart.symbols.size {
@@ -169,15 +166,17 @@ fn Builder.place_next(edit self) -> Placement? {
   proved require @is_sound() and @tracks_all() and @unplaced.is_present.has(true)
   spec chart = old @unplaced.chart
   spec required = old @required
-  spec tiers = old @candidates.tiers
-  claim identical(@unplaced.chart, chart) and @required == required and @candidates.tiers == tiers
+  spec standings = old @candidates.standings
+  claim identical(@unplaced.chart, chart)
+    and @required == required
+    and @candidates.standings == standings
   claim if result is some(placement) {
     @is_sound()
       and @tracks_all()
       and (old self).is_ready(placement.symbol)
       and @unplaced.is_present == (old @unplaced.is_present).with_item_at(placement.symbol, false)
       and has_own_share(chart, placement)
-      and no_tiered_order_beats(chart, required, tiers, placement.share)
+      and no_tiered_order_beats(chart, required, standings, placement.share)
       and (not can_be_met(chart, required) or @has_no_tier_below(placement.symbol))
       and @shows_under_unplaced(placement)
   } else {
@@ -194,7 +193,7 @@ fn Builder.place_next(edit self) -> Placement? {
     invariant @is_sound()
       and identical(@unplaced, placed)
       and @required == required
-      and @candidates.tiers == tiers
+      and @candidates.standings == standings
     invariant every symbol in 0..chart.symbols.size {
       if @unplaced.has(symbol) and not _rest.has(symbol) { @tracks(symbol) }
     }
@@ -212,14 +211,16 @@ fn Builder.take_best(edit self) -> Placement? {
   proved require @is_sound() and @tracks_all() and @unplaced.is_present.has(true)
   spec chart = old @unplaced.chart
   spec required = old @required
-  spec tiers = old @candidates.tiers
-  claim identical(@unplaced, old @unplaced) and @required == required and @candidates.tiers == tiers
+  spec standings = old @candidates.standings
+  claim identical(@unplaced, old @unplaced)
+    and @required == required
+    and @candidates.standings == standings
   claim if result is some(placement) {
     @is_sound()
       and @is_ready(placement.symbol)
       and @candidates.showing[placement.symbol] is none
       and has_own_share(chart, placement)
-      and no_tiered_order_beats(chart, required, tiers, placement.share)
+      and no_tiered_order_beats(chart, required, standings, placement.share)
       and (not can_be_met(chart, required) or @has_no_tier_below(placement.symbol))
       and @is_clear(placement.symbol, placement.showing)
       and @watches_blockers(placement.symbol, placement.showing)
@@ -231,7 +232,7 @@ fn Builder.take_best(edit self) -> Placement? {
   }
 
   loop {
-    invariant @is_sound() and @tracks_all() and @candidates.tiers == tiers
+    invariant @is_sound() and @tracks_all() and @candidates.standings == standings
 
     // Unless there's a cycle, the lowest tier that's left has a candidate.
     prove every rival: List<Int> {
@@ -244,7 +245,7 @@ fn Builder.take_best(edit self) -> Placement? {
 
     // Whatever a rival order does, one of those would show at least as much as its worst.
     prove every rival: List<Int> {
-      if is_permitted(rival, chart.symbols.size, required) and follows(rival, tiers) {
+      if is_permitted(rival, chart.symbols.size, required) and follows(rival, standings) {
         any symbol, item in @candidates.showing {
           item is not none
             and @has_no_tier_below(symbol)
@@ -256,7 +257,7 @@ fn Builder.take_best(edit self) -> Placement? {
     }
 
     placement = try @candidates.take_best()
-    prove no_tiered_order_beats(chart, required, tiers, placement.share)
+    prove no_tiered_order_beats(chart, required, standings, placement.share)
     if not @is_estimate[placement.symbol] { return placement }
     @consider(placement.symbol)
   }
@@ -267,7 +268,7 @@ fn Builder.reconsider(edit self, symbol: Size, placed: Size, stand_ins: [Size]) 
   proved require every other in stand_ins { @unplaced.has(other) }
   proved require @is_sound() and @unplaced.has(symbol) and @tracks_but_for(symbol, placed)
   claim identical(@unplaced, old @unplaced) and @required == old @required
-  claim @candidates.tiers == old @candidates.tiers
+  claim @candidates.standings == old @candidates.standings
   claim @is_sound() and @tracks(symbol)
   claim every other in 0..@watchers.size {
     if (old self).tracks(other) { @tracks(other) }
@@ -289,7 +290,7 @@ fn Builder.reconsider(edit self, symbol: Size, placed: Size, stand_ins: [Size]) 
 fn Builder.consider(edit self, symbol: Size) {
   proved require @is_sound() and @unplaced.has(symbol)
   claim identical(@unplaced, old @unplaced) and @required == old @required
-  claim @candidates.tiers == old @candidates.tiers
+  claim @candidates.standings == old @candidates.standings
   claim @is_sound() and @tracks(symbol)
   claim every other in 0..@watchers.size {
     if (old self).tracks(other) { @tracks(other) }

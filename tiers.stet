@@ -11,24 +11,41 @@ import ./rules { has_no_clash, highlights_as_well, highlights_best, is_in_place,
 // below one that isn't, and the other symbols that are required above one that is.
 pub type Tier = back | middle | front
 
-// Returns each symbol's tier.
-pub fn tiers_of(symbol_count: Size, required: [Requirement], highlighted: [Int]) -> List<Tier> {
+// All that the highlights decide about one symbol. Within a tier, being highlighted only breaks
+// ties.
+pub table Standing | tier: Tier | is_highlighted: Bool {
+  plain            | :back      | false
+  raised           | :middle    | false
+  lowered          | :middle    | true
+  highlighted      | :front     | true
+}
+
+// Returns each symbol's standing.
+pub fn standings_of(
+  symbol_count: Size,
+  required: [Requirement],
+  highlighted: [Int],
+) -> List<Standing> {
   require required.all(pair => pair.fits(symbol_count))
   claim result.size == symbol_count and can_obey(result, required)
-  claim are_true_tiers(result, required, highlighted)
-  claim if has_no_clash(required, highlighted) { not result.has(:middle) }
-
-  var tiers = List.filled(symbol_count, Tier.back)
-  for at, symbol in highlighted {
-    invariant every other, tier in tiers {
-      tier == if highlighted[..at].has(other) { Tier.front } else { Tier.back }
-    }
-
-    tiers[symbol] = :front
+  claim are_true_standings(result, required, highlighted)
+  claim if has_no_clash(required, highlighted) {
+    every standing in result { standing.tier is not :middle }
   }
 
-  clashes = required.filter(pair => tiers[pair.below] is :front and tiers[pair.above] is :back)
-  if clashes.is_empty() { return tiers }
+  var standings = List.filled(symbol_count, Standing.plain)
+  for at, symbol in highlighted {
+    invariant every other, standing in standings {
+      standing == if highlighted[..at].has(other) { Standing.highlighted } else { Standing.plain }
+    }
+
+    standings[symbol] = :highlighted
+  }
+
+  clashes = required.filter(
+    pair => standings[pair.below] is :highlighted and standings[pair.above] is :plain
+  )
+  if clashes.is_empty() { return standings }
 
   upside_down = required.map(pair => Requirement { below: pair.above, above: pair.below })
   lowered = all_below(symbol_count, required, clashes.map(pair => pair.below))
@@ -58,7 +75,10 @@ pub fn tiers_of(symbol_count: Size, required: [Requirement], highlighted: [Int])
   }
 
   List.filled_by(symbol_count, symbol => {
-    is_forced = if tiers[symbol] is :front { lowered.has(symbol) } else { raised.has(symbol) }
-    if is_forced { :middle } else { tiers[symbol] }
+    if standings[symbol] is :highlighted {
+      if lowered.has(symbol) { Standing.lowered } else { Standing.highlighted }
+    } else {
+      if raised.has(symbol) { Standing.raised } else { Standing.plain }
+    }
   })
 }

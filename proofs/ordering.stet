@@ -15,7 +15,7 @@ spec fn Builder.is_unplaced(self, symbol: Int) -> Bool {
 spec fn Builder.has_no_tier_below(self, symbol: Int) -> Bool {
   every other in 0..@unplaced.is_present.size {
     if @is_unplaced(other) {
-      rank(@candidates.tiers, symbol) <= rank(@candidates.tiers, other)
+      rank(@candidates.standings, symbol) <= rank(@candidates.standings, other)
     }
   }
 }
@@ -29,13 +29,13 @@ spec fn can_be_met(chart: Chart, required: [Requirement]) -> Bool {
 spec fn no_tiered_order_beats(
   chart: Chart,
   required: [Requirement],
-  tiers: [Tier],
+  standings: [Standing],
   share: F64,
 ) -> Bool {
   opaque
 
   every rival: List<Int> {
-    if is_permitted(rival, chart.symbols.size, required) and follows(rival, tiers) {
+    if is_permitted(rival, chart.symbols.size, required) and follows(rival, standings) {
       shows_at_most(chart, rival, share)
     }
   }
@@ -51,7 +51,7 @@ spec fn Builder.is_sound(self) -> Bool {
     and @watchers.size == count
     and @is_estimate.size == count
     and @candidates.showing.size == count
-    and can_obey(@candidates.tiers, @required)
+    and can_obey(@candidates.standings, @required)
     and (every pair in @required {
       pair.fits(count) and (not @is_unplaced(pair.below) or @waits_for[pair.above].has(pair.below))
     })
@@ -136,13 +136,13 @@ proof fn the_lowest_tier_is_ready(builder: Builder, order: [Int]) {
     item is not none and builder.has_no_tier_below(symbol)
   }
 
-  spec tiers = builder.candidates.tiers
+  spec standings = builder.candidates.standings
   spec left = order.filter(symbol => builder.is_unplaced(symbol))
   prove every symbol in 0..order.size {
     if builder.is_unplaced(symbol) { left.has(symbol) }
   }
 
-  prove left.min_by(symbol => rank(tiers, symbol)) is some(lowest)
+  prove left.min_by(symbol => rank(standings, symbol)) is some(lowest)
     and order.has(lowest)
     and builder.is_unplaced(lowest)
     and builder.has_no_tier_below(lowest)
@@ -162,7 +162,7 @@ proof fn the_lowest_tier_is_ready(builder: Builder, order: [Int]) {
 proof fn some_candidate_matches(builder: Builder, rival: [Int]) {
   require builder.is_sound(), builder.tracks_all(), builder.unplaced.is_present.has(true)
   require is_permitted(rival, builder.unplaced.chart.symbols.size, builder.required)
-  require follows(rival, builder.candidates.tiers)
+  require follows(rival, builder.candidates.standings)
   claim any symbol, item in builder.candidates.showing {
     item is not none
       and builder.has_no_tier_below(symbol)

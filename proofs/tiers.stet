@@ -1,34 +1,40 @@
 part of tiers
 
-pub spec fn rank(tiers: [Tier], symbol: Int) -> Int {
-  if 0 <= symbol < tiers.size { Int(tiers[symbol]) } else { 0 }
+pub spec fn rank(standings: [Standing], symbol: Int) -> Int {
+  if 0 <= symbol < standings.size { Int(standings[symbol].tier) } else { 0 }
 }
 
 // Whether no symbol is required to be below one in a lower tier.
-pub spec fn can_obey(tiers: [Tier], required: [Requirement]) -> Bool {
+pub spec fn can_obey(standings: [Standing], required: [Requirement]) -> Bool {
   opaque
 
-  every pair in required { rank(tiers, pair.below) <= rank(tiers, pair.above) }
+  every pair in required { rank(standings, pair.below) <= rank(standings, pair.above) }
 }
 
-pub spec fn follows(order: [Int], tiers: [Tier]) -> Bool {
+pub spec fn follows(order: [Int], standings: [Standing]) -> Bool {
   opaque
 
   every high in 0..order.size {
-    every low in 0..high { rank(tiers, order[low]) <= rank(tiers, order[high]) }
+    every low in 0..high { rank(standings, order[low]) <= rank(standings, order[high]) }
   }
 }
 
 // Whether the front is highlighted, the back isn't, and the middle can't be in place.
-pub spec fn are_true_tiers(tiers: [Tier], required: [Requirement], highlighted: [Int]) -> Bool {
+pub spec fn are_true_standings(
+  standings: [Standing],
+  required: [Requirement],
+  highlighted: [Int],
+) -> Bool {
   opaque
 
-  every symbol, tier in tiers {
-    match tier {
+  every symbol, standing in standings {
+    match standing.tier {
       :back => not highlighted.has(symbol)
       :front => highlighted.has(symbol)
       :middle => every order: List<Int> {
-        if is_permitted(order, tiers.size, required) { not is_in_place(order, highlighted, symbol) }
+        if is_permitted(order, standings.size, required) {
+          not is_in_place(order, highlighted, symbol)
+        }
       }
     }
   }
@@ -86,32 +92,40 @@ proof fn held_up_is_closed(order: [Int], count: Int, required: [Requirement], hi
 // So the back can only be in place below it, and the front above it.
 proof fn only_the_tiers_do_as_well(
   order: [Int],
-  tiers: [Tier],
+  standings: [Standing],
   required: [Requirement],
   highlighted: [Int],
 ) {
-  require are_true_tiers(tiers, required, highlighted), is_permitted(order, tiers.size, required)
-  require every symbol, tier in tiers { tier is :middle or is_in_place(order, highlighted, symbol) }
-  claim follows(order, tiers)
+  require are_true_standings(standings, required, highlighted),
+    is_permitted(order, standings.size, required)
+  require every symbol, standing in standings {
+    standing.tier is :middle or is_in_place(order, highlighted, symbol)
+  }
+
+  claim follows(order, standings)
 }
 
 // An order that follows the tiers has all but the middle in place, which is the best that can be
 // done. One that doesn't follow them does less well.
 pub proof fn tiers_are_best(
   order: [Int],
-  tiers: [Tier],
+  standings: [Standing],
   required: [Requirement],
   highlighted: [Int],
 ) {
-  require are_true_tiers(tiers, required, highlighted)
-  require is_permitted(order, tiers.size, required), follows(order, tiers)
-  claim every symbol, tier in tiers { tier is :middle or is_in_place(order, highlighted, symbol) }
+  require are_true_standings(standings, required, highlighted)
+  require is_permitted(order, standings.size, required), follows(order, standings)
+  claim every symbol, standing in standings {
+    standing.tier is :middle or is_in_place(order, highlighted, symbol)
+  }
+
   claim highlights_best(order, required, highlighted)
   claim every rival: List<Int> {
-    if is_permitted(rival, tiers.size, required) and highlights_as_well(rival, order, highlighted) {
-      follows(rival, tiers)
+    if is_permitted(rival, standings.size, required)
+        and highlights_as_well(rival, order, highlighted) {
+      follows(rival, standings)
     }
   } by {
-    only_the_tiers_do_as_well(rival, tiers, required, highlighted)
+    only_the_tiers_do_as_well(rival, standings, required, highlighted)
   }
 }
