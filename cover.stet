@@ -19,8 +19,8 @@ import ./spans { Span, Tick, empty_span, ticks_per_edge, whole_span }
 import ./symbols { Shape, Symbol }
 
 // The lower symbol's edge, as it's compared with one cover, label or frame. All of the lengths here
-// are as its lens shows them.
-data Edge { shape: Shape, radius: F64, lens: Lens, allowed: Allowances }
+// are as one lens shows them.
+data Edge { shape: Shape, radius: F64, allowed: Allowances }
 
 const no_spans = [empty_span; 4]
 
@@ -31,11 +31,11 @@ pub fn hidden_spans(lower: Symbol, upper: Symbol) -> [Span; 4] {
 
   if not bounds_of(upper).meets(bounds_of(lower)) { return no_spans }
 
-  edge = Edge.of(lower, Scale.of(upper))
+  (edge, lens) = edge_against(lower, Scale.of(upper))
   match (lower.shape, upper.shape) {
-    (:circle, :circle) => edge.circle_under_circle(edge.lens.circle(upper))
-    (:square, :circle) => edge.square_under_circle(edge.lens.circle(upper))
-    (_, :square) => edge.in_box(edge.lens.square(upper), edge.allowed.cover_margins())
+    (:circle, :circle) => edge.circle_under_circle(lens.circle(upper))
+    (:square, :circle) => edge.square_under_circle(lens.circle(upper))
+    (_, :square) => edge.in_box(lens.square(upper), edge.allowed.cover_margins())
   }
 }
 
@@ -45,8 +45,8 @@ pub fn spans_under_label(symbol: Symbol, label: Rectangle) -> [Span; 4] {
     or every span in result { span == empty_span }
 
   if not bounds_of(symbol).meets(bounds_of_label(label)) { return no_spans }
-  edge = Edge.of(symbol, Scale.of_rectangle(label, symbol))
-  edge.in_box(edge.lens.rectangle(label), edge.allowed.cover_margins())
+  (edge, lens) = edge_against(symbol, Scale.of_rectangle(label, symbol))
+  edge.in_box(lens.rectangle(label), edge.allowed.cover_margins())
 }
 
 pub fn spans_in_frame(symbol: Symbol, frame: Rectangle) -> [Span; 4] {
@@ -55,14 +55,15 @@ pub fn spans_in_frame(symbol: Symbol, frame: Rectangle) -> [Span; 4] {
     return [whole_span, empty_span, empty_span, empty_span]
   }
 
-  edge = Edge.of(symbol, Scale.of_rectangle(frame, symbol))
-  edge.in_box(edge.lens.rectangle(frame), edge.allowed.frame_margins())
+  (edge, lens) = edge_against(symbol, Scale.of_rectangle(frame, symbol))
+  edge.in_box(lens.rectangle(frame), edge.allowed.frame_margins())
 }
 
-fn Edge.of(symbol: Symbol, other: Scale) -> Edge {
+// Also returns the lens that whatever the edge is compared with has to be seen through.
+fn edge_against(symbol: Symbol, other: Scale) -> (Edge, Lens) {
   lens = Lens.on(symbol, other.size)
   allowed = Allowances.between(symbol, other, lens)
-  Edge { shape: symbol.shape, radius: lens.radius, lens, allowed }
+  (Edge { shape: symbol.shape, radius: lens.radius, allowed }, lens)
 }
 
 // How much longer two sides of a triangle are than the third.
@@ -104,12 +105,17 @@ fn Edge.square_under_circle(self, cover: Circle) -> [Span; 4] {
   spans
 }
 
-fn Edge.in_box(self, box: Rectangle, margins: Margins) -> [Span; 4] {
-  var spans = no_spans, turned = @stretched(box, margins.stretch)
+// Without `inline`, a heap of labeled symbols takes about 7% more instructions.
+inline fn Edge.in_box(self, box: Rectangle, margins: Margins) -> [Span; 4] {
+  @in_stretched_box(@stretched(box, margins.stretch), margins.least_overlap)
+}
+
+fn Edge.in_stretched_box(self, box: Rectangle, least_overlap: F64) -> [Span; 4] {
+  var spans = no_spans, turned = box
   for quarter in 0..4 {
     part = match @shape {
       :circle => @quadrant_in_box(turned)
-      :square => @side_in_box(turned, margins.least_overlap)
+      :square => @side_in_box(turned, least_overlap)
     }
 
     spans[quarter] = span_in(quarter, part)
@@ -127,10 +133,10 @@ fn Edge.in_box(self, box: Rectangle, margins: Margins) -> [Span; 4] {
 fn Edge.stretched(self, box: Rectangle, by: F64) -> Rectangle {
   near_edge = @radius - by
   Rectangle {
-    min_x: if box.min_x <= -near_edge { min(box.min_x, -@radius) } else { box.min_x },
-    min_y: if box.min_y <= -near_edge { min(box.min_y, -@radius) } else { box.min_y },
-    max_x: if box.max_x >= near_edge { max(box.max_x, @radius) } else { box.max_x },
-    max_y: if box.max_y >= near_edge { max(box.max_y, @radius) } else { box.max_y },
+    min_x: if -@radius < box.min_x <= -near_edge { -@radius } else { box.min_x },
+    min_y: if -@radius < box.min_y <= -near_edge { -@radius } else { box.min_y },
+    max_x: if near_edge <= box.max_x < @radius { @radius } else { box.max_x },
+    max_y: if near_edge <= box.max_y < @radius { @radius } else { box.max_y },
   }
 }
 

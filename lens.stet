@@ -24,7 +24,7 @@ pub type Lens {
 
 // Neither size is 0.
 pub fn Lens.on(symbol: Symbol, other_size: F64) -> Lens {
-  zoom = if max(symbol.size, other_size) < speck_size { speck_zoom } else { 1.0 }
+  zoom = if symbol.size < speck_size and other_size < speck_size { speck_zoom } else { 1.0 }
 
   // Beside a large cover the least float can't be magnified, so its half is rounded up.
   Lens { x: symbol.x, y: symbol.y, zoom, radius: max(zoom * symbol.size / 2.0, least_float) }

@@ -44,7 +44,10 @@ pub fn TickSet.whole() -> TickSet {
 pub fn TickSet.of(spans: [Span]) -> TickSet {
   claim every tick in 0..ticks_per_edge { result.has(tick) == any_has(spans, tick) }
 
-  TickSet { spans: [] }.union(spans)
+  // As in `union`, the spans are added by removing them from the complement.
+  var rest = TickSet.whole()
+  _ = rest.remove_all(spans)
+  rest.complement()
 }
 
 pub spec fn TickSet.ticks(self) -> Int { range_list(0, ticks_per_edge).count(tick => @has(tick)) }

@@ -262,10 +262,11 @@ fn layer_of(views: Views, placed: Placement) -> Layer {
   claim has_pieces_of(views.chart, result, placed.showing)
 
   index = placed.symbol
-  (symbol, in_frame) = (views.chart.symbols[index], views.in_frame(index))
-  cropped = in_frame.complement()
-  var hidden = in_frame
-  _ = hidden.remove_all(placed.showing.spans)
+  (symbol, cropped) = (views.chart.symbols[index], views.in_frame(index).complement())
+
+  // A tick that doesn't show is hidden, unless it's cropped.
+  var hidden = placed.showing.complement()
+  _ = hidden.remove_all(cropped.spans)
   Layer {
     index,
     symbol,
