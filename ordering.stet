@@ -319,6 +319,13 @@ fn Builder.offer(
   blockers: [Size],
   is_estimate: Bool,
 ) {
+  // No symbol stops watching another.
+  claim every watcher in 0..@watchers.size {
+    every tick in 0..ticks_per_edge {
+      if (old self).watches_blocker(watcher, tick) { @watches_blocker(watcher, tick) }
+    }
+  }
+
   add_watcher(edit @watchers, symbol, blockers)
   share = @views.share(symbol, showing)
   @candidates.offer(symbol, @unplaced.chart.symbols[symbol].size, showing, share)
