@@ -26,7 +26,7 @@ import ./rules {
 }
 import ./spans { TickSet, ticks_per_edge }
 import ./tiers {
-  Standing, are_true_standings, can_obey, follows, rank, tiers_are_best, standings_of,
+  Standing, are_true_standings, can_obey, follows, rank, standings_of, tiers_are_best,
 }
 import ./views { Views }
 

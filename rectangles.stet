@@ -12,7 +12,7 @@ pub const nowhere = Rectangle {
   max_y: -F64.infinity(),
 }
 
-// Whether a caller may give it. It may have no area.
+// It may have no area.
 pub fn Rectangle.is_valid(self) -> Bool {
   [@min_x, @min_y, @max_x, @max_y].all(side => side.is_finite())
     and @min_x <= @max_x
